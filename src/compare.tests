@@ -1,0 +1,98 @@
+import ./recipe { Recipe }
+
+// Compares copies that are held in memory. A read that touches a ! fails, and leaves junk behind.
+fn compare_texts(copies: [Text], sizes: Sizes) -> Ledger {
+  compare(copies.map(text => Int(text.size)), sizes, (voter, at, buffer) => {
+    held = copies[voter].bytes[at..at + buffer.size]
+    is_readable = not held.has('!')
+    for i in 0..buffer.size {
+      buffer[i] = if is_readable { held[i] } else { 'a' }
+    }
+
+    is_readable
+  })
+}
+
+// Follows the recipe, with a ? for each byte that's unsettled.
+fn rebuild(copies: [Text], sizes: Sizes = Sizes { block_size: 2, window_size: 4 }) -> Text {
+  var rebuilt = ""
+  for step in Recipe.new(compare_texts(copies, sizes), copies.size).steps {
+    rebuilt += match step.ruling {
+      :source(voter) => copies[voter][step.span.start..step.span.end]
+      :unsettled(_) => "?".repeat(step.span.size())
+    }
+  }
+
+  rebuilt
+}
+
+test "damage in different blocks is outvoted" {
+  expect rebuild(["Xbcdefg", "abcXefg", "abcdefX"]) == "abcdefg"
+}
+
+test "different damage in one block leaves just that block unsettled" {
+  expect rebuild(["abXdef", "abcXef", "abcdef"]) == "ab??ef"
+}
+
+test "a read error costs a copy only one block" {
+  expect rebuild(["!bcdef", "ab!def", "abcd!f"]) == "abcdef"
+  expect rebuild(["!bcdef", "a!cdef", "abcdef"]) == "??cdef"
+}
+
+test "a copy that ends inside a block votes on the part that it has" {
+  expect rebuild(["abc", "abcdef", ""]) == "abc???"
+  expect rebuild(["abc", "abcdef", "abXdef"]) == "abcdef"
+}
+
+test "a tail that one copy has isn't read, however long it claims to be" {
+  ledger = compare([3, Int.max_value(), 3], Sizes { block_size: 2 }, (_, at, buffer) => {
+    at + buffer.size <= 3 or panic("read the tail")
+  })
+
+  expect ledger.spans.map(span => span.end) == [3, Int.max_value()]
+}
+
+// Repeating a case makes agreement common.
+table Cell  | text: Str {
+  good      | "a"
+  also_good | "a"
+  more_good | "a"
+  wrong     | "b"
+  bad       | "!"
+}
+
+type Small = Int where 1 <= it <= 5
+
+// Decides one byte from the spec's words, by looking at the block around it in each copy.
+fn model_byte(copies: [Text], block_size: Int, at: Int) -> Text {
+  block_start = at - at % block_size
+  block_end = block_start + block_size
+  ends = copies.map(text => Int(text.size))
+  start = (ends.filter(end => end <= at) + [block_start]).max() else panic("it has an item")
+  end = (ends.filter(end => end > at) + [block_end]).min() else panic("it has an item")
+
+  // Nothing is read beyond the point where just one copy is left.
+  var read_to = block_end
+  while read_to > at and ends.count(length => length >= read_to) < 2 { read_to -= 1 }
+  readable = copies.filter(text => {
+    text.size > at and not text[block_start..min(text.size, read_to)].contains("!")
+  })
+
+  for text in readable {
+    agreeing = readable.count(other => other[start..end] == text[start..end])
+    if agreeing >= 2 and agreeing > readable.size - agreeing { return text[at..at + 1] }
+  }
+
+  "?"
+}
+
+test "matches a model that decides each byte by itself" (
+  cells: List<List<Cell>>,
+  block_size: Small,
+  window_size: Small,
+) {
+  copies = cells.map(row => row.map(cell => cell.text).join(""))
+  size = copies.map(text => text.size).max() else 0
+  expected = List.filled_by(size, at => model_byte(copies, block_size, at)).join("")
+  expect rebuild(copies, Sizes { block_size, window_size }) == expected
+}
