@@ -1,0 +1,22 @@
+// Names the files in a replica.
+import io
+
+// `name` is the folder as the operator typed it.
+pub data Replica { name: Text, root: Path }
+
+// `path` is relative to the replica, and "" is its top. Links are followed wherever they lead,
+// since a copy may have been moved to another disk. Nothing is ever written through one.
+pub fn Replica.locate(self, path: Str) -> Path {
+  if path.is_empty() { return @root }
+  (@root.inside(path) else panic("a path is made of names from listings")).any_links()
+}
+
+// Whether a symbolic link takes `path` out of this replica. If that can't be told, it may.
+pub fn Replica.links_elsewhere(self, path: Str) -> Bool {
+  not (io.is_within(@locate(path), @root) catch _ { false })
+}
+
+// Most failures just cost a copy its vote. These are the survey's own, so no disk gets the blame.
+pub fn stop_unless_disk_fault(failure: io.Error) {
+  if failure.reason is :too_many | :canceled { fail failure }
+}

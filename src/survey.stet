@@ -1,0 +1,90 @@
+// Surveys one file: finds its copy in each replica, compares them and works out its recipe.
+import file_details
+import io
+import system { FsError }
+import ./compare { Sizes }
+import ./ledger { Ledger }
+import ./recipe { Recipe }
+import ./replicas { Replica, stop_unless_disk_fault }
+import ./voters { Voter, Voters }
+
+// What one replica has under the file's name.
+pub type Holding = compared | link(to_replica: Size) | missing | not_a_file | unopened(FsError)
+
+// `holdings` has an item for each replica, and `voters` gives the replica behind each vote.
+pub data Survey { path: Text, holdings: List<Holding>, voters: List<Size>, recipe: Recipe }
+
+// A file with no bytes has no range to vote on, but it still takes two copies to say that it's
+// empty.
+pub fn Survey.is_settled(self) -> Bool {
+  @recipe.steps.all(step => step.ruling is :source(_))
+    and @holdings.count(holding => holding is :compared) >= 2
+}
+
+pub fn survey_file(replicas: [Replica], path: Str, sizes: Sizes) -> Survey {
+  var holdings = List<Holding>(), found = List<Voter>()
+  for index, replica in replicas {
+    holdings.push(open_copy(index, replica.locate(path), edit found))
+  }
+
+  // The vote, and any blame, goes to the replica that really stores the file.
+  if has_links(found) {
+    found.sort_by(voter => replicas[voter.replica].links_elsewhere(path))
+  }
+
+  var voters = Voters.new()
+  for voter in take found {
+    replica = voter.replica
+    if voters.admit(voter) is some(first) { holdings[replica] = :link(first) }
+  }
+
+  recipe = Recipe.new(take_votes(voters, sizes), voters.all.size)
+  Survey { path, holdings, voters: voters.all.map(voter => voter.replica), recipe }
+}
+
+// Adds the replica's copy to `found`, if there's a regular file at `path`.
+fn open_copy(replica: Size, path: Path, edit found: List<Voter>) -> Holding {
+  file = file_details.open_regular_file(path) catch e {
+    stop_unless_disk_fault(e)
+    if e.reason is :missing | :not_folder { return :missing }
+    if e.reason is :is_folder | :not_file { return :not_a_file }
+    return add_unopened(replica, path, e.reason, edit found)
+  }
+
+  // Asking the open file means that the identity is that of the bytes that will be read.
+  metadata = file_details.metadata_of(file) catch e {
+    return add_unopened(replica, path, e.reason, edit found)
+  }
+
+  found.push(Voter { replica, metadata, file })
+  :compared
+}
+
+fn add_unopened(replica: Size, path: Path, reason: FsError, edit found: List<Voter>) -> Holding {
+  // If this fails too, the first failure is the one to report.
+  known = file_details.metadata(path, follow: true) catch _ { none }
+  if known is some(metadata) and metadata.kind is :file {
+    found.push(Voter { replica, metadata, file: none })
+  }
+
+  :unopened(reason)
+}
+
+fn has_links(found: [Voter]) -> Bool {
+  found.any(a => found.count(b => a.metadata.is_same_file(b.metadata)) > 1)
+}
+
+fn take_votes(voters: Voters, sizes: Sizes) -> Ledger {
+  compare.compare(voters.all.map(voter => voter.metadata.size), sizes, (voter, at, buffer) => {
+    voters.all[voter].file is some(file) and fill(file, at, edit buffer)
+  })
+}
+
+fn fill(file: io.File, at: Int, edit buffer: [u8]) -> Bool {
+  count = file.read_at(at, edit buffer) catch e {
+    stop_unless_disk_fault(e)
+    return false
+  }
+
+  count == buffer.size
+}

@@ -1,0 +1,31 @@
+// Keeps the copies of one file that may vote. This is the only way to gather them.
+import io
+import unix { Metadata }
+
+// `replica` is a position on the command line. A copy that couldn't be opened has no `file`, but
+// its length still counts, or two truncated copies could pass for the whole.
+pub data Voter { replica: Size, metadata: Metadata, file: io.File? }
+
+pub type Voters { pub readonly all: List<Voter> = [] }
+  // Links to one file cast one vote.
+  claim every i in 0..@all.size, j in 0..i { not is_same_inode(@all[i].metadata, @all[j].metadata) }
+
+spec fn is_same_inode(a: Metadata, b: Metadata) -> Bool {
+  a.device == b.device and a.inode == b.inode
+}
+
+pub fn Voters.new() -> Voters { Voters {} }
+
+// Adds the copy unless its file already has a vote. If it has, this returns the replica with it.
+pub fn Voters.admit(edit self, take voter: Voter) -> Size? {
+  claim (result is none)
+    == every other in old @all { not is_same_inode(other.metadata, (old voter).metadata) }
+  claim @all.size == (old @all).size + if result is none { 1 } else { 0 }
+
+  if @all.first_where(other => other.metadata.is_same_file(voter.metadata)) is some(first) {
+    return first.replica
+  }
+
+  @all.push(voter)
+  none
+}
