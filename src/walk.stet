@@ -1,0 +1,87 @@
+// Walks the replicas together, and visits every name that any of them has.
+import io
+import system { FsError }
+import ./replicas { Replica, stop_unless_disk_fault }
+
+// Something that the survey didn't cover.
+pub type Gap =
+  | unlisted(replica: Size, reason: FsError)  // Files that only this folder has are missed.
+  | folder_link
+  | special_file
+
+pub type Found = file | gap(Gap)
+
+// What a name is in one replica. `unknown` is a link to nothing, or a name that can't be looked up.
+type Kind = file | folder | linked_folder | special | absent | unknown
+
+// Visits each path once, in order of name.
+pub fn walk<E>(replicas: [Replica], visit: fn(Str, Found) fails E | io.Error) {
+  walk_folder(replicas, "", replicas.map(_ => Kind.folder), visit)
+}
+
+fn walk_folder<E>(
+  replicas: [Replica],
+  folder: Str,
+  folder_kinds: [Kind],
+  visit: fn(Str, Found) fails E | io.Error,
+) {
+  var names = List<Text>()
+  for index, replica in replicas {
+    if folder_kinds[index] is :file | :special | :absent { continue }
+    listed = io.list_names(replica.locate(folder)) catch e {
+      stop_unless_disk_fault(e)
+      visit(folder, :gap(:unlisted(index, e.reason)))
+      continue
+    }
+
+    names.append(listed)
+  }
+
+  names.sort()
+  names.dedup()
+  for name in names {
+    path = if folder.is_empty() { copy name } else { "{folder}/{name}" }
+
+    // Every replica is asked, since one whose listing failed may still find a name.
+    var kinds = List<Kind>()
+    for index, replica in replicas {
+      kinds.push(
+        kind_of(replica.locate(path), is_below_link: folder_kinds[index] is :linked_folder)
+      )
+    }
+
+    if as_leaf(kinds) is some(found) { visit(path, found) }
+
+    // A linked folder only joins in where some replica has a real one, so links can't form a loop.
+    if kinds.has(:folder) { walk_folder(replicas, path, kinds, visit) }
+  }
+}
+
+// A name that's a file in one replica and a folder in another is surveyed as both.
+fn as_leaf(kinds: [Kind]) -> Found? {
+  claim if kinds.has(:file) { result == :file }
+  claim result is not none or kinds.has(:folder)
+
+  if kinds.has(:file) { return :file }
+  if kinds.has(:folder) { return none }
+  if kinds.has(:linked_folder) { return :gap(:folder_link) }
+  if kinds.has(:special) and not kinds.has(:unknown) { return :gap(:special_file) }
+  :file  // It was listed, so it's reported as a file that has been lost.
+}
+
+fn kind_of(path: Path, is_below_link: Bool) -> Kind {
+  {
+    own = io.stat_no_follow(path) else return :absent
+    is_link = own.kind is :link
+    target = if is_link { io.stat(path) else return :unknown } else { own }
+    match target.kind {
+      :file => Kind.file
+      :folder => if is_link or is_below_link { Kind.linked_folder } else { Kind.folder }
+      :pipe | :socket | :char_device | :block_device => Kind.special
+      :link | :unknown => Kind.unknown
+    }
+  } catch e {
+    stop_unless_disk_fault(e)
+    if e.reason is :not_folder { Kind.absent } else { Kind.unknown }
+  }
+}
