@@ -5,12 +5,8 @@ with Fs, Disk, FileInfo, FileControl = FakeDisk.new()
 fn put(path: Str, text: Str) { Fs.write_file(path, text) }
 
 fn survey_f() -> Survey {
-  replicas = [
-    Replica { name: "a", root: "a" },
-    Replica { name: "b", root: "b" },
-    Replica { name: "c", root: "c" },
-  ]
-
+  for folder in ["a", "b", "c"] { io.make_folders("./{folder}") }
+  replicas = [Replica.at("a"), Replica.at("b"), Replica.at("c")]
   survey_file(replicas, "f", Sizes { block_size: 2 })
 }
 

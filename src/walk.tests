@@ -10,7 +10,7 @@ fn put(paths: [Str]) {
 
 fn visited() -> List<(Text, Found)> {
   var seen = List<(Text, Found)>()
-  replicas = [Replica { name: "a", root: "a" }, Replica { name: "b", root: "b" }]
+  replicas = [Replica.at("a"), Replica.at("b")]
   walk(replicas, (path, found) => seen.push((copy path, found)))
   seen
 }

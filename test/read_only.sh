@@ -1,0 +1,26 @@
+#!/bin/sh
+# Checks that the built program, $PROGRAM, never writes into a replica by way of a link.
+set -eu
+
+expect_refusal() {
+  code=0
+  "$PROGRAM" a b c --recipe "$1" 2> err || code=$?
+  [ "$code" = 2 ] || { echo "--recipe $1: expected exit code 2, but got $code"; exit 1; }
+}
+
+mkdir a b c
+for replica in a b c; do echo image > $replica/f; done
+
+ln -s a/f to_copy
+ln -s a/new to_new_name
+ln -s a to_replica
+expect_refusal to_copy
+expect_refusal to_new_name
+expect_refusal to_replica/new
+
+mv c/f moved
+ln -s ../moved c/f
+expect_refusal moved
+
+diff -r a b
+diff -r a c
