@@ -1,0 +1,135 @@
+// Tells a copy that seems to have been reprocessed from one that's damaged.
+//
+// Copies are judged in pairs, and not against each block's majority, because that can change sides
+// wherever some of the originals are truncated or unreadable.
+import system { FileTime }
+import ./votes { Reading, Vote }
+
+pub type Sign = rewritten_throughout | header_edited
+
+const bytes_per_speck = 512   // Decay leaves about one wrong byte in a sector at most.
+const clock_tick_seconds = 2  // FAT rounds a file's time to this.
+
+// How two copies compare on the bytes that could be read from both.
+type Pair {
+  shared_bytes: Int = 0,
+  rewritten_bytes: Int = 0,
+  rewritten_blocks: Int = 0,
+  last_rewritten_block: Int? = none,
+  has_different_headers: Bool = false,
+}
+
+// Whether they seem to be two editions of the file. A block or two is damage even in a small file.
+// So is two thirds, which is how far three copies differ if each has lost a different third.
+fn Pair.are_rivals(self) -> Bool {
+  @rewritten_blocks >= 3 and 3 * i128(@rewritten_bytes) > 2 * i128(@shared_bytes)
+}
+
+// `pairs[a][b]` is only used where b < a.
+pub type Evidence { pairs: List<List<Pair>> }
+
+pub fn Evidence.new(copy_count: Size) -> Evidence {
+  Evidence { pairs: List.filled_by(copy_count, voter => List.filled(voter, Pair {})) }
+}
+
+fn Evidence.pair(self, a: Size, b: Size) -> Pair { @pairs[max(a, b)][min(a, b)] }
+
+// Takes what each copy holds in all or part of a block. Blocks have to come in order.
+pub fn Evidence.add(edit self, block: Int, readings: [Reading], cast: [Vote]) {
+  for a, reading in readings {
+    :bytes(ours) = reading else continue
+    for b in 0..a {
+      :bytes(theirs) = readings[b] else continue
+      edit pair = @pairs[a][b]
+      pair.shared_bytes += ours.size
+      if cast[a] != cast[b] and not looks_like_decay(ours, theirs) {
+        pair.rewritten_bytes += ours.size
+        if pair.last_rewritten_block != block { pair.rewritten_blocks += 1 }
+        pair.last_rewritten_block = block
+        if block == 0 { pair.has_different_headers = true }
+      }
+    }
+  }
+}
+
+// Decay is a few wrong bytes, or a stretch of one copy that has gone blank.
+fn looks_like_decay(ours: [u8], theirs: [u8]) -> Bool {
+  require ours.size == theirs.size
+
+  is_blanked(ours, theirs) or is_blanked(theirs, ours) or has_only_specks(ours, theirs)
+}
+
+// A disk blanks a sector with zeros, and flash memory with ones.
+fn is_blanked(suspect: [u8], other: [u8]) -> Bool {
+  require suspect.size == other.size
+
+  differs_only_by(0x00, suspect, other) or differs_only_by(0xff, suspect, other)
+}
+
+fn differs_only_by(filler: u8, suspect: [u8], other: [u8]) -> Bool {
+  require suspect.size == other.size
+
+  for at, byte in suspect {
+    if byte != filler and byte != other[at] { return false }
+  }
+
+  true
+}
+
+fn has_only_specks(ours: [u8], theirs: [u8]) -> Bool {
+  require ours.size == theirs.size
+
+  var allowed = ours.size.ceil_div(bytes_per_speck)
+  for at, byte in ours {
+    if byte == theirs[at] { continue }
+    if allowed == 0 { return false }
+    allowed -= 1
+  }
+
+  true
+}
+
+// Returns why each copy seems reprocessed, or none if it doesn't. `modified` has each one's time.
+pub fn Evidence.signs(self, modified: [FileTime]) -> List<Sign?> {
+  List.filled_by(@pairs.size, voter => {
+    if @is_odd_one_out(voter) {
+      Sign.rewritten_throughout
+    } else if @has_edited_header(voter, modified) {
+      Sign.header_edited
+    } else {
+      none
+    }
+  })
+}
+
+// If the copies are split evenly, this holds for both sides, since either may be the original.
+fn Evidence.is_odd_one_out(self, voter: Size) -> Bool {
+  var alike = 1, unlike = 0
+  for other in 0..@pairs.size {
+    if other == voter or @pair(voter, other).shared_bytes == 0 { continue }
+    if @pair(voter, other).are_rivals() { unlike += 1 } else { alike += 1 }
+  }
+
+  unlike >= 2 and unlike >= alike
+}
+
+// Decay doesn't change a file's time. But a later time only means something in an archive whose
+// copying keeps times, so it takes two older copies that share theirs.
+fn Evidence.has_edited_header(self, voter: Size, modified: [FileTime]) -> Bool {
+  var older = List<Size>()
+  for other in 0..@pairs.size {
+    if is_later(modified[voter], modified[other]) and @pair(voter, other).has_different_headers {
+      older.push(other)
+    }
+  }
+
+  older.any(a => older.any(b => {
+    a != b and is_same_time(modified[a], modified[b]) and not @pair(a, b).has_different_headers
+  }))
+}
+
+fn is_later(a: FileTime, b: FileTime) -> Bool {
+  i128(a.seconds) - i128(b.seconds) > clock_tick_seconds
+}
+
+fn is_same_time(a: FileTime, b: FileTime) -> Bool { not is_later(a, b) and not is_later(b, a) }
