@@ -1,5 +1,6 @@
 // Reads the copies of one file side by side, and takes a vote on each block.
 import tasks
+import ./diagnosis { Evidence }
 import ./ledger { Ledger }
 import ./votes { Reading }
 
@@ -8,6 +9,8 @@ pub type BlockSize = Int where 1 <= it <= 1 << 30, "has to be from 1 to 10737418
 
 // `window_size` is roughly how much of each copy is read at a time.
 pub data Sizes { block_size: BlockSize, window_size: BlockSize = 1 << 20 }
+
+pub data Comparison { ledger: Ledger, evidence: Evidence }
 
 // Some consecutive blocks of one copy. `bad_blocks` has the positions of those that didn't read.
 type Window { bytes: List<u8> = [], bad_blocks: Set<Int> = Set() }
@@ -18,14 +21,14 @@ pub fn compare<E: Copy>(
   lengths: [Int],
   sizes: Sizes,
   read: concurrent fn(Size, Int, edit [u8]) -> Bool fails E,
-) -> Ledger {
+) -> Comparison {
   require every length in lengths { length >= 0 }
-  claim if succeeds { result.size == (lengths.max() else 0) }
+  claim if succeeds { result.ledger.size == (lengths.max() else 0) }
 
   block_size = sizes.block_size
   window_size = Int(sizes.window_size).round_up(block_size)
   shared_length = second_longest(lengths)
-  var ledger = Ledger.new()
+  var ledger = Ledger.new(), evidence = Evidence.new(lengths.size)
   var windows = List.filled(lengths.size, Window {})
   while ledger.size < shared_length {
     start = ledger.size
@@ -41,7 +44,9 @@ pub fn compare<E: Copy>(
       at = ledger.size
       stop = next_boundary(at, end, block_size, lengths)
       readings = windows.map(window => window.reading(at - start, stop - start, block_size))
-      ledger.record(stop, votes.cast(readings))
+      cast = votes.cast(readings)
+      evidence.add(at / block_size, readings, cast)
+      ledger.record(stop, cast)
     }
   }
 
@@ -53,7 +58,7 @@ pub fn compare<E: Copy>(
     ledger.record(longest, tail)
   }
 
-  ledger
+  Comparison { ledger, evidence }
 }
 
 fn second_longest(lengths: [Int]) -> Int {

@@ -1,7 +1,9 @@
+import system { FileTime }
+import ./diagnosis { Diagnosis }
 import ./recipe { Recipe }
 
 // Compares copies that are held in memory. A read that touches a ! fails, and leaves junk behind.
-fn compare_texts(copies: [Text], sizes: Sizes) -> Ledger {
+fn compare_texts(copies: [Text], sizes: Sizes) -> Comparison {
   compare(copies.map(text => Int(text.size)), sizes, (voter, at, buffer) => {
     held = copies[voter].bytes[at..at + buffer.size]
     is_readable = not held.has('!')
@@ -13,10 +15,16 @@ fn compare_texts(copies: [Text], sizes: Sizes) -> Ledger {
   })
 }
 
-// Follows the recipe, with a ? for each byte that's unsettled.
-fn rebuild(copies: [Text], sizes: Sizes = Sizes { block_size: 2, window_size: 4 }) -> Text {
+fn rebuild(copies: [Text]) -> Text {
+  comparison = compare_texts(copies, Sizes { block_size: 2, window_size: 4 })
+  diagnosis = comparison.evidence.diagnose(copies.map(_ => FileTime.from_seconds(0)))
+  follow(Recipe.new(comparison.ledger, diagnosis), copies)
+}
+
+// Puts a ? for each byte that's unsettled.
+fn follow(recipe: Recipe, copies: [Text]) -> Text {
   var rebuilt = ""
-  for step in Recipe.new(compare_texts(copies, sizes), copies.size).steps {
+  for step in recipe.steps {
     rebuilt += match step.ruling {
       :source(voter) => copies[voter][step.span.start..step.span.end]
       :unsettled(_) => "?".repeat(step.span.size())
@@ -45,11 +53,32 @@ test "a copy that ends inside a block votes on the part that it has" {
 }
 
 test "a tail that one copy has isn't read, however long it claims to be" {
-  ledger = compare([3, Int.max_value(), 3], Sizes { block_size: 2 }, (_, at, buffer) => {
+  comparison = compare([3, Int.max_value(), 3], Sizes { block_size: 2 }, (_, at, buffer) => {
     at + buffer.size <= 3 or panic("read the tail")
   })
 
-  expect ledger.spans.map(span => span.end) == [3, Int.max_value()]
+  expect comparison.ledger.spans.map(span => span.end) == [3, Int.max_value()]
+}
+
+const original = "aabbccddeeffgghh"
+const reprocessed = "AABBCCDDEEFFGGHH"
+
+fn is_one_edition(rebuilt: Str) -> Bool {
+  rebuilt == rebuilt.lower_ascii() or rebuilt == rebuilt.upper_ascii()
+}
+
+test "a reprocessed copy is outvoted" {
+  expect rebuild([reprocessed, original, original]) == original
+}
+
+test "a copy that was half overwritten doesn't make a splice" {
+  cut = each(0..=8) * 2
+  expect is_one_edition(rebuild([original, reprocessed, reprocessed[..cut] + original[cut..]]))
+}
+
+test "originals that are truncated don't hand the tail to another edition" {
+  stub = original[..each(0..=16)]
+  expect is_one_edition(rebuild([stub, stub, original, reprocessed, reprocessed]))
 }
 
 // Repeating a case makes agreement common.
@@ -94,5 +123,7 @@ test "matches a model that decides each byte by itself" (
   copies = cells.map(row => row.map(cell => cell.text).join(""))
   size = copies.map(text => text.size).max() else 0
   expected = List.filled_by(size, at => model_byte(copies, block_size, at)).join("")
-  expect rebuild(copies, Sizes { block_size, window_size }) == expected
+  ledger = compare_texts(copies, Sizes { block_size, window_size }).ledger
+  nothing_reprocessed = Diagnosis { signs: List.filled(copies.size, none) }
+  expect follow(Recipe.new(ledger, nothing_reprocessed), copies) == expected
 }

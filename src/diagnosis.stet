@@ -7,6 +7,12 @@ import ./votes { Reading, Vote }
 
 pub type Sign = rewritten_throughout | header_edited
 
+// `signs` says why each copy seems reprocessed, if it does. `rivals` has the pairs of copies that
+// seem to be different editions of the file, each pair in both orders.
+pub data Diagnosis { signs: List<Sign?>, rivals: List<(Size, Size)> = [] }
+
+pub fn Diagnosis.seems_reprocessed(self, voter: Size) -> Bool { @signs.get(voter) is some(some(_)) }
+
 const bytes_per_speck = 512   // Decay leaves about one wrong byte in a sector at most.
 const clock_tick_seconds = 2  // FAT rounds a file's time to this.
 
@@ -89,8 +95,19 @@ fn has_only_specks(ours: [u8], theirs: [u8]) -> Bool {
   true
 }
 
-// Returns why each copy seems reprocessed, or none if it doesn't. `modified` has each one's time.
-pub fn Evidence.signs(self, modified: [FileTime]) -> List<Sign?> {
+// `modified` has each copy's time.
+pub fn Evidence.diagnose(self, modified: [FileTime]) -> Diagnosis {
+  var rivals = List<(Size, Size)>()
+  for a, row in @pairs {
+    for b, pair in row {
+      if pair.are_rivals() { rivals.extend([(a, b), (b, a)]) }
+    }
+  }
+
+  Diagnosis { signs: @signs(modified), rivals }
+}
+
+fn Evidence.signs(self, modified: [FileTime]) -> List<Sign?> {
   List.filled_by(@pairs.size, voter => {
     if @is_odd_one_out(voter) {
       Sign.rewritten_throughout

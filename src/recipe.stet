@@ -1,10 +1,12 @@
 // Turns a file's votes into a recipe, which names a source for each range or says why there's none.
+import ./diagnosis { Diagnosis }
 import ./ledger { Ledger, Span, are_end_to_end }
 import ./votes { Vote, is_trusted, majority }
 
 pub type Doubt =
   | too_few_copies  // Fewer than two could be read.
   | no_majority
+  | may_be_reprocessed  // There's a majority, but it may not hold the original.
 
 // A source is a position in the span's votes.
 pub type Ruling = source(Size) | unsettled(Doubt)
@@ -12,22 +14,44 @@ pub type Ruling = source(Size) | unsettled(Doubt)
 pub data Step { span: Span, ruling: Ruling }
 
 // No other module can make or change a recipe, so these claims hold for each one that's written.
-pub type Recipe { pub readonly size: Int, pub readonly steps: List<Step> }
+pub type Recipe {
+  pub readonly size: Int,
+  pub readonly steps: List<Step>,
+  pub readonly diagnosis: Diagnosis,
+}
   claim are_end_to_end(@steps.map(step => step.span), @size)
-  claim every step in @steps { is_sound(step.ruling, step.span.votes) }
+  claim every step in @steps {
+    if step.ruling is :source(voter) { is_fit_source(voter, step.span.votes, @diagnosis) }
+  }
 
-spec fn is_sound(ruling: Ruling, cast: [Vote]) -> Bool {
-  if ruling is :source(voter) { voter < cast.size and is_trusted(cast, cast[voter]) }
+spec fn is_fit_source(voter: Size, cast: [Vote], diagnosis: Diagnosis) -> Bool {
+  voter < cast.size
+    and is_trusted(cast, cast[voter])
+    and not diagnosis.seems_reprocessed(voter)
+    and every pair in diagnosis.rivals {
+      if sides_with(cast, cast[voter], pair.0, pair.1) {
+        diagnosis.seems_reprocessed(pair.1) and not diagnosis.seems_reprocessed(pair.0)
+      }
+    }
 }
 
-pub fn Recipe.new(ledger: Ledger, copy_count: Size) -> Recipe {
-  require every span in ledger.spans { span.votes.size == copy_count }
-  claim result.size == ledger.size
+spec fn sides_with(cast: [Vote], chosen: Vote, ally: Size, opponent: Size) -> Bool {
+  cast.get(ally) == chosen and cast.get(opponent) is some(:version(_)) and cast[opponent] != chosen
+}
+
+pub fn Recipe.new(ledger: Ledger, diagnosis: Diagnosis) -> Recipe {
+  require every span in ledger.spans { span.votes.size == diagnosis.signs.size }
+  claim result.size == ledger.size and result.diagnosis == diagnosis
   claim result.steps.map(step => step.span) == ledger.spans
 
-  sources = best_sources_first(ledger, copy_count)
-  steps = ledger.spans.map(span => Step { span, ruling: rule_on(span.votes, sources) })
-  Recipe { size: ledger.size, steps }
+  // A range is only unsettled if no copy will do.
+  claim every step in result.steps, voter in 0..diagnosis.signs.size {
+    if is_fit_source(voter, step.span.votes, diagnosis) { step.ruling is :source(_) }
+  }
+
+  sources = best_sources_first(ledger, diagnosis.signs.size)
+  steps = ledger.spans.map(span => Step { span, ruling: rule_on(span.votes, sources, diagnosis) })
+  Recipe { size: ledger.size, steps, diagnosis }
 }
 
 // A copy that was right most often is the likeliest to read well again during the rebuild.
@@ -47,15 +71,51 @@ fn best_sources_first(ledger: Ledger, copy_count: Size) -> List<Size> {
   voters.sorted_by(voter => -trusted_bytes[voter])
 }
 
-// Picks the first of `sources` that's in the majority.
-fn rule_on(cast: [Vote], sources: [Size]) -> Ruling {
+// Picks the first of `sources` that's in the majority, and doesn't seem reprocessed.
+fn rule_on(cast: [Vote], sources: [Size], diagnosis: Diagnosis) -> Ruling {
   require every voter in sources { voter < cast.size }
-  claim is_sound(result, cast)
-  claim (result is :source(_)) == sources.any(voter => is_trusted(cast, cast[voter]))
+  claim if result is :source(voter) { is_fit_source(voter, cast, diagnosis) }
+  claim every voter in sources {
+    if is_fit_source(voter, cast, diagnosis) { result is :source(_) }
+  }
 
   if cast.count(vote => vote.is_cast()) < 2 { return :unsettled(:too_few_copies) }
   winner = majority(cast) else return :unsettled(:no_majority)
-  :source(sources.first_where(voter => cast[voter] == winner) else panic("a copy cast that vote"))
+  prove every voter in sources {
+    if is_trusted(cast, cast[voter]) { cast[voter] == winner }
+  } by {
+    votes.two_versions_are_never_both_trusted(cast, cast[voter], winner)
+  }
+
+  if may_splice(cast, winner, diagnosis) { return :unsettled(:may_be_reprocessed) }
+
+  source =
+    sources.first_where(voter => cast[voter] == winner and not diagnosis.seems_reprocessed(voter))
+  :source(source else return :unsettled(:may_be_reprocessed))
+}
+
+// One edition may only outvote another if it's clear that the loser is the reprocessed one.
+// Otherwise each could win a part of the file, as when a third copy was only half overwritten.
+fn may_splice(cast: [Vote], winner: Vote, diagnosis: Diagnosis) -> Bool {
+  diagnosis.rivals.any(((ours, theirs)) => {
+    outvotes = cast.get(ours) == winner
+      and cast.get(theirs) is some(vote)
+      and vote.is_cast()
+      and vote != winner
+    outvotes and (diagnosis.seems_reprocessed(ours) or not diagnosis.seems_reprocessed(theirs))
+  })
+}
+
+pub proof fn never_sides_with_both_of_two_editions(recipe: Recipe, a: Size, b: Size) {
+  require recipe.diagnosis.rivals.has((a, b)), recipe.diagnosis.rivals.has((b, a))
+  claim not (recipe.steps.any(step => prefers(step, a, b))
+    and recipe.steps.any(step => prefers(step, b, a)))
+}
+
+spec fn prefers(step: Step, ally: Size, opponent: Size) -> Bool {
+  step.ruling is :source(voter)
+    and step.span.votes.get(voter) is some(chosen)
+    and sides_with(step.span.votes, chosen, ally, opponent)
 }
 
 pub proof fn every_byte_is_in_exactly_one_step(recipe: Recipe, byte: Int) {

@@ -1,11 +1,14 @@
 // Each row is the votes on one byte: a digit for a version, or ! for a read error.
-fn rulings(rows: [Str]) -> List<Ruling> {
+fn rulings(
+  rows: [Str],
+  diagnosis: Diagnosis = Diagnosis { signs: [none, none, none] },
+) -> List<Ruling> {
   var ledger = Ledger.new()
   for at, row in rows {
     ledger.record(at + 1, row.bytes.map(byte => vote_from(byte)))
   }
 
-  Recipe.new(ledger, rows[0].size).steps.map(step => step.ruling)
+  Recipe.new(ledger, diagnosis).steps.map(step => step.ruling)
 }
 
 fn vote_from(byte: u8) -> Vote {
@@ -27,4 +30,14 @@ test "an unsettled range says why" {
     :unsettled(:too_few_copies),
     :unsettled(:no_majority),
   ]
+}
+
+test "a reprocessed copy votes, but is never a source" {
+  diagnosis = Diagnosis { signs: [:header_edited, none, none] }
+  expect rulings(["011", "00!", "010"], diagnosis) == [:source(1), :source(1), :source(2)]
+}
+
+test "reprocessed copies don't settle a range by themselves" {
+  diagnosis = Diagnosis { signs: [none, none, :header_edited, :header_edited] }
+  expect rulings(["0000", "!!22"], diagnosis) == [:source(0), :unsettled(:may_be_reprocessed)]
 }

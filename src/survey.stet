@@ -2,8 +2,7 @@
 import file_details
 import io
 import system { FsError }
-import ./compare { Sizes }
-import ./ledger { Ledger }
+import ./compare { Comparison, Sizes }
 import ./recipe { Recipe }
 import ./replicas { Replica, stop_unless_disk_fault }
 import ./voters { Voter, Voters }
@@ -38,7 +37,9 @@ pub fn survey_file(replicas: [Replica], path: Str, sizes: Sizes) -> Survey {
     if voters.admit(voter) is some(first) { holdings[replica] = :link(first) }
   }
 
-  recipe = Recipe.new(take_votes(voters, sizes), voters.all.size)
+  comparison = take_votes(voters, sizes)
+  diagnosis = comparison.evidence.diagnose(voters.all.map(voter => voter.metadata.modified))
+  recipe = Recipe.new(comparison.ledger, diagnosis)
   Survey { path, holdings, voters: voters.all.map(voter => voter.replica), recipe }
 }
 
@@ -74,7 +75,7 @@ fn has_links(found: [Voter]) -> Bool {
   found.any(a => found.count(b => a.metadata.is_same_file(b.metadata)) > 1)
 }
 
-fn take_votes(voters: Voters, sizes: Sizes) -> Ledger {
+fn take_votes(voters: Voters, sizes: Sizes) -> Comparison {
   compare.compare(voters.all.map(voter => voter.metadata.size), sizes, (voter, at, buffer) => {
     voters.all[voter].file is some(file) and fill(file, at, edit buffer)
   })
