@@ -23,6 +23,7 @@ test "the recipe names a source for each range, or says that it's unsettled" wit
       == `{"type":"survey","block_size":4,"replicas":[`
         + `{"name":"a","path":"/here/a"},{"name":"b","path":"/here/b"},{"name":"c","path":"/here/c"}]}`
     expect lines[1].starts_with(`{"type":"file","path":"f","size":12,"settled":false,`)
+    expect lines[1].contains(`"copies":[{"replica":"a","findings":["damaged","unconfirmed"]},`)
     expect lines[1].ends_with(
       `"ranges":[`
         + `{"offset":0,"length":4,"source":"b","versions":[["a","b","c"]]},`

@@ -2,9 +2,11 @@
 import codec
 import json { Json }
 import system
+import ./diagnosis { Sign }
+import ./findings { Finding, health_of }
 import ./recipe { Doubt, Step }
 import ./replicas { Replica }
-import ./survey { Holding, Survey }
+import ./survey { Survey }
 import ./votes { Vote }
 import ./walk { Gap }
 
@@ -25,7 +27,7 @@ data File {
   ranges: List<Range>,
 }
 
-data CopyEntry { replica: Text, state: Text, link_to: Text? = none, error: Text? = none }
+data CopyEntry { replica: Text, findings: List<Finding>, sign: Sign?, link_to: Text?, error: Text? }
 
 // `versions` groups the replicas that hold the same bytes.
 data Range {
@@ -65,7 +67,7 @@ pub fn file_line(replicas: [Replica], survey: Survey) -> Text {
     path_hex: hex_if_needed(survey.path),
     size: survey.recipe.size,
     settled: survey.is_settled(),
-    copies: List.filled_by(replicas.size, at => copy_entry(replicas, at, survey.holdings[at])),
+    copies: List.filled_by(replicas.size, replica => copy_entry(replicas, survey, replica)),
     ranges: survey.recipe.steps.map(step => range_of(step, voter_names)),
   }))
 }
@@ -86,14 +88,14 @@ pub fn gap_line(replicas: [Replica], path: Str, gap: Gap) -> Text {
   encode(:gap(entry))
 }
 
-fn copy_entry(replicas: [Replica], at: Size, holding: Holding) -> CopyEntry {
-  replica = replicas[at].name
-  match holding {
-    :compared => CopyEntry { replica, state: "compared" }
-    :link(to) => CopyEntry { replica, state: "link", link_to: replicas[to].name }
-    :missing => CopyEntry { replica, state: "missing" }
-    :not_a_file => CopyEntry { replica, state: "not_a_file" }
-    :unopened(reason) => CopyEntry { replica, state: "unopened", error: reason.name }
+fn copy_entry(replicas: [Replica], survey: Survey, replica: Size) -> CopyEntry {
+  holding = survey.holdings[replica]
+  CopyEntry {
+    replica: replicas[replica].name,
+    findings: health_of(survey, replica).findings,
+    sign: survey.sign_of(replica),
+    link_to: if holding is :link(to) { copy replicas[to].name } else { none },
+    error: if holding is :unopened(reason) { copy reason.name } else { none },
   }
 }
 

@@ -3,6 +3,7 @@ import file_details
 import io
 import system { FsError }
 import ./compare { Comparison, Sizes }
+import ./diagnosis { Sign }
 import ./recipe { Recipe }
 import ./replicas { Replica, stop_unless_disk_fault }
 import ./voters { Voter, Voters }
@@ -18,6 +19,11 @@ pub data Survey { path: Text, holdings: List<Holding>, voters: List<Size>, recip
 pub fn Survey.is_settled(self) -> Bool {
   @recipe.steps.all(step => step.ruling is :source(_))
     and @holdings.count(holding => holding is :compared) >= 2
+}
+
+// Returns why the replica's copy seems reprocessed, if it does.
+pub fn Survey.sign_of(self, replica: Size) -> Sign? {
+  @recipe.diagnosis.signs[try @voters.find(replica)]
 }
 
 pub fn survey_file(replicas: [Replica], path: Str, sizes: Sizes) -> Survey {

@@ -1,0 +1,44 @@
+import system { FakeDisk }
+import ./compare { Sizes }
+import ./replicas { Replica }
+import ./survey { survey_file }
+
+with Fs, Disk, FileInfo, FileControl = FakeDisk.new()
+
+fn healths(a: Str, b: Str, c: Str) -> List<Health> {
+  Fs.write_file("a/f", a)
+  Fs.write_file("b/f", b)
+  Fs.write_file("c/f", c)
+  replicas = [Replica.at("a"), Replica.at("b"), Replica.at("c")]
+  surveyed = survey_file(replicas, "f", Sizes { block_size: 2 })
+  List.filled_by(3, replica => health_of(surveyed, replica))
+}
+
+const intact = Health {}
+
+test "only the copy that's outvoted is damaged" {
+  expect healths("aabbcc", "aXbbcX", "aabbcc")
+    == [intact, Health { findings: [:damaged], outvoted_bytes: 4 }, intact]
+}
+
+test "with no majority, nobody is blamed" {
+  disputed = Health { findings: [:disputed], disputed_bytes: 2 }
+  expect healths("aaXb", "aabX", "aabb") == [disputed, disputed, disputed]
+}
+
+test "a missing tail isn't damage" {
+  expect healths("aab", "aabb", "aabb") == [Health { findings: [:short] }, intact, intact]
+}
+
+test "a longer copy that was reprocessed doesn't make the originals short" {
+  expect healths("aabbcc", "aabbcc", "AABBCCDD")
+    == [intact, intact, Health { findings: [:reprocessed], outvoted_bytes: 6 }]
+}
+
+test "a read error isn't damage" {
+  // The first copy's window fails, and so does its first block when that's tried by itself.
+  Disk.read_at_yielding.answer_next(:failed(:other))
+  Disk.read_at_yielding.answer_next(:failed(:other))
+  expect healths("aabb", "aabb", "aabb")
+    == [Health { findings: [:unreadable], unreadable_bytes: 2 }, intact, intact]
+}
