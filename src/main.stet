@@ -6,7 +6,9 @@ import system
 import ./compare { BlockSize, Sizes }
 import ./recipe_file
 import ./replicas { Replica }
+import ./report { Report }
 import ./survey { survey_file }
+import ./tally { Tally, Verdict }
 import ./walk { walk }
 
 // Compares the replicas of an archive block by block, and writes a recipe for rebuilding each file.
@@ -56,35 +58,38 @@ fn check_recipe_path(replicas: [Replica], recipe: Path) {
   }
 }
 
-// Returns true if every file is settled.
-fn run(options: Options) -> Bool {
+fn run(options: Options) -> Verdict {
   replicas = find_replicas(options.replicas)
   recipe = options.recipe.path()
   check_recipe_path(replicas, recipe)
 
   sizes = Sizes { block_size: options.block_size }
-  var is_settled = true
-  io.save_or_print(recipe, add => {
+  var tally = Tally.new(replicas.size), report = Report.new()
+  io.save_with(recipe, add => {
     add(recipe_file.header_line(replicas, sizes.block_size))
     walk(replicas, (path, found) => match found {
       :file => {
         survey = survey_file(replicas, path, sizes)
-        if not survey.is_settled() { is_settled = false }
+        tally.add_file(survey)
+        report.add_file(replicas, survey)
         add(recipe_file.file_line(replicas, survey))
       }
       :gap(gap) => {
-        if gap is :unlisted(_, _) { is_settled = false }
+        tally.add_gap(gap)
+        report.add_gap(replicas, path, gap)
         add(recipe_file.gap_line(replicas, path, gap))
       }
     })
   })
 
-  is_settled
+  // Nothing is printed until the recipe is safe, so a closed pipe can't cost hours of reading.
+  io.write_stdout(report.text(replicas, tally))
+  tally.verdict()
 }
 
 fn main() -> u8 {
   options = cli.read<Options>("three-copies") catch e { return cli.report(e) }
-  is_settled = run(options) catch e {
+  verdict = run(options) catch e {
     message = match e {
       Refusal(refusal) => copy refusal.message
       io.Error(failure) => failure.unquoted()
@@ -93,5 +98,5 @@ fn main() -> u8 {
     return io.report(2, "three-copies: {system.unquoted_line(message)}")
   }
 
-  if is_settled { 0 } else { 3 }
+  verdict.exit_code
 }

@@ -1,4 +1,5 @@
 // These tests run the real main on a simulated machine.
+import system { FakeDisk }
 import server/scenarios {
   CommandResult, check_all_or_nothing, main_host, read_file, run_command, write_file,
 }
@@ -32,6 +33,67 @@ test "the recipe names a source for each range, or says that it's unsettled" wit
         + `{"offset":10,"length":1,"source":"b","versions":[["a","b"]]},`
         + `{"offset":11,"length":1,"unsettled":"too_few_copies","versions":[],"unchecked":["a"]}]}`
     )
+  })
+}
+
+test "the report lists what needs a decision, and tallies each disk" with scenarios {
+  with_copies("aaaaXbbb", "aaaabbbb", "aaaabb", () => {
+    write_file("a/flat", "aaaabbbbcccc")
+    write_file("b/flat", "aaaabbbbcccc")
+    write_file("c/flat", "AAAABBBBCCCC")
+    write_file("b/new\nline", "lone")
+    expect run_command(survey_all) == CommandResult {
+      exit_code: 3,
+      stdout: """
+        reprocessed  flat: the copy in c has other contents throughout
+        unsettled    new\\x0aline: 4 of 4 bytes (too few copies)
+
+                           a  b   c
+        intact files       1  2   0
+        damaged files      1  0   0
+        reprocessed files  0  0   1
+        disputed files     0  0   0
+        unreadable files   0  0   0
+        short files        0  0   1
+        missing files      1  0   1
+        link files         0  0   0
+        unconfirmed files  0  1   0
+        unlisted folders   0  0   0
+        outvoted bytes     2  0  12
+        disputed bytes     0  0   0
+        unreadable bytes   0  0   0
+
+        warning: b is on the same file system as a
+        warning: c is on the same file system as a
+
+        3 files: 2 settled, 1 unsettled
+
+        """,
+    }
+  })
+}
+
+test "the exit code says whether all is well, can be rebuilt or is unsettled" with scenarios {
+  with_copies("good", "good", "good", () => {
+    expect run_command(survey_all).exit_code == 0
+    write_file("a/f", "gxod")
+    expect run_command(survey_all).exit_code == 1
+    write_file("b/f", "goxd")
+    expect run_command(survey_all).exit_code == 3
+  })
+}
+
+test "a folder that can't be listed is in the recipe and the report" with scenarios {
+  with_copies("good", "good", "good", () => {
+    write_file("b/night/hidden", "x")
+    main_host().edit_disk(disk => with Fs, Disk, FileInfo, FileControl = edit disk {
+      file_details.chmod("b/night", 0)
+    })
+
+    result = run_command(survey_all)
+    expect result.exit_code == 3 and result.stdout.starts_with("unlisted     b/night: ")
+    expect recipe_lines()[2]
+      == `{"type":"gap","path":"night","reason":"unlisted","replica":"b","error":"denied"}`
   })
 }
 

@@ -2,14 +2,14 @@
 import io
 
 // `name` is the folder as the operator typed it.
-pub data Replica { name: Text, root: Path, real_path: Text }
+pub data Replica { name: Text, root: Path, real_path: Text, device: Int }
 
 // Fails if `root` isn't a folder, since a mistyped name would look like a disk that lost
 // everything.
 pub fn Replica.at(root: Path) -> Replica {
   stat = io.stat(root) else fail io.error(root, :missing)
   if stat.kind is not :folder { fail io.error(root, :not_folder) }
-  Replica { name: root.display(), root, real_path: io.real_path(root) }
+  Replica { name: root.display(), root, real_path: io.real_path(root), device: stat.device }
 }
 
 // `path` is relative to the replica, and "" is its top. Links are followed wherever they lead,

@@ -1,0 +1,60 @@
+// Adds up a whole survey, by disk.
+import ./findings { Finding, Health, health_of }
+import ./survey { Survey }
+import ./walk { Gap }
+
+// `files` counts the files that have each finding. One file may have several.
+pub data DiskTally {
+  intact_files: Int = 0,
+  files: Map<Finding, Int> = Map(),
+  outvoted_bytes: Int = 0,
+  disputed_bytes: Int = 0,
+  unreadable_bytes: Int = 0,
+  unlisted_folders: Int = 0,
+}
+
+pub fn DiskTally.files_with(self, finding: Finding) -> Int { @files.get(finding) else 0 }
+
+fn DiskTally.add(edit self, health: Health) {
+  if health.findings.is_empty() { @intact_files += 1 }
+  for finding in health.findings { @files.increment(finding) }
+  @outvoted_bytes += health.outvoted_bytes
+  @disputed_bytes += health.disputed_bytes
+  @unreadable_bytes += health.unreadable_bytes
+}
+
+pub table Verdict | exit_code: u8 {
+  all_agree       | 0
+  recoverable     | 1
+  unsettled       | 3
+}
+
+pub type Tally {
+  pub readonly disks: List<DiskTally>,
+  pub readonly settled_files: Int = 0,
+  pub readonly unsettled_files: Int = 0,
+  pub readonly skipped_names: Int = 0,
+}
+
+pub fn Tally.new(replica_count: Size) -> Tally {
+  Tally { disks: List.filled(replica_count, DiskTally {}) }
+}
+
+pub fn Tally.add_file(edit self, survey: Survey) {
+  if survey.is_settled() { @settled_files += 1 } else { @unsettled_files += 1 }
+  for replica in 0..@disks.size { @disks[replica].add(health_of(survey, replica)) }
+}
+
+pub fn Tally.add_gap(edit self, gap: Gap) {
+  match gap {
+    :unlisted(replica, _) => @disks[replica].unlisted_folders += 1
+    :folder_link | :special_file => @skipped_names += 1
+  }
+}
+
+// A folder that couldn't be listed may hide a file that no other replica has.
+pub fn Tally.verdict(self) -> Verdict {
+  if @unsettled_files > 0 or @disks.any(disk => disk.unlisted_folders > 0) { return :unsettled }
+  if @skipped_names > 0 or @disks.any(disk => not disk.files.is_empty()) { return :recoverable }
+  :all_agree
+}
