@@ -25,7 +25,7 @@ pub fn health_of(survey: Survey, replica: Size) -> Health {
   match survey.holdings[replica] {
     :missing | :not_a_file => Health { findings: [:missing] }
     :link(_) => Health { findings: [:link] }
-    :unopened(_) => Health { findings: [:unreadable] }
+    :unusable(_) => Health { findings: [:unreadable] }
     :compared => {
       voter = survey.voters.find(replica) else panic("a copy that was compared has voted")
       if survey.recipe.size == 0 and not survey.is_settled() {

@@ -130,13 +130,13 @@ test "after a kill or a power cut, the recipe is the old one or the whole new on
 
 test "whichever call fails, the damaged copy is never a source, and no copy changes"
     with scenarios {
-  failing_call = each(0..80)
+  failing_call = each(0..90)
   with_copies("evil", "good", "good", () => {
     write_file("out", old_recipe)
     main_host().edit_disk(disk => { disk.failing_calls = [failing_call] })
     exit_code = run_command(survey_all).exit_code
     main_host().edit_disk(disk => {
-      if failing_call == 79 { expect not disk.failing_calls.is_empty() }  // Every call was tried.
+      if failing_call == 89 { expect not disk.failing_calls.is_empty() }  // Every call was tried.
       disk.failing_calls = []
     })
 

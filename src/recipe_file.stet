@@ -95,7 +95,7 @@ fn copy_entry(replicas: [Replica], survey: Survey, replica: Size) -> CopyEntry {
     findings: health_of(survey, replica).findings,
     sign: survey.sign_of(replica),
     link_to: if holding is :link(to) { copy replicas[to].name } else { none },
-    error: if holding is :unopened(reason) { copy reason.name } else { none },
+    error: if holding is :unusable(reason) { copy reason.name } else { none },
   }
 }
 

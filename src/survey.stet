@@ -9,7 +9,7 @@ import ./replicas { Replica, stop_unless_disk_fault }
 import ./voters { Voter, Voters }
 
 // What one replica has under the file's name.
-pub type Holding = compared | link(to_replica: Size) | missing | not_a_file | unopened(FsError)
+pub type Holding = compared | link(to_replica: Size) | missing | not_a_file | unusable(FsError)
 
 // `holdings` has an item for each replica, and `voters` gives the replica behind each vote.
 pub data Survey { path: Text, holdings: List<Holding>, voters: List<Size>, recipe: Recipe }
@@ -43,7 +43,9 @@ pub fn survey_file(replicas: [Replica], path: Str, sizes: Sizes) -> Survey {
     if voters.admit(voter) is some(first) { holdings[replica] = :link(first) }
   }
 
-  comparison = take_votes(voters, sizes)
+  var comparison = take_votes(voters, sizes)
+  while withdraw_changed(edit voters, edit holdings) { comparison = take_votes(voters, sizes) }
+
   diagnosis = comparison.evidence.diagnose(voters.all.map(voter => voter.metadata.modified))
   recipe = Recipe.new(comparison.ledger, diagnosis)
   Survey { path, holdings, voters: voters.all.map(voter => voter.replica), recipe }
@@ -55,26 +57,50 @@ fn open_copy(replica: Size, path: Path, edit found: List<Voter>) -> Holding {
     stop_unless_disk_fault(e)
     if e.reason is :missing | :not_folder { return :missing }
     if e.reason is :is_folder | :not_file { return :not_a_file }
-    return add_unopened(replica, path, e.reason, edit found)
+    return add_unusable(replica, path, e.reason, edit found)
   }
 
   // Asking the open file means that the identity is that of the bytes that will be read.
   metadata = file_details.metadata_of(file) catch e {
-    return add_unopened(replica, path, e.reason, edit found)
+    return add_unusable(replica, path, e.reason, edit found)
   }
 
   found.push(Voter { replica, metadata, file })
   :compared
 }
 
-fn add_unopened(replica: Size, path: Path, reason: FsError, edit found: List<Voter>) -> Holding {
+fn add_unusable(replica: Size, path: Path, reason: FsError, edit found: List<Voter>) -> Holding {
   // If this fails too, the first failure is the one to report.
   known = file_details.metadata(path, follow: true) catch _ { none }
   if known is some(metadata) and metadata.kind is :file {
     found.push(Voter { replica, metadata, file: none })
   }
 
-  :unopened(reason)
+  :unusable(reason)
+}
+
+// What was read from a copy that has changed may no longer be there, so it can't vote or be a
+// source. Returns true if the vote has to be taken again, which is at most once for each copy.
+fn withdraw_changed(edit voters: Voters, edit holdings: [Holding]) -> Bool {
+  var has_withdrawn = false
+  for voter in 0..voters.all.size {
+    reason = reason_to_withdraw(voters.all[voter]) else continue
+    holdings[voters.all[voter].replica] = :unusable(reason)
+    voters.withdraw(voter)
+    has_withdrawn = true
+  }
+
+  has_withdrawn
+}
+
+fn reason_to_withdraw(voter: Voter) -> FsError? {
+  now = file_details.metadata_of(try voter.file) catch e { return e.reason }
+  before = voter.metadata
+
+  // A writer can put `modified` back, but not `changed`.
+  is_same =
+    now.size == before.size and now.modified == before.modified and now.changed == before.changed
+  if is_same { none } else { :changed }
 }
 
 fn has_links(found: [Voter]) -> Bool {

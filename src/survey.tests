@@ -1,4 +1,5 @@
 import system { FakeDisk }
+import tasks
 
 with Fs, Disk, FileInfo, FileControl = FakeDisk.new()
 
@@ -51,7 +52,7 @@ test "a longer copy that can't be opened shows that two others may be truncated"
   put("c/f", "good")
   file_details.chmod("c/f", 0)
   survey = survey_f()
-  expect survey.holdings == [:compared, :compared, :unopened(:denied)]
+  expect survey.holdings == [:compared, :compared, :unusable(:denied)]
   expect survey.recipe.steps.map(step => step.ruling) == [:source(0), :unsettled(:too_few_copies)]
 }
 
@@ -62,6 +63,20 @@ test "it takes two copies to settle an empty file" {
   expect not survey_f().is_settled()
   put("c/f", "")
   expect survey_f().is_settled()
+}
+
+test "a copy that's written during the survey loses its votes" {
+  for replica in ["a", "b", "c"] { put("{replica}/f", "good") }
+  (survey, _) = tasks.all(
+    () => survey_f(),
+    () => {
+      while Disk.read_at_yielding.calls.is_empty() { _ = tasks.yield_now() }
+      io.open_to_write("a/f", durable: false).write_at(0, "evil!")
+    },
+  )
+
+  expect survey.holdings == [:unusable(:changed), :compared, :compared]
+  expect survey.recipe.steps[0].ruling == :source(1)
 }
 
 test "running out of descriptors stops the survey, and isn't blamed on a disk" {

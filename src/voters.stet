@@ -2,7 +2,7 @@
 import io
 import unix { Metadata }
 
-// `replica` is a position on the command line. A copy that couldn't be opened has no `file`, but
+// `replica` is a position on the command line. A copy that can't be used has no `file`, but
 // its length still counts, or two truncated copies could pass for the whole.
 pub data Voter { replica: Size, metadata: Metadata, file: io.File? }
 
@@ -28,4 +28,11 @@ pub fn Voters.admit(edit self, take voter: Voter) -> Size? {
 
   @all.push(voter)
   none
+}
+
+// Makes all of a copy's votes absent.
+pub fn Voters.withdraw(edit self, voter: Size) {
+  require voter < @all.size
+
+  @all[voter].file = none
 }
