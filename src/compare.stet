@@ -1,4 +1,5 @@
 // Reads the copies of one file side by side, and takes a vote on each block.
+import sha256 { Sha256 }
 import tasks
 import ./diagnosis { Evidence }
 import ./ledger { Ledger }
@@ -10,7 +11,8 @@ pub type BlockSize = Int where 1 <= it <= 1 << 30, "has to be from 1 to 10737418
 // `window_size` is roughly how much of each copy is read at a time.
 pub data Sizes { block_size: BlockSize, window_size: BlockSize = 1 << 20 }
 
-pub data Comparison { ledger: Ledger, evidence: Evidence }
+// `checksums` has the hash of the majority's bytes in each span that has one, by the span's start.
+pub data Comparison { ledger: Ledger, evidence: Evidence, checksums: Map<Int, Sha256> }
 
 // Some consecutive blocks of one copy. `bad_blocks` has the positions of those that didn't read.
 type Window { bytes: List<u8> = [], bad_blocks: Set<Int> = Set() }
@@ -29,6 +31,7 @@ pub fn compare<E: Copy>(
   window_size = Int(sizes.window_size).round_up(block_size)
   shared_length = second_longest(lengths)
   var ledger = Ledger.new(), evidence = Evidence.new(lengths.size)
+  var checksums = Map<Int, Sha256>()
   var windows = List.filled(lengths.size, Window {})
   while ledger.size < shared_length {
     start = ledger.size
@@ -47,6 +50,10 @@ pub fn compare<E: Copy>(
       cast = votes.cast(readings)
       evidence.add(at / block_size, readings, cast)
       ledger.record(stop, cast)
+      if votes.majority(cast) is some(:version(first)) and readings[first] is :bytes(agreed) {
+        span = ledger.spans.last() else panic("one was just recorded")
+        checksums.get_or_insert(span.start, Sha256.new()).add(agreed)
+      }
     }
   }
 
@@ -58,7 +65,7 @@ pub fn compare<E: Copy>(
     ledger.record(longest, tail)
   }
 
-  Comparison { ledger, evidence }
+  Comparison { ledger, evidence, checksums }
 }
 
 fn second_longest(lengths: [Int]) -> Int {

@@ -1,4 +1,6 @@
 // These tests run the real main on a simulated machine.
+import codec
+import sha256
 import system { FakeDisk }
 import server/scenarios {
   CommandResult, check_all_or_nothing, main_host, read_file, run_command, write_file,
@@ -16,6 +18,8 @@ fn recipe_lines() -> List<Text> {
   (read_file("out") else panic("there's no recipe")).lines().map(line => copy line)
 }
 
+fn checksum(text: Str) -> Text { "\"sha256\":\"{codec.hex(sha256.sha256(text))}\"," }
+
 test "the recipe names a source for each range, or says that it's unsettled" with scenarios {
   with_copies("aaaaXbbbcccc", "aaaabbbbccc", "aaaabbbbcc", () => {
     expect run_command(survey_all).exit_code == 3
@@ -27,10 +31,18 @@ test "the recipe names a source for each range, or says that it's unsettled" wit
     expect lines[1].contains(`"copies":[{"replica":"a","findings":["damaged","unconfirmed"]},`)
     expect lines[1].ends_with(
       `"ranges":[`
-        + `{"offset":0,"length":4,"source":"b","versions":[["a","b","c"]]},`
-        + `{"offset":4,"length":4,"source":"b","versions":[["a"],["b","c"]]},`
-        + `{"offset":8,"length":2,"source":"b","versions":[["a","b","c"]]},`
-        + `{"offset":10,"length":1,"source":"b","versions":[["a","b"]]},`
+        + `{"offset":0,"length":4,"source":"b",`
+        + checksum("aaaa")
+        + `"versions":[["a","b","c"]]},`
+        + `{"offset":4,"length":4,"source":"b",`
+        + checksum("bbbb")
+        + `"versions":[["a"],["b","c"]]},`
+        + `{"offset":8,"length":2,"source":"b",`
+        + checksum("cc")
+        + `"versions":[["a","b","c"]]},`
+        + `{"offset":10,"length":1,"source":"b",`
+        + checksum("c")
+        + `"versions":[["a","b"]]},`
         + `{"offset":11,"length":1,"unsettled":"too_few_copies","versions":[],"unchecked":["a"]}]}`
     )
   })

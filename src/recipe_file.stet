@@ -34,6 +34,7 @@ data Range {
   offset: Int,
   length: Int,
   source: Text?,
+  sha256: Text?,
   unsettled: Doubt?,
   versions: List<List<Text>>,
   unreadable: List<Text> = [],
@@ -68,7 +69,7 @@ pub fn file_line(replicas: [Replica], survey: Survey) -> Text {
     size: survey.recipe.size,
     settled: survey.is_settled(),
     copies: List.filled_by(replicas.size, replica => copy_entry(replicas, survey, replica)),
-    ranges: survey.recipe.steps.map(step => range_of(step, voter_names)),
+    ranges: survey.recipe.steps.map(step => range_of(step, survey.checksum_of(step), voter_names)),
   }))
 }
 
@@ -99,7 +100,7 @@ fn copy_entry(replicas: [Replica], survey: Survey, replica: Size) -> CopyEntry {
   }
 }
 
-fn range_of(step: Step, voter_names: [Text]) -> Range {
+fn range_of(step: Step, checksum: [u8; 32]?, voter_names: [Text]) -> Range {
   claim result.offset == step.span.start and result.offset + result.length == step.span.end
   claim match step.ruling {
     :source(voter) => result.source == voter_names[voter] and result.unsettled is none
@@ -112,6 +113,7 @@ fn range_of(step: Step, voter_names: [Text]) -> Range {
     offset: step.span.start,
     length: step.span.size(),
     source: if step.ruling is :source(voter) { copy voter_names[voter] } else { none },
+    sha256: checksum.map(digest => codec.hex(digest)),
     unsettled: if step.ruling is :unsettled(doubt) { doubt } else { none },
     versions: versions.filter(names => not names.is_empty()),
     unreadable: who_voted(:absent(:unreadable), cast, voter_names),

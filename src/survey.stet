@@ -1,10 +1,11 @@
 // Surveys one file: finds its copy in each replica, compares them and works out its recipe.
 import file_details
 import io
+import sha256 { Sha256 }
 import system { FsError }
 import ./compare { Comparison, Sizes }
 import ./diagnosis { Sign }
-import ./recipe { Recipe }
+import ./recipe { Recipe, Step }
 import ./replicas { Replica, stop_unless_disk_fault }
 import ./voters { Voter, Voters }
 
@@ -12,7 +13,13 @@ import ./voters { Voter, Voters }
 pub type Holding = compared | link(to_replica: Size) | missing | not_a_file | unusable(FsError)
 
 // `holdings` has an item for each replica, and `voters` gives the replica behind each vote.
-pub data Survey { path: Text, holdings: List<Holding>, voters: List<Size>, recipe: Recipe }
+pub data Survey {
+  path: Text,
+  holdings: List<Holding>,
+  voters: List<Size>,
+  recipe: Recipe,
+  checksums: Map<Int, Sha256>,
+}
 
 // A file with no bytes has no range to vote on, but it still takes two copies to say that it's
 // empty.
@@ -24,6 +31,12 @@ pub fn Survey.is_settled(self) -> Bool {
 // Returns why the replica's copy seems reprocessed, if it does.
 pub fn Survey.sign_of(self, replica: Size) -> Sign? {
   @recipe.diagnosis.signs[try @voters.find(replica)]
+}
+
+// An aging disk may not give the same bytes twice, so a rebuild should check them against this.
+pub fn Survey.checksum_of(self, step: Step) -> [u8; 32]? {
+  if step.ruling is :unsettled(_) { return none }
+  (@checksums.get(step.span.start) else panic("a step with a source has a majority")).digest()
 }
 
 pub fn survey_file(replicas: [Replica], path: Str, sizes: Sizes) -> Survey {
@@ -48,7 +61,13 @@ pub fn survey_file(replicas: [Replica], path: Str, sizes: Sizes) -> Survey {
 
   diagnosis = comparison.evidence.diagnose(voters.all.map(voter => voter.metadata.modified))
   recipe = Recipe.new(comparison.ledger, diagnosis)
-  Survey { path, holdings, voters: voters.all.map(voter => voter.replica), recipe }
+  Survey {
+    path,
+    holdings,
+    voters: voters.all.map(voter => voter.replica),
+    recipe,
+    checksums: comparison.checksums,
+  }
 }
 
 // Adds the replica's copy to `found`, if there's a regular file at `path`.
