@@ -40,11 +40,28 @@ fn find_replicas(folders: [cli.File]) -> List<Replica> {
   replicas
 }
 
-fn check_recipe_path(replicas: [Replica], recipe: Path) {
-  // `is_within` alone would miss a link to a name that doesn't exist yet.
-  target = file_details.resolve_link(recipe)
+// The folders that a path goes through on the way to its file, from its last .. on.
+fn folders_above(file: cli.File) -> List<Path> {
+  var folder: system.Setting = if file.text().starts_with("/") { "/" } else { "." }
+  var folders: List<Path> = ["{folder}"]
+  for name in file.setting().parent_folder().split_settings("/") {
+    if name.is_empty() { continue }
+    if name == ".." { folders.clear() }
+    folder = folder.join_path(name)
+    folders.push("{folder}")
+  }
+
+  folders
+}
+
+fn check_recipe_path(replicas: [Replica], file: cli.File) {
+  recipe = file.path()
+
+  // `is_within` on the path alone would miss a link to a name that doesn't exist yet, and a
+  // replica's folder that's a link to another disk.
+  places = [file_details.resolve_link(recipe)] + folders_above(file)
   for replica in replicas {
-    if io.is_within(target, replica.root) {
+    if places.any(place => io.is_within(place, replica.root)) {
       fail Refusal { message: "the recipe can't be written inside the replica {replica.name}" }
     }
   }
@@ -60,12 +77,11 @@ fn check_recipe_path(replicas: [Replica], recipe: Path) {
 
 fn run(options: Options) -> Verdict {
   replicas = find_replicas(options.replicas)
-  recipe = options.recipe.path()
-  check_recipe_path(replicas, recipe)
+  check_recipe_path(replicas, options.recipe)
 
   sizes = Sizes { block_size: options.block_size }
   var tally = Tally.new(replicas.size), report = Report.new()
-  io.save_with(recipe, add => {
+  io.save_with(options.recipe.path(), add => {
     add(recipe_file.header_line(replicas, sizes.block_size))
     walk(replicas, (path, found) => match found {
       :file => {

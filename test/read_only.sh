@@ -22,5 +22,14 @@ mv c/f moved
 ln -s ../moved c/f
 expect_refusal moved
 
+mkdir other_disk b/night c/night
+ln -s ../other_disk a/night
+expect_refusal a/night/new
+expect_refusal a/night/./new
+expect_refusal "$PWD/a/night//new"
+
+# A path that only passes through a replica is fine.
+"$PROGRAM" a b c --recipe a/../recipe > report
+
 diff -r a b
 diff -r a c
