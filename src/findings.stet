@@ -25,7 +25,10 @@ pub fn health_of(survey: Survey, replica: Size) -> Health {
   match survey.holdings[replica] {
     :missing | :not_a_file => Health { findings: [:missing] }
     :link(_) => Health { findings: [:link] }
-    :unusable(_) => Health { findings: [:unreadable] }
+    :unusable(_) => Health {
+      findings: [:unreadable],
+      unreadable_bytes: known_length(survey, replica),
+    }
     :compared => {
       voter = survey.voters.find(replica) else panic("a copy that was compared has voted")
       if survey.recipe.size == 0 and not survey.is_settled() {
@@ -35,6 +38,13 @@ pub fn health_of(survey: Survey, replica: Size) -> Health {
       health_of_voter(survey.recipe, voter)
     }
   }
+}
+
+// A copy that couldn't even be looked up isn't known to have any bytes.
+fn known_length(survey: Survey, replica: Size) -> Int {
+  voter = survey.voters.find(replica) else return 0
+  beyond = survey.recipe.steps.first_where(step => step.span.votes[voter] == :absent(:past_end))
+  beyond?.span.start else survey.recipe.size
 }
 
 fn health_of_voter(recipe: Recipe, voter: Size) -> Health {

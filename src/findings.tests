@@ -1,3 +1,4 @@
+import file_details
 import system { FakeDisk }
 import ./compare { Sizes }
 import ./replicas { Replica }
@@ -9,6 +10,10 @@ fn healths(a: Str, b: Str, c: Str) -> List<Health> {
   Fs.write_file("a/f", a)
   Fs.write_file("b/f", b)
   Fs.write_file("c/f", c)
+  healths_on_disk()
+}
+
+fn healths_on_disk() -> List<Health> {
   replicas = [Replica.at("a"), Replica.at("b"), Replica.at("c")]
   surveyed = survey_file(replicas, "f", Sizes { block_size: 2 })
   List.filled_by(3, replica => health_of(surveyed, replica))
@@ -41,4 +46,11 @@ test "a read error isn't damage" {
   Disk.read_at_yielding.answer_next(:failed(:other))
   expect healths("aabb", "aabb", "aabb")
     == [Health { findings: [:unreadable], unreadable_bytes: 2 }, intact, intact]
+}
+
+test "all the bytes of a copy that can't be opened are unreadable" {
+  locked = each("", "aab", "aabb", "aabbcc")
+  _ = healths(locked, "aabb", "aabb")
+  file_details.chmod("a/f", 0)
+  expect healths_on_disk()[0] == Health { findings: [:unreadable], unreadable_bytes: locked.size }
 }
