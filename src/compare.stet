@@ -76,6 +76,8 @@ fn second_longest(lengths: [Int]) -> Int {
 fn next_boundary(at: Int, end: Int, block_size: BlockSize, lengths: [Int]) -> Int {
   require 0 <= at < end
   claim at < result <= end
+  claim result - at <= block_size - at % block_size
+  claim every length in lengths { length <= at or length >= result }
 
   var stop = at + min(block_size - at % block_size, end - at)
   for length in lengths {

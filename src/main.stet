@@ -76,6 +76,11 @@ fn check_recipe_path(replicas: [Replica], file: cli.File) {
 }
 
 fn run(options: Options) -> Verdict {
+  // The recipe is all that a survey writes.
+  claim never uses files except [files.read, io.save_with]
+  claim io.save_with.calls.size <= 1
+  claim before io.save_with(_, _, _) { check_recipe_path returned _ }
+
   replicas = find_replicas(options.replicas)
   check_recipe_path(replicas, options.recipe)
 

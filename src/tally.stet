@@ -35,12 +35,16 @@ pub type Tally {
   pub readonly unsettled_files: Int = 0,
   pub readonly skipped_names: Int = 0,
 }
+  claim @unsettled_files >= 0
+  claim every method { @unsettled_files >= old @unsettled_files }
 
 pub fn Tally.new(replica_count: Size) -> Tally {
   Tally { disks: List.filled(replica_count, DiskTally {}) }
 }
 
 pub fn Tally.add_file(edit self, survey: Survey) {
+  claim if survey.recipe.steps.any(step => step.ruling is :unsettled(_)) { @unsettled_files > 0 }
+
   if survey.is_settled() { @settled_files += 1 } else { @unsettled_files += 1 }
   for replica in 0..@disks.size { @disks[replica].add(health_of(survey, replica)) }
 }
@@ -54,6 +58,8 @@ pub fn Tally.add_gap(edit self, gap: Gap) {
 
 // A folder that couldn't be listed may hide a file that no other replica has.
 pub fn Tally.verdict(self) -> Verdict {
+  claim if @unsettled_files > 0 { result is :unsettled }
+
   if @unsettled_files > 0 or @disks.any(disk => disk.unlisted_folders > 0) { return :unsettled }
   if @skipped_names > 0 or @disks.any(disk => not disk.files.is_empty()) { return :recoverable }
   :all_agree
