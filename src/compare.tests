@@ -127,3 +127,16 @@ test "matches a model that decides each byte by itself" (
   nothing_reprocessed = Diagnosis { signs: List.filled(copies.size, none) }
   expect follow(Recipe.new(ledger, nothing_reprocessed), copies) == expected
 }
+
+table Block   | text: Str {
+  original    | "aa"
+  reprocessed | "AA"
+  speckled    | "aX"
+  unreadable  | "!!"
+}
+
+test "the order of the disks doesn't change what's rebuilt" (blocks: List<List<Block>>) {
+  copies = blocks.map(row => row.map(block => block.text).join(""))
+  rebuilt = rebuild(copies)
+  expect rebuild(copies.reversed()) == rebuilt and rebuild(copies.sorted()) == rebuilt
+}
