@@ -2,8 +2,10 @@
 
 ## Open questions
 - **Are two files on one disk independent?** The spec only rules out links, so they vote separately. Reflinks, and one export that's mounted twice, can't be told from real copies.
-- **Did two copies lose their tails, or did the third gain one?** A missing tail is an absent vote, so a file is as long as its longest copy, and a tail that only one copy has is unsettled.
+- **Did two copies lose their tails, or did the third gain one?** A missing tail is an absent vote, so a file is as long as its longest copy, and a tail that only one copy has is unsettled. That holds even if the longer copy seems reprocessed, since that's only a guess.
 - **Should two copies that are zeroed in the same place outvote a third?** They do, as the spec's rule says. The recipe shows who was outvoted.
+- **What if most copies were reprocessed alike?** They win, and the original is the one that's reported as reprocessed.
+- **Does every majority have to be trusted?** The spec says "only when", so one is withheld, as `may_be_reprocessed`, if all its copies seem reprocessed, or if it sets one edition against another and it isn't clear that the loser is the reprocessed one. Two copies whose junk together fills over two thirds of a file look like that too.
 
 ## Rules that must always hold
 1. I'm never told to trust a range unless at least two independent copies agree on it, and they're a majority of those that could be read.
@@ -13,3 +15,16 @@
 5. A rebuilt file is never a splice of the original and a copy that seems reprocessed.
 6. Whatever couldn't be read or settled is reported, and never passed over in silence.
 7. A survey never changes my replicas.
+
+## Other rules
+- A read error costs a copy only the blocks that fail when they're read one at a time. A read that takes over 30 seconds is an error.
+- A copy that ends inside a block votes on the part that it has.
+- A copy that can't be opened, or that changes while it's read, has no votes. Its length still counts, if it's known.
+- An empty file is settled only if two independent copies are empty.
+- The tally counts the whole of a block as outvoted, however few of its bytes are wrong.
+- A symbolic link to a file is followed, wherever it leads. A link to a folder is followed only where another replica has a real folder, and is otherwise reported as skipped, as are pipes, sockets and devices.
+- A name that's listed but leads to no file in any replica, such as a dangling link or a path that's too long for Linux, is an unsettled file.
+- A recipe is about files' bytes. It leaves out empty folders, owners, modes and times.
+- The recipe's path can't lead into a replica, and the only file that it replaces is an earlier recipe or an empty one.
+- The report warns of replicas that share a file system.
+- Reading goes through the kernel's cache, and may update access times unless the disks are mounted `ro` or `noatime`.
