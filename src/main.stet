@@ -4,6 +4,7 @@ import file_details
 import io
 import system
 import ./compare { BlockSize, Sizes }
+import ./reach { Place, find_way_to }
 import ./recipe_file
 import ./replicas { Replica }
 import ./report { Report }
@@ -66,11 +67,18 @@ fn check_recipe_path(replicas: [Replica], file: cli.File) {
     }
   }
 
-  // A replica may link to a copy anywhere, so no other kind of file is safe to replace.
+  // A folder that can't be listed may hide a link to any file, so no other kind is safe to replace.
   if io.stat(recipe) is some(stat) and stat.kind is :file and stat.size > 0 {
     start = io.open(recipe).read_exact(0, recipe_file.first_bytes.size)
     if start != recipe_file.first_bytes.bytes {
       fail Refusal { message: "{recipe.display()} isn't a recipe, so it won't be replaced" }
+    }
+  }
+
+  place = Place.at(recipe)
+  for replica in replicas {
+    if find_way_to(place, replica) is some(way) {
+      fail Refusal { message: "the recipe can't be written where {way} leads" }
     }
   }
 }

@@ -132,6 +132,27 @@ test "the recipe can't overwrite a copy" with scenarios {
   })
 }
 
+fn make_link(name: Str, target: Str) {
+  main_host().edit_disk(disk => with Fs, Disk, FileInfo, FileControl = edit disk {
+    file_details.make_symlink(system.any_path(target), system.any_path(name))
+  })
+}
+
+test "the recipe can't be written where a replica's link leads" with scenarios {
+  before: Str? = each(none, "", old_recipe)
+  target = each("../other/out", "../other")
+  replica = each("a", "c")
+  with_copies("x", "x", "x", () => {
+    write_file("other/f", "x")
+    if before is some(text) { write_file("other/out", text) }
+    make_link("{replica}/link", target)
+    expect run_command("a b c -o other/out")
+      == refusal("the recipe can't be written where {replica}/link leads")
+    expect read_file("other/out") == before
+    expect run_command("a b c -o out").stderr == "" and read_file("out") is not none
+  })
+}
+
 // A disk error in a replica rightly changes the recipe, so errors have the next test to themselves.
 test "after a kill or a power cut, the recipe is the old one or the whole new one" with scenarios {
   with_copies("x", "x", "x", () => {
@@ -142,13 +163,13 @@ test "after a kill or a power cut, the recipe is the old one or the whole new on
 
 test "whichever call fails, the damaged copy is never a source, and no copy changes"
     with scenarios {
-  failing_call = each(0..90)
+  failing_call = each(0..120)
   with_copies("evil", "good", "good", () => {
     write_file("out", old_recipe)
     main_host().edit_disk(disk => { disk.failing_calls = [failing_call] })
     exit_code = run_command(survey_all).exit_code
     main_host().edit_disk(disk => {
-      if failing_call == 89 { expect not disk.failing_calls.is_empty() }  // Every call was tried.
+      if failing_call == 119 { expect not disk.failing_calls.is_empty() }  // Every call was tried.
       disk.failing_calls = []
     })
 

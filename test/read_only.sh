@@ -27,6 +27,16 @@ ln -s ../other_disk a/night
 expect_refusal a/night/new
 expect_refusal a/night/./new
 expect_refusal "$PWD/a/night//new"
+expect_refusal other_disk/new
+
+: > empty
+for replica in a b c; do ln -s ../empty $replica/to_empty; done
+ln -s ../not_yet other_disk/to_nothing
+expect_refusal empty
+expect_refusal not_yet
+[ ! -s empty ]
+[ ! -e not_yet ]
+rm a/to_empty b/to_empty c/to_empty other_disk/to_nothing
 
 # A path that only passes through a replica is fine.
 "$PROGRAM" a b c --recipe a/../recipe > report

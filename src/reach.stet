@@ -1,0 +1,108 @@
+// Finds out whether a replica leads to a file that seems to be outside it, by any chain of links.
+//
+// Folders are known by device and inode, so one that's mounted in two places counts as one.
+import file_details
+import file_trees { WalkAction, WalkEntry }
+import io
+import system
+import ./replicas { Replica, stop_unless_disk_fault }
+
+const max_links = 40  // Linux gives up on a longer chain.
+
+data FolderId { device: Int, inode: Int }
+
+// A name in a folder, which needn't have a file yet. `folders` goes from / down to that folder.
+pub type Place { folders: List<FolderId>, name: Text }
+
+// Where a write to `path` would land, once all its links are followed.
+pub fn Place.at(path: Path) -> Place {
+  var current = path.display()
+  for _ in 0..=max_links {
+    (before, after) = current.cut_last('/')
+    folder = io.real_path(path_from(if after is none { "." } else { "{before}/" }))
+    is_link = io.stat_no_follow(path_from(current))?.kind == :link
+    if not is_link {
+      return Place { folders: folders_down_to(folder), name: after else before }
+    }
+
+    target = system.decode_file_name(file_details.link_target(path_from(current)))
+    current = if target.starts_with("/") { target } else { "{folder}/{target}" }
+  }
+
+  fail io.error(path, :invalid)
+}
+
+fn Place.is_same(self, other: Place) -> Bool {
+  @name == other.name and @folders.last() == other.folders.last()
+}
+
+fn folders_down_to(real_path: Str) -> List<FolderId> {
+  var path = "", folders = List<FolderId>()
+  for name in real_path.split('/') {
+    path += "{name}/"
+    stat = io.stat(path_from(path)) else fail io.error(path_from(path), :missing)
+    folders.push(FolderId { device: stat.device, inode: stat.inode })
+  }
+
+  folders
+}
+
+// A link may name any path at all. This module only ever looks one up.
+fn path_from(text: Str) -> Path { system.any_path(text) }
+
+// A folder that's still to be searched. `shown` is how it's reached from the replica.
+data Tree { shown: Text, real_path: Text }
+
+type Search { trees: List<Tree>, seen: Set<FolderId> = Set(), found: Text? = none }
+
+// Returns a path in the replica that leads to `place`, or to a folder above it. It takes one
+// listing of each folder, and doesn't look up plain files.
+pub fn find_way_to(place: Place, replica: Replica) -> Text? {
+  var search = Search { trees: [Tree { shown: replica.name, real_path: replica.real_path }] }
+
+  // A part that can't be read mustn't stop the survey of a failing disk.
+  while search.found is none and search.trees.pop() is some(tree) {
+    file_trees.walk(path_from(tree.real_path), entry => {
+      search.visit(place, tree, entry) catch e {
+        stop_unless_disk_fault(e)
+        WalkAction.enter
+      }
+    }) catch e {
+      stop_unless_disk_fault(e)
+    }
+  }
+
+  search.found
+}
+
+fn Search.visit(edit self, place: Place, tree: Tree, entry: WalkEntry) -> WalkAction {
+  if entry.event is :failed(reason) { fail file_trees.error_at(entry, reason) }
+  if entry.event is not :found(:folder | :link) { return :enter }
+
+  relative = system.decode_file_name(entry.relative_path)
+  below = if relative.is_empty() { "" } else { "/{relative}" }
+  shown = tree.shown.trim_suffix("/") + below
+  if entry.event is :found(:link) {
+    @follow(place, path_from(tree.real_path + below), shown)
+  } else {
+    metadata = file_trees.metadata_of(entry) else return :skip
+    folder = FolderId { device: metadata.device, inode: metadata.inode }
+    if @seen.has(folder) { return :skip }
+    @seen.add(folder)
+    if place.folders.has(folder) { @found = shown }
+  }
+
+  if @found is none { :enter } else { :stop }
+}
+
+fn Search.follow(edit self, place: Place, link: Path, shown: Str) {
+  if io.stat(link) is some(target) and target.kind is :folder {
+    match place.folders.find(FolderId { device: target.device, inode: target.inode }) {
+      some(0) => {}  // If a link to / counted, every place would be in the replica.
+      some(_) => @found = shown
+      none => @trees.push(Tree { shown, real_path: io.real_path(link) })
+    }
+  } else if Place.at(link).is_same(place) {
+    @found = shown
+  }
+}

@@ -1,0 +1,112 @@
+import system { FakeDisk }
+
+with Fs, Disk, FileInfo, FileControl = FakeDisk.new()
+
+// Each link is a name and its target. The replica is a, and x and y are folders beside it.
+fn make_links(links: [(Str, Str)]) {
+  for folder in ["a/deep", "x/deep", "y"] { io.make_folders(path_from(folder)) }
+  for (name, target) in links {
+    file_details.make_symlink(path_from(target), path_from(name))
+  }
+}
+
+fn way_to(path: Path) -> Text? { find_way_to(Place.at(path), Replica.at("a")) }
+
+test "a link leads to its target, whether or not a file is there yet" {
+  make_links([("a/deep/link", each("../../x/out", "/here/x/out", "../../y/../x/./out"))])
+  if each(true, false) { Fs.write_file("x/out", "") }
+  expect way_to("x/out") == "a/deep/link"
+  expect way_to("x/other") is none and way_to("y/out") is none
+}
+
+test "a linked folder leads to all that's below it" {
+  make_links([("a/night", "../x")])
+  expect way_to("x/out") == "a/night" and way_to("x/deep/out") == "a/night"
+  expect way_to("out") is none and way_to("a/night/../out") is none
+}
+
+test "chains of links are followed from both ends" {
+  make_links([
+    ("a/night", "../x"),
+    ("x/deep/link", "../../y/next"),
+    ("y/next", "../out"),
+    ("y/typed", "/here/out"),
+  ])
+
+  expect way_to("out") == "a/night/deep/link" and way_to("y/typed") == "a/night/deep/link"
+}
+
+test "loops and broken parts don't hide a later link" {
+  make_links([
+    ("a/again", "."),
+    ("a/broken", "gone/too"),
+    ("a/loop", "loop"),
+    ("a/night", "../x"),
+    ("x/back", "../a"),
+    ("x/last", "../out"),
+  ])
+
+  file_details.chmod("a/deep", 0)
+  expect way_to("out") == "a/night/last" and way_to("y/out") is none
+}
+
+test "a linked folder counts even if it can't be listed" {
+  make_links([("a/night", "../x")])
+  file_details.chmod("x", 0o300)
+  expect way_to("x/deep/out") == "a/night"
+}
+
+test "a link to a folder above the replica counts, unless that's /" {
+  make_links([("a/root", "/"), ("a/up", "..")])
+  expect way_to("out") == "a/up" and way_to("/tmp/out") is none
+}
+
+table Name  | path: Str {
+  in_a      | "/here/a/link"
+  deep_in_a | "/here/a/deep/link"
+  in_x      | "/here/x/link"
+  deep_in_x | "/here/x/deep/link"
+  in_y      | "/here/y/link"
+  beside    | "/here/link"
+}
+
+table Folder | path: Str {
+  a          | "/here/a"
+  x          | "/here/x"
+  deep_x     | "/here/x/deep"
+  y          | "/here/y"
+}
+
+type Target = name(Name) | folder(Folder)
+
+// Whether someone who copied the replica, following its links, would find any file.
+fn shows_a_file(path: Str, edit seen: Set<Text>) -> Bool {
+  stat =
+    (io.stat(path_from(path)) catch io.Error { reason: :invalid, .. } { none }) else return false
+  if stat.kind is :file { return true }
+  real_path = io.real_path(path_from(path))
+  if seen.has(real_path) { return false }
+  seen.add(real_path)
+  for name in io.list_names(path_from(path)) {
+    if shows_a_file("{path}/{name}", edit seen) { return true }
+  }
+
+  false
+}
+
+test "a way is found exactly when a save would show in the replica" (
+  links: Map<Name, Target>,
+  saved: Name,
+) {
+  make_links(links.map((name, target) => match target {
+    :name(other) => (name.path, other.path)
+    :folder(folder) => (name.path, folder.path)
+  }))
+
+  // A loop or a folder can't be saved to at all.
+  way = way_to(path_from(saved.path)) catch io.Error { reason: :invalid, .. } { none }
+  io.save(path_from(saved.path), "recipe") catch _ { return }
+  var seen = Set<Text>()
+  expect (way is not none) == shows_a_file("a", edit seen)
+  expect way_to(path_from(saved.path)) == way
+}
