@@ -124,7 +124,7 @@ test "matches a model that decides each byte by itself" (
   size = copies.map(text => text.size).max() else 0
   expected = List.filled_by(size, at => model_byte(copies, block_size, at)).join("")
   ledger = compare_texts(copies, Sizes { block_size, window_size }).ledger
-  nothing_reprocessed = Diagnosis { signs: List.filled(copies.size, none) }
+  nothing_reprocessed = Diagnosis.new(List.filled(copies.size, none))
   expect follow(Recipe.new(ledger, nothing_reprocessed), copies) == expected
 }
 

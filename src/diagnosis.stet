@@ -8,8 +8,19 @@ import ./votes { Reading, Vote }
 pub type Sign = rewritten_throughout | header_edited
 
 // `signs` says why each copy seems reprocessed, if it does. `rivals` has the pairs of copies that
-// seem to be different editions of the file, each pair in both orders.
-pub data Diagnosis { signs: List<Sign?>, rivals: List<(Size, Size)> = [] }
+// seem to be different editions of the file.
+pub type Diagnosis { pub readonly signs: List<Sign?>, pub readonly rivals: List<(Size, Size)> }
+  claim every pair in @rivals { @rivals.has((pair.1, pair.0)) }
+
+// Each pair of `rivals` may be in either order.
+pub fn Diagnosis.new(take signs: List<Sign?>, rivals: [(Size, Size)] = []) -> Diagnosis {
+  claim result.signs == old signs
+  claim every a: Size, b: Size {
+    result.rivals.has((a, b)) == (rivals.has((a, b)) or rivals.has((b, a)))
+  }
+
+  Diagnosis { signs, rivals: rivals + rivals.map(((a, b)) => (b, a)) }
+}
 
 pub fn Diagnosis.seems_reprocessed(self, voter: Size) -> Bool { @signs.get(voter) is some(some(_)) }
 
@@ -31,8 +42,9 @@ fn Pair.are_rivals(self) -> Bool {
   @rewritten_blocks >= 3 and 3 * i128(@rewritten_bytes) > 2 * i128(@shared_bytes)
 }
 
-// `pairs[a][b]` is only used where b < a.
+// `pairs[a][b]` compares copy a with an earlier copy b.
 pub type Evidence { pairs: List<List<Pair>> }
+  claim every a, row in @pairs { row.size == a }
 
 pub fn Evidence.new(copy_count: Size) -> Evidence {
   Evidence { pairs: List.filled_by(copy_count, voter => List.filled(voter, Pair {})) }
@@ -97,14 +109,29 @@ fn has_only_specks(ours: [u8], theirs: [u8]) -> Bool {
 
 // `modified` has each copy's time.
 pub fn Evidence.diagnose(self, modified: [FileTime]) -> Diagnosis {
+  claim result.signs.size == @pairs.size
+  claim every a in 0..@pairs.size, b in 0..@pairs.size {
+    result.rivals.has((a, b)) == (a != b and @pair(a, b).are_rivals())
+  }
+
   var rivals = List<(Size, Size)>()
   for a, row in @pairs {
+    invariant every i: Size, j: Size { rivals.has((i, j)) == (@has_rivals_at(i, j) and i < a) }
+
     for b, pair in row {
-      if pair.are_rivals() { rivals.extend([(a, b), (b, a)]) }
+      invariant every i: Size, j: Size {
+        rivals.has((i, j)) == (@has_rivals_at(i, j) and (i < a or i == a and j < b))
+      }
+
+      if pair.are_rivals() { rivals.push((a, b)) }
     }
   }
 
-  Diagnosis { signs: @signs(modified), rivals }
+  Diagnosis.new(@signs(modified), rivals)
+}
+
+spec fn Evidence.has_rivals_at(self, a: Size, b: Size) -> Bool {
+  b < a < @pairs.size and @pairs[a][b].are_rivals()
 }
 
 fn Evidence.signs(self, modified: [FileTime]) -> List<Sign?> {

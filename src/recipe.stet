@@ -107,7 +107,7 @@ fn may_splice(cast: [Vote], winner: Vote, diagnosis: Diagnosis) -> Bool {
 }
 
 pub proof fn never_sides_with_both_of_two_editions(recipe: Recipe, a: Size, b: Size) {
-  require recipe.diagnosis.rivals.has((a, b)), recipe.diagnosis.rivals.has((b, a))
+  require recipe.diagnosis.rivals.has((a, b))
   claim not (recipe.steps.any(step => prefers(step, a, b))
     and recipe.steps.any(step => prefers(step, b, a)))
 }

@@ -1,8 +1,5 @@
 // Each row is the votes on one byte: a digit for a version, or ! for a read error.
-fn rulings(
-  rows: [Str],
-  diagnosis: Diagnosis = Diagnosis { signs: [none, none, none] },
-) -> List<Ruling> {
+fn rulings(rows: [Str], diagnosis: Diagnosis = Diagnosis.new([none, none, none])) -> List<Ruling> {
   var ledger = Ledger.new()
   for at, row in rows {
     ledger.record(at + 1, row.bytes.map(byte => vote_from(byte)))
@@ -33,11 +30,19 @@ test "an unsettled range says why" {
 }
 
 test "a reprocessed copy votes, but is never a source" {
-  diagnosis = Diagnosis { signs: [:header_edited, none, none] }
+  diagnosis = Diagnosis.new([:header_edited, none, none])
   expect rulings(["011", "00!", "010"], diagnosis) == [:source(1), :source(1), :source(2)]
 }
 
 test "reprocessed copies don't settle a range by themselves" {
-  diagnosis = Diagnosis { signs: [none, none, :header_edited, :header_edited] }
+  diagnosis = Diagnosis.new([none, none, :header_edited, :header_edited])
   expect rulings(["0000", "!!22"], diagnosis) == [:source(0), :unsettled(:may_be_reprocessed)]
+}
+
+test "of two editions, neither outvotes the other unless only the loser seems reprocessed" {
+  rivals: List<(Size, Size)> = [each((0, 1), (1, 0))]
+  withheld = Ruling.unsettled(:may_be_reprocessed)
+  expect rulings(["010", "011"], Diagnosis.new([none, none, none], rivals)) == [withheld, withheld]
+  expect rulings(["010", "011"], Diagnosis.new([none, :header_edited, none], rivals))
+    == [:source(2), withheld]
 }
