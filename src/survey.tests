@@ -1,5 +1,7 @@
 import system { FakeDisk }
 import tasks
+import ./aging_disk { AgingDisk }
+import ./votes { Vote }
 
 with Fs, Disk, FileInfo, FileControl = FakeDisk.new()
 
@@ -83,4 +85,49 @@ test "running out of descriptors stops the survey, and isn't blamed on a disk" {
   put("a/f", "good")
   Disk.open.answer_next(:failed(:too_many))
   expect survey_f() fails io.Error { reason: :too_many, .. }
+}
+
+fn votes_of(survey: Survey, voter: Size) -> List<(Int, Vote)> {
+  survey.recipe.steps.map(step => (step.span.start, step.span.votes[voter]))
+}
+
+test "a read that takes just under 30 seconds is a vote" {
+  for replica in ["a", "b", "c"] { put("{replica}/f", "aab~cc") }
+  survey = with Disk = AgingDisk { slow_read: 29.9s } { survey_f() }
+  expect votes_of(survey, each(0..3)) == [(0, :version(0))]
+}
+
+test "a read that takes over 30 seconds is an absent vote, on its own block alone" {
+  put("a/f", "aabbcc")
+  put("b/f", "aabbcc")
+  put("c/f", "aab~cc")
+  started = Clock.now()
+  survey = with Disk = AgingDisk { slow_read: each(30.1s, 24h) } { survey_f() }
+  expect votes_of(survey, 2) == [(0, :version(0)), (2, :absent(:unreadable)), (4, :version(0))]
+  expect survey.is_settled()
+
+  // The window is given up on, and then the block.
+  expect (Clock.now() - started).seconds() == 60
+}
+
+test "two reads that come too late don't make a majority" {
+  for replica in ["a", "b"] { put("{replica}/f", "b~") }
+  put("c/f", "bb")
+  survey = with Disk = AgingDisk { slow_read: 30.1s } { survey_f() }
+  expect survey.recipe.steps.map(step => step.ruling) == [:unsettled(:too_few_copies)]
+}
+
+test "a read that comes up short is an absent vote" {
+  for replica in ["a", "b", "c"] { put("{replica}/f", "aa") }
+
+  // The first copy seems to have ended, both for its window and when its block is tried again.
+  for _ in 0..2 { Disk.read_at_yielding.answer_next(:ok(0)) }
+  expect votes_of(survey_f(), 0) == [(0, :absent(:unreadable))]
+}
+
+test "a read that's canceled stops the survey, and isn't blamed on a disk" {
+  for replica in ["a", "b", "c"] { put("{replica}/f", "aabb") }
+  if each(false, true) { Disk.read_at_yielding.answer_next(:failed(:other)) }
+  Disk.read_at_yielding.answer_next(:canceled)
+  expect survey_f() fails io.Error { reason: :canceled, .. }
 }
