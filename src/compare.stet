@@ -3,10 +3,9 @@ import sha256 { Sha256 }
 import tasks
 import ./diagnosis { Evidence }
 import ./ledger { Ledger }
-import ./votes { Reading }
-
-// A block of every copy is in memory at once.
-pub type BlockSize = Int where 1 <= it <= 1 << 30, "has to be from 1 to 1073741824"
+import ./voters { Voter }
+import ./votes
+import ./window { BlockSize, Window }
 
 // `window_size` is roughly how much of each copy is read at a time.
 pub data Sizes { block_size: BlockSize, window_size: BlockSize = 1 << 20 }
@@ -14,39 +13,33 @@ pub data Sizes { block_size: BlockSize, window_size: BlockSize = 1 << 20 }
 // `checksums` has the hash of the majority's bytes in each span that has one, by the span's start.
 pub data Comparison { ledger: Ledger, evidence: Evidence, checksums: Map<Int, Sha256> }
 
-// Some consecutive blocks of one copy. `bad_blocks` has the positions of those that didn't read.
-type Window { bytes: List<u8> = [], bad_blocks: Set<Int> = Set() }
+pub fn compare(voters: [Voter], sizes: Sizes) -> Comparison {
+  require every voter in voters { voter.metadata.size >= 0 }
+  claim if succeeds {
+    result.ledger.size == (voters.map(voter => voter.metadata.size).max() else 0)
+  }
 
-// `lengths` has each copy's length. `read(voter, at, edit buffer)` fills the buffer from a copy, or
-// returns false if it can't.
-pub fn compare<E: Copy>(
-  lengths: [Int],
-  sizes: Sizes,
-  read: concurrent fn(Size, Int, edit [u8]) -> Bool fails E,
-) -> Comparison {
-  require every length in lengths { length >= 0 }
-  claim if succeeds { result.ledger.size == (lengths.max() else 0) }
-
+  lengths = voters.map(voter => voter.metadata.size)
   block_size = sizes.block_size
   window_size = Int(sizes.window_size).round_up(block_size)
   shared_length = second_longest(lengths)
   var ledger = Ledger.new(), evidence = Evidence.new(lengths.size)
   var checksums = Map<Int, Sha256>()
-  var windows = List.filled(lengths.size, Window {})
+  var windows = List.filled(lengths.size, Window.new())
   while ledger.size < shared_length {
     start = ledger.size
     end = start + min(window_size, shared_length - start)
 
     // The copies are on different disks, which can all be busy at once.
-    tasks.each(edit windows, (voter, window) => {
-      size = max(min(end, lengths[voter]) - start, 0)
-      window.load(size, block_size, (at, buffer) => read(voter, start + at, edit buffer))
-    })
+    tasks.each(edit windows, (voter, window) => window.load(voters[voter], start, end, block_size))
+    for window in windows {
+      if window.failure is some(failure) { fail failure }
+    }
 
     while ledger.size < end {
       at = ledger.size
       stop = next_boundary(at, end, block_size, lengths)
-      readings = windows.map(window => window.reading(at - start, stop - start, block_size))
+      readings = windows.map(window => window.reading(at, stop, block_size))
       cast = votes.cast(readings)
       evidence.add(at / block_size, readings, cast)
       ledger.record(stop, cast)
@@ -85,30 +78,4 @@ fn next_boundary(at: Int, end: Int, block_size: BlockSize, lengths: [Int]) -> In
   }
 
   stop
-}
-
-fn Window.load<E>(
-  edit self,
-  size: Int,
-  block_size: BlockSize,
-  read: fn(Int, edit [u8]) -> Bool fails E,
-) {
-  @bytes.truncate(size)
-  @bytes.grow_to(size, 0)
-  @bad_blocks.clear()
-  if size == 0 or read(0, edit @bytes) { return }
-
-  // One bad sector fails the whole read, but it should only cost the copy its vote on that block.
-  for at in 0..size by block_size {
-    if not read(at, edit @bytes[at..min(at + block_size, size)]) {
-      @bad_blocks.add(at / block_size)
-    }
-  }
-}
-
-// The range lies within one block, and the copy has either all of it or none.
-fn Window.reading(self, start: Int, end: Int, block_size: BlockSize) -> Reading {
-  if start >= @bytes.size { return :absent(:past_end) }
-  if @bad_blocks.has(start / block_size) { return :absent(:unreadable) }
-  :bytes(@bytes[start..end])
 }

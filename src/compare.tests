@@ -1,18 +1,24 @@
-import system { FileTime }
+import file_details
+import io
+import system { FakeDisk, FileTime }
+import ./aging_disk { AgingDisk }
 import ./diagnosis { Diagnosis }
 import ./recipe { Recipe }
 
-// Compares copies that are held in memory. A read that touches a ! fails, and leaves junk behind.
-fn compare_texts(copies: [Text], sizes: Sizes) -> Comparison {
-  compare(copies.map(text => Int(text.size)), sizes, (voter, at, buffer) => {
-    held = copies[voter].bytes[at..at + buffer.size]
-    is_readable = not held.has('!')
-    for i in 0..buffer.size {
-      buffer[i] = if is_readable { held[i] } else { 'a' }
-    }
+with Fs, Disk, FileInfo, FileControl = FakeDisk.new()
 
-    is_readable
+fn voters_with(copies: [Text]) -> List<Voter> {
+  List.filled_by(copies.size, replica => {
+    Fs.write_file("{replica}", copies[replica])
+    file = io.open("./{replica}")
+    Voter { replica, metadata: file_details.metadata_of(file), file }
   })
+}
+
+// A read that touches a ! fails.
+fn compare_texts(copies: [Text], sizes: Sizes) -> Comparison {
+  voters = voters_with(copies)
+  with Disk = AgingDisk {} { compare(voters, sizes) }
 }
 
 fn rebuild(copies: [Text]) -> Text {
@@ -53,11 +59,12 @@ test "a copy that ends inside a block votes on the part that it has" {
 }
 
 test "a tail that one copy has isn't read, however long it claims to be" {
-  comparison = compare([3, Int.max_value(), 3], Sizes { block_size: 2 }, (_, at, buffer) => {
-    at + buffer.size <= 3 or panic("read the tail")
-  })
-
+  var voters = voters_with(["abc", "abcdef", "abc"])
+  voters[1].metadata.size = Int.max_value()
+  comparison = compare(voters, Sizes { block_size: 2 })
   expect comparison.ledger.spans.map(span => span.end) == [3, Int.max_value()]
+  expect Disk.read_at_yielding.calls.size == 3
+  expect Disk.read_at_yielding.calls.all(call => call.args.at == 0 and call.result == :ok(3))
 }
 
 const original = "aabbccddeeffgghh"
@@ -126,6 +133,21 @@ test "matches a model that decides each byte by itself" (
   ledger = compare_texts(copies, Sizes { block_size, window_size }).ledger
   nothing_reprocessed = Diagnosis.new(List.filled(copies.size, none))
   expect follow(Recipe.new(ledger, nothing_reprocessed), copies) == expected
+}
+
+test "a range with a source has the checksum of just its own bytes" (
+  cells: List<List<Cell>>,
+  block_size: Small,
+  window_size: Small,
+) {
+  copies = cells.map(row => row.map(cell => cell.text).join(""))
+  comparison = compare_texts(copies, Sizes { block_size, window_size })
+  recipe = Recipe.new(comparison.ledger, Diagnosis.new(List.filled(copies.size, none)))
+  for step in recipe.steps {
+    :source(voter) = step.ruling else continue
+    expect comparison.checksums.get(step.span.start)?.digest()
+      == sha256.sha256(copies[voter][step.span.start..step.span.end])
+  }
 }
 
 table Block   | text: Str {

@@ -3,7 +3,7 @@ import cli
 import file_details
 import io
 import system
-import ./compare { BlockSize, Sizes }
+import ./compare { Sizes }
 import ./reach { Place, find_way_to }
 import ./recipe_file
 import ./replicas { Replica }
@@ -11,6 +11,7 @@ import ./report { Report }
 import ./survey { survey_file }
 import ./tally { Tally, Verdict }
 import ./walk { walk }
+import ./window { BlockSize }
 
 // Compares the replicas of an archive block by block, and writes a recipe for rebuilding each file.
 data Options {

@@ -25,6 +25,8 @@ pub fn Replica.links_elsewhere(self, path: Str) -> Bool {
 }
 
 // Most failures just cost a copy its vote. These are the survey's own, so no disk gets the blame.
+pub fn is_disk_fault(failure: io.Error) -> Bool { failure.reason is not :too_many | :canceled }
+
 pub fn stop_unless_disk_fault(failure: io.Error) {
-  if failure.reason is :too_many | :canceled { fail failure }
+  if not is_disk_fault(failure) { fail failure }
 }

@@ -3,7 +3,7 @@ import file_details
 import io
 import sha256 { Sha256 }
 import system { FsError }
-import ./compare { Comparison, Sizes }
+import ./compare { Sizes, compare }
 import ./diagnosis { Sign }
 import ./recipe { Recipe, Step }
 import ./replicas { Replica, stop_unless_disk_fault }
@@ -56,8 +56,8 @@ pub fn survey_file(replicas: [Replica], path: Str, sizes: Sizes) -> Survey {
     if voters.admit(voter) is some(first) { holdings[replica] = :link(first) }
   }
 
-  var comparison = take_votes(voters, sizes)
-  while withdraw_changed(edit voters, edit holdings) { comparison = take_votes(voters, sizes) }
+  var comparison = compare(voters.all, sizes)
+  while withdraw_changed(edit voters, edit holdings) { comparison = compare(voters.all, sizes) }
 
   diagnosis = comparison.evidence.diagnose(voters.all.map(voter => voter.metadata.modified))
   recipe = Recipe.new(comparison.ledger, diagnosis)
@@ -124,19 +124,4 @@ fn reason_to_withdraw(voter: Voter) -> FsError? {
 
 fn has_links(found: [Voter]) -> Bool {
   found.any(a => found.count(b => a.metadata.is_same_file(b.metadata)) > 1)
-}
-
-fn take_votes(voters: Voters, sizes: Sizes) -> Comparison {
-  compare.compare(voters.all.map(voter => voter.metadata.size), sizes, (voter, at, buffer) => {
-    voters.all[voter].file is some(file) and fill(file, at, edit buffer)
-  })
-}
-
-fn fill(file: io.File, at: Int, edit buffer: [u8]) -> Bool {
-  count = file.read_at(at, edit buffer) catch e {
-    stop_unless_disk_fault(e)
-    return false
-  }
-
-  count == buffer.size
 }
