@@ -6,6 +6,16 @@ import unix { Metadata }
 // its length still counts, or two truncated copies could pass for the whole.
 pub data Voter { replica: Size, metadata: Metadata, file: io.File? }
 
+// Whether `contents` has the copy's length, and agrees with every read of it so far. A proof can't
+// know that a file stays as it is, so this is the condition of each claim about a copy's bytes.
+pub spec fn Voter.holds(self, contents: [u8]) -> Bool {
+  contents.size == @metadata.size and if @file is some(file) { io.holds(file.name, contents) }
+}
+
+pub spec fn Voter.reads_well(self) -> Bool {
+  @file is some(ours) and every io.File.read_at(file, _, _) failed _ { file.name != ours.name }
+}
+
 pub type Voters { pub readonly all: List<Voter> = [] }
   // Links to one file cast one vote.
   claim every i in 0..@all.size, j in 0..i { not is_same_inode(@all[i].metadata, @all[j].metadata) }

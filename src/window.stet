@@ -10,25 +10,56 @@ pub type BlockSize = Int where 1 <= it <= 1 << 30, "has to be from 1 to 10737418
 // `bad_blocks` has the positions of those that didn't read, counting from `start`. `failure` is one
 // that has to stop the survey. It's kept here since a proof can't follow tasks that may fail.
 pub type Window {
-  start: Int = 0,
-  bytes: List<u8> = [],
-  bad_blocks: Set<Int> = Set(),
+  pub readonly start: Int = 0,
+  pub readonly bytes: List<u8> = [],
+  pub readonly bad_blocks: Set<Int> = Set(),
   pub readonly failure: io.Error? = none,
 }
 
 pub fn Window.new() -> Window { Window {} }
 
+// Whether each byte outside the bad blocks is the one that `contents` has in that place.
+pub spec fn Window.shows(self, contents: [u8], block_size: BlockSize) -> Bool {
+  every at, byte in @bytes {
+    @bad_blocks.has(at / block_size) or contents.get(@start + at) == byte
+  }
+}
+
 // Reads as much of the range as the copy has.
 pub fn Window.load(edit self, voter: Voter, start: Int, end: Int, block_size: BlockSize) {
+  require start >= 0
+  claim @start == start and @bytes.size == max(min(end, voter.metadata.size) - start, 0)
+  claim every contents: List<u8> {
+    if voter.holds(contents) { @shows(contents, block_size) }
+  }
+
+  claim every contents: List<u8> {
+    if voter.holds(contents) and voter.reads_well() { @bad_blocks.is_empty() }
+  }
+
   size = max(min(end, voter.metadata.size) - start, 0)
   @start = start
   @bytes.truncate(size)
   @bytes.grow_to(size, 0)
   @bad_blocks.clear()
+  @failure = none
   if size == 0 or @fill(voter, 0, size) { return }
 
   // One bad sector fails the whole read, but it should only cost the copy its vote on that block.
   for block in 0..size.ceil_div(block_size) {
+    invariant @start == start and @bytes.size == size
+    invariant every contents: List<u8> {
+      if voter.holds(contents) {
+        every at, byte in @bytes {
+          at >= block * block_size
+            or @bad_blocks.has(at / block_size)
+            or contents.get(start + at) == byte
+        }
+      }
+    }
+
+    invariant every contents: List<u8> { not (voter.holds(contents) and voter.reads_well()) }
+
     at = block * block_size
     if not @fill(voter, at, min(at + block_size, size)) { @bad_blocks.add(block) }
   }
@@ -36,6 +67,26 @@ pub fn Window.load(edit self, voter: Voter, start: Int, end: Int, block_size: Bl
 
 // Returns false unless all of `@bytes[from..to]` was read.
 fn Window.fill(edit self, voter: Voter, from: Int, to: Int) -> Bool {
+  require @start >= 0, 0 <= from < to <= @bytes.size
+  claim @start == old @start
+    and @bytes.size == (old @bytes).size
+    and identical(@bad_blocks, old @bad_blocks)
+  claim every at in 0..from { @bytes[at] == (old @bytes)[at] }
+  claim every contents: List<u8> {
+    if result and voter.holds(contents) {
+      every at in from..to { contents.get(@start + at) == @bytes[at] }
+    }
+  }
+
+  claim every contents: List<u8> {
+    if voter.holds(contents)
+        and voter.reads_well()
+        and @start + to <= contents.size
+        and old @failure is none {
+      result
+    }
+  }
+
   if @failure is not none { return false }
 
   file = voter.file else return false
