@@ -1,68 +1,182 @@
 // Reads the copies of one file side by side, and takes a vote on each block.
-import sha256 { Sha256 }
 import tasks
 import ./diagnosis { Evidence }
-import ./ledger { Ledger }
-import ./voters { Voter }
-import ./votes
+import ./poll { Poll, are_read_from }
+import ./voters { Voter, all_hold }
+import ./votes { Reading }
 import ./window { BlockSize, Window }
 
 // `window_size` is roughly how much of each copy is read at a time.
 pub data Sizes { block_size: BlockSize, window_size: BlockSize = 1 << 20 }
 
-// `checksums` has the hash of the majority's bytes in each span that has one, by the span's start.
-pub data Comparison { ledger: Ledger, evidence: Evidence, checksums: Map<Int, Sha256> }
+pub data Comparison { poll: Poll, evidence: Evidence }
 
 pub fn compare(voters: [Voter], sizes: Sizes) -> Comparison {
   require every voter in voters { voter.metadata.size >= 0 }
   claim if succeeds {
-    result.ledger.size == (voters.map(voter => voter.metadata.size).max() else 0)
+    result.poll.ledger.size == (voters.map(voter => voter.metadata.size).max() else 0)
+  }
+
+  claim never uses files except [files.read]
+  claim every copies: List<List<u8>> {
+    if succeeds and all_hold(voters, copies) { is_fair(result.poll, voters, copies) }
   }
 
   lengths = voters.map(voter => voter.metadata.size)
   block_size = sizes.block_size
   window_size = Int(sizes.window_size).round_up(block_size)
   shared_length = second_longest(lengths)
-  var ledger = Ledger.new(), evidence = Evidence.new(lengths.size)
-  var checksums = Map<Int, Sha256>()
+  var poll = Poll.new(), evidence = Evidence.new(lengths.size)
   var windows = List.filled(lengths.size, Window.new())
-  while ledger.size < shared_length {
-    start = ledger.size
+  while poll.ledger.size < shared_length {
+    invariant windows.size == voters.size and 0 <= poll.ledger.size <= shared_length
+    invariant every copies: List<List<u8>> {
+      if all_hold(voters, copies) { is_fair(poll, voters, copies) }
+    }
+
+    start = poll.ledger.size
     end = start + min(window_size, shared_length - start)
-
-    // The copies are on different disks, which can all be busy at once.
-    tasks.each(edit windows, (voter, window) => window.load(voters[voter], start, end, block_size))
-    for window in windows {
-      if window.failure is some(failure) { fail failure }
-    }
-
-    while ledger.size < end {
-      at = ledger.size
-      stop = next_boundary(at, end, block_size, lengths)
-      readings = windows.map(window => window.reading(at, stop, block_size))
-      cast = votes.cast(readings)
-      evidence.add(at / block_size, readings, cast)
-      ledger.record(stop, cast)
-      if votes.majority(cast) is some(:version(first)) and readings[first] is :bytes(agreed) {
-        span = ledger.spans.last() else panic("one was just recorded")
-        checksums.get_or_insert(span.start, Sha256.new()).add(agreed)
-      }
-    }
+    load_all(edit windows, voters, start, end, block_size)
+    vote_on_blocks(edit poll, edit evidence, windows, end, block_size, lengths)
   }
 
   // This tail isn't read, which also keeps a length that's corrupt from stalling the survey.
   if lengths.max() is some(longest) and longest > shared_length {
-    tail = lengths.map(
-      length => votes.Vote.absent(if length == longest { :unchecked } else { :past_end })
-    )
-    ledger.record(longest, tail)
+    tail =
+      lengths.map(length => Reading.absent(if length == longest { :unchecked } else { :past_end }))
+    _ = poll.add(longest, tail)
   }
 
-  Comparison { ledger, evidence, checksums }
+  Comparison { poll, evidence }
+}
+
+// The votes and checksums are true to the copies, and none is called unreadable without cause.
+pub spec fn is_fair(poll: Poll, voters: [Voter], copies: [List<u8>]) -> Bool {
+  poll.is_true_to(copies)
+    and every index, voter in voters { not (voter.reads_well() and poll.has_unreadable(index)) }
+}
+
+fn load_all(edit windows: [Window], voters: [Voter], start: Int, end: Int, block_size: BlockSize) {
+  require windows.size == voters.size, start >= 0
+  claim every copies: List<List<u8>> {
+    if all_hold(voters, copies) {
+      all_show(windows, start, end, block_size, copies) and every index, voter in voters {
+        not voter.reads_well() or windows[index].bad_blocks.is_empty()
+      }
+    }
+  }
+
+  // The copies are on different disks, which can all be busy at once.
+  tasks.each(edit windows, (voter, window) => window.load(voters[voter], start, end, block_size))
+  prove every voter, window in windows {
+    window.start == start
+      and window.bytes.size == max(min(end, voters[voter].metadata.size) - start, 0)
+  }
+
+  prove every voter, window in windows {
+    every contents: List<u8> {
+      if voters[voter].holds(contents) { window.shows(contents, block_size) }
+    }
+  }
+
+  prove every voter, window in windows {
+    every contents: List<u8> {
+      if voters[voter].holds(contents) and voters[voter].reads_well() {
+        window.bad_blocks.is_empty()
+      }
+    }
+  }
+
+  for window in windows {
+    if window.failure is some(failure) { fail failure }
+  }
+}
+
+spec fn all_show(
+  windows: [Window],
+  start: Int,
+  end: Int,
+  block_size: BlockSize,
+  copies: [List<u8>],
+) -> Bool {
+  windows.size == copies.size and every voter, window in windows {
+    window.start == start
+      and window.bytes.size == max(min(end, copies[voter].size) - start, 0)
+      and window.shows(copies[voter], block_size)
+  }
+}
+
+// The windows start where the poll has got to, and go up to `end`.
+fn vote_on_blocks(
+  edit poll: Poll,
+  edit evidence: Evidence,
+  windows: [Window],
+  end: Int,
+  block_size: BlockSize,
+  lengths: [Int],
+) {
+  require 0 <= poll.ledger.size < end, poll.ledger.size % block_size == 0
+  claim poll.ledger.size == end
+  claim every copies: List<List<u8>> {
+    if (old poll).is_true_to(copies)
+        and all_show(windows, old poll.ledger.size, end, block_size, copies)
+        and every held in copies { lengths.has(held.size) } {
+      poll.is_true_to(copies)
+    }
+  }
+
+  claim every voter, window in windows {
+    if window.bad_blocks.is_empty() and poll.has_unreadable(voter) {
+      (old poll).has_unreadable(voter)
+    }
+  }
+
+  spec start = poll.ledger.size
+  while poll.ledger.size < end {
+    invariant start <= poll.ledger.size <= end
+    invariant every copies: List<List<u8>> {
+      if (old poll).is_true_to(copies)
+          and all_show(windows, start, end, block_size, copies)
+          and every held in copies { lengths.has(held.size) } {
+        poll.is_true_to(copies)
+      }
+    }
+
+    invariant every voter, window in windows {
+      if window.bad_blocks.is_empty() and poll.has_unreadable(voter) {
+        (old poll).has_unreadable(voter)
+      }
+    }
+
+    at = poll.ledger.size
+    stop = next_boundary(at, end, block_size, lengths)
+    prove (at - start) % block_size == at % block_size
+    readings = windows.map(window => window.reading(at, stop, block_size))
+    prove every copies: List<List<u8>> {
+      if all_show(windows, start, end, block_size, copies)
+          and every held in copies { lengths.has(held.size) } {
+        are_read_from(readings, at, stop, copies)
+      }
+    }
+
+    cast = poll.add(stop, readings)
+    evidence.add(at / block_size, readings, cast)
+  }
 }
 
 fn second_longest(lengths: [Int]) -> Int {
-  if lengths.size < 2 { 0 } else { lengths.sorted()[lengths.size - 2] }
+  claim result >= 0 and (result == 0 or lengths.has(result))
+  claim every a in 0..lengths.size, b in 0..a { min(lengths[a], lengths[b]) <= result }
+
+  var longest = 0, second = 0
+  for length in lengths {
+    invariant second == 0 or lengths.has(second), longest == 0 or lengths.has(longest)
+
+    second = max(second, min(longest, length))
+    longest = max(longest, length)
+  }
+
+  second
 }
 
 // A block is split where a copy ends, so that the copy still votes on the part that it has.

@@ -1,5 +1,6 @@
 import file_details
 import io
+import sha256
 import system { FakeDisk, FileTime }
 import ./aging_disk { AgingDisk }
 import ./diagnosis { Diagnosis }
@@ -24,7 +25,7 @@ fn compare_texts(copies: [Text], sizes: Sizes) -> Comparison {
 fn rebuild(copies: [Text]) -> Text {
   comparison = compare_texts(copies, Sizes { block_size: 2, window_size: 4 })
   diagnosis = comparison.evidence.diagnose(copies.map(_ => FileTime.from_seconds(0)))
-  follow(Recipe.new(comparison.ledger, diagnosis), copies)
+  follow(Recipe.new(comparison.poll.ledger, diagnosis), copies)
 }
 
 // Puts a ? for each byte that's unsettled.
@@ -62,7 +63,7 @@ test "a tail that one copy has isn't read, however long it claims to be" {
   var voters = voters_with(["abc", "abcdef", "abc"])
   voters[1].metadata.size = Int.max_value()
   comparison = compare(voters, Sizes { block_size: 2 })
-  expect comparison.ledger.spans.map(span => span.end) == [3, Int.max_value()]
+  expect comparison.poll.ledger.spans.map(span => span.end) == [3, Int.max_value()]
   expect Disk.read_at_yielding.calls.size == 3
   expect Disk.read_at_yielding.calls.all(call => call.args.at == 0 and call.result == :ok(3))
 }
@@ -130,7 +131,7 @@ test "matches a model that decides each byte by itself" (
   copies = cells.map(row => row.map(cell => cell.text).join(""))
   size = copies.map(text => text.size).max() else 0
   expected = List.filled_by(size, at => model_byte(copies, block_size, at)).join("")
-  ledger = compare_texts(copies, Sizes { block_size, window_size }).ledger
+  ledger = compare_texts(copies, Sizes { block_size, window_size }).poll.ledger
   nothing_reprocessed = Diagnosis.new(List.filled(copies.size, none))
   expect follow(Recipe.new(ledger, nothing_reprocessed), copies) == expected
 }
@@ -142,10 +143,10 @@ test "a range with a source has the checksum of just its own bytes" (
 ) {
   copies = cells.map(row => row.map(cell => cell.text).join(""))
   comparison = compare_texts(copies, Sizes { block_size, window_size })
-  recipe = Recipe.new(comparison.ledger, Diagnosis.new(List.filled(copies.size, none)))
+  recipe = Recipe.new(comparison.poll.ledger, Diagnosis.new(List.filled(copies.size, none)))
   for step in recipe.steps {
     :source(voter) = step.ruling else continue
-    expect comparison.checksums.get(step.span.start)?.digest()
+    expect comparison.poll.checksums.get(step.span.start)?.digest()
       == sha256.sha256(copies[voter][step.span.start..step.span.end])
   }
 }

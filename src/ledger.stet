@@ -8,6 +8,7 @@ pub fn Span.size(self) -> Int { @end - @start }
 
 pub type Ledger { pub readonly spans: List<Span> = [], pub readonly size: Int = 0 }
   claim are_end_to_end(@spans, @size)
+  claim every i in 0..@spans.size, j in 0..i { @spans[j].end <= @spans[i].start }
 
 pub spec fn are_end_to_end(spans: [Span], size: Int) -> Bool {
   (every span in spans { span.start < span.end })

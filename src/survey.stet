@@ -60,13 +60,13 @@ pub fn survey_file(replicas: [Replica], path: Str, sizes: Sizes) -> Survey {
   while withdraw_changed(edit voters, edit holdings) { comparison = compare(voters.all, sizes) }
 
   diagnosis = comparison.evidence.diagnose(voters.all.map(voter => voter.metadata.modified))
-  recipe = Recipe.new(comparison.ledger, diagnosis)
+  recipe = Recipe.new(comparison.poll.ledger, diagnosis)
   Survey {
     path,
     holdings,
     voters: voters.all.map(voter => voter.replica),
     recipe,
-    checksums: comparison.checksums,
+    checksums: comparison.poll.checksums,
   }
 }
 

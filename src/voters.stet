@@ -12,6 +12,10 @@ pub spec fn Voter.holds(self, contents: [u8]) -> Bool {
   contents.size == @metadata.size and if @file is some(file) { io.holds(file.name, contents) }
 }
 
+pub spec fn all_hold(voters: [Voter], copies: [List<u8>]) -> Bool {
+  copies.size == voters.size and every index, voter in voters { voter.holds(copies[index]) }
+}
+
 pub spec fn Voter.reads_well(self) -> Bool {
   @file is some(ours) and every io.File.read_at(file, _, _) failed _ { file.name != ours.name }
 }

@@ -100,8 +100,35 @@ fn Window.fill(edit self, voter: Voter, from: Int, to: Int) -> Bool {
 
 // The range lies within one block, and the copy has either all of it or none.
 pub fn Window.reading(self, start: Int, end: Int, block_size: BlockSize) -> Reading {
+  claim (result is :absent(:past_end)) == (start - @start >= @bytes.size)
+  claim result is not :absent(:unchecked)
+  claim if result is :absent(:unreadable) { not @bad_blocks.is_empty() }
+  claim every contents: List<u8> {
+    if result is :bytes(held)
+        and @shows(contents, block_size)
+        and 0 <= @start <= start < end
+        and (start - @start) % block_size + (end - start) <= block_size {
+      end <= contents.size and held == contents[start..end]
+    }
+  }
+
   from = start - @start
   if from >= @bytes.size { return :absent(:past_end) }
   if @bad_blocks.has(from / block_size) { return :absent(:unreadable) }
+  prove every at in from..end - @start {
+    if from >= 0 and from % block_size + (end - start) <= block_size {
+      at / block_size == from / block_size
+    }
+  }
+
+  prove every contents: List<u8> {
+    if @shows(contents, block_size)
+        and 0 <= from
+        and start < end <= @start + @bytes.size
+        and from % block_size + (end - start) <= block_size {
+      contents.get(end - 1) == @bytes[end - 1 - @start]
+    }
+  }
+
   :bytes(@bytes[from..end - @start])
 }
