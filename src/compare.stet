@@ -17,6 +17,7 @@ pub fn compare(voters: [Voter], sizes: Sizes) -> Comparison {
     result.poll.ledger.size == (voters.map(voter => voter.metadata.size).max() else 0)
   }
 
+  claim if succeeds { result.evidence.copy_count() == voters.size }
   claim never uses files except [files.read]
   claim every copies: List<List<u8>> {
     if succeeds and all_hold(voters, copies) { is_fair(result.poll, voters, copies) }
@@ -29,6 +30,7 @@ pub fn compare(voters: [Voter], sizes: Sizes) -> Comparison {
   var poll = Poll.new(), evidence = Evidence.new(lengths.size)
   var windows = List.filled(lengths.size, Window.new())
   while poll.ledger.size < shared_length {
+    invariant evidence.copy_count() == voters.size
     invariant windows.size == voters.size and 0 <= poll.ledger.size <= shared_length
     invariant every copies: List<List<u8>> {
       if all_hold(voters, copies) { is_fair(poll, voters, copies) }
@@ -116,7 +118,7 @@ fn vote_on_blocks(
   lengths: [Int],
 ) {
   require 0 <= poll.ledger.size < end, poll.ledger.size % block_size == 0
-  claim poll.ledger.size == end
+  claim poll.ledger.size == end and evidence.copy_count() == (old evidence).copy_count()
   claim every copies: List<List<u8>> {
     if (old poll).is_true_to(copies)
         and all_show(windows, old poll.ledger.size, end, block_size, copies)

@@ -45,6 +45,9 @@ fn Pair.are_rivals(self) -> Bool {
 // `pairs[a][b]` compares copy a with an earlier copy b.
 pub type Evidence { pairs: List<List<Pair>> }
   claim every a, row in @pairs { row.size == a }
+  claim every method { @copy_count() == (old self).copy_count() }
+
+pub spec fn Evidence.copy_count(self) -> Int { @pairs.size }
 
 pub fn Evidence.new(copy_count: Size) -> Evidence {
   Evidence { pairs: List.filled_by(copy_count, voter => List.filled(voter, Pair {})) }

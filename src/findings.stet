@@ -22,6 +22,19 @@ pub data Health {
 }
 
 pub fn health_of(survey: Survey, replica: Size) -> Health {
+  require replica < survey.holdings.size
+  claim result.findings.has(:missing) == (survey.holdings[replica] is :missing | :not_a_file)
+  claim result.findings.has(:link) == (survey.holdings[replica] is :link(_))
+
+  // A replica answers for its own copy's votes, and for no other's.
+  claim if survey.holdings[replica] is :compared {
+    every voter, owner in survey.voters {
+      if owner == replica { is_account_of(result, survey.recipe, voter) }
+    }
+  } else {
+    result.outvoted_bytes == 0 and result.findings is [:missing | :link | :unreadable]
+  }
+
   match survey.holdings[replica] {
     :missing | :not_a_file => Health { findings: [:missing] }
     :link(_) => Health { findings: [:link] }
@@ -31,25 +44,61 @@ pub fn health_of(survey: Survey, replica: Size) -> Health {
     }
     :compared => {
       voter = survey.voters.find(replica) else panic("a copy that was compared has voted")
-      if survey.recipe.size == 0 and not survey.is_settled() {
-        return Health { findings: [:unconfirmed] }
-      }
-
-      health_of_voter(survey.recipe, voter)
+      var health = health_of_voter(survey.recipe, voter)
+      if survey.recipe.size == 0 and not survey.is_settled() { health.findings.push(:unconfirmed) }
+      health
     }
   }
 }
 
+spec fn is_account_of(health: Health, recipe: Recipe, voter: Int) -> Bool {
+  health.outvoted_bytes == outvoted_bytes(recipe.steps, voter)
+    and health.unreadable_bytes == unreadable_bytes(recipe.steps, voter)
+    and health.findings.has(:unreadable) == recipe.steps.any(step => is_unreadable(step, voter))
+    and health.findings.has(:damaged)
+      == (recipe.steps.any(step => is_outvoted(step, voter))
+        and not health.findings.has(:reprocessed))
+    and health.findings.has(:reprocessed) == (recipe.diagnosis.signs.get(voter) is some(some(_)))
+}
+
+spec fn outvoted_bytes(steps: [Step], voter: Int) -> Int {
+  steps.sum(step => if is_outvoted(step, voter) { step.span.end - step.span.start } else { 0 })
+}
+
+spec fn unreadable_bytes(steps: [Step], voter: Int) -> Int {
+  steps.sum(step => if is_unreadable(step, voter) { step.span.end - step.span.start } else { 0 })
+}
+
+spec fn is_outvoted(step: Step, voter: Int) -> Bool {
+  cast = step.span.votes
+  cast.get(voter) is some(:version(_))
+    and step.ruling is :source(source)
+    and cast.get(source) != cast.get(voter)
+}
+
+spec fn is_unreadable(step: Step, voter: Int) -> Bool {
+  step.span.votes.get(voter) is some(:absent(:unreadable))
+}
+
 // A copy that couldn't even be looked up isn't known to have any bytes.
 fn known_length(survey: Survey, replica: Size) -> Int {
-  voter = survey.voters.find(replica) else return 0
-  beyond = survey.recipe.steps.first_where(step => step.span.votes[voter] == :absent(:past_end))
-  beyond?.span.start else survey.recipe.size
+  survey.lengths[survey.voters.find(replica) else return 0]
 }
 
 fn health_of_voter(recipe: Recipe, voter: Size) -> Health {
+  claim is_account_of(result, recipe, voter)
+  claim not result.findings.has(:missing) and not result.findings.has(:link)
+
   var health = Health {}
-  for step in recipe.steps {
+  for done, step in recipe.steps {
+    invariant health.outvoted_bytes == outvoted_bytes(recipe.steps[..done], voter)
+    invariant health.unreadable_bytes == unreadable_bytes(recipe.steps[..done], voter)
+    invariant health.findings.has(:unreadable)
+      == recipe.steps[..done].any(earlier => is_unreadable(earlier, voter))
+    invariant health.findings.has(:damaged)
+      == recipe.steps[..done].any(earlier => is_outvoted(earlier, voter))
+    invariant every found in health.findings { found is not :missing | :link | :reprocessed }
+
     finding = finding_in(recipe, step, voter) else continue
     health.findings.push_unique(finding)
     if finding is :damaged { health.outvoted_bytes += step.span.size() }

@@ -16,11 +16,31 @@ pub data DiskTally {
 pub fn DiskTally.files_with(self, finding: Finding) -> Int { @files.get(finding) else 0 }
 
 fn DiskTally.add(edit self, health: Health) {
+  claim @is_after(old self, health)
+
   if health.findings.is_empty() { @intact_files += 1 }
-  for finding in health.findings { @files.increment(finding) }
+  for done, finding in health.findings {
+    invariant every kind: Finding {
+      @files_with(kind) == (old self).files_with(kind) + health.findings[..done].count_of(kind)
+    }
+
+    @files.get_or_insert(finding, 0) += 1
+  }
+
   @outvoted_bytes += health.outvoted_bytes
   @disputed_bytes += health.disputed_bytes
   @unreadable_bytes += health.unreadable_bytes
+}
+
+spec fn DiskTally.is_after(self, before: DiskTally, health: Health) -> Bool {
+  @intact_files == before.intact_files + (if health.findings.is_empty() { 1 } else { 0 })
+    and @outvoted_bytes == before.outvoted_bytes + health.outvoted_bytes
+    and @disputed_bytes == before.disputed_bytes + health.disputed_bytes
+    and @unreadable_bytes == before.unreadable_bytes + health.unreadable_bytes
+    and @unlisted_folders == before.unlisted_folders
+    and every finding: Finding {
+      @files_with(finding) == before.files_with(finding) + health.findings.count_of(finding)
+    }
 }
 
 pub table Verdict | exit_code: u8 {
@@ -44,6 +64,10 @@ pub fn Tally.new(replica_count: Size) -> Tally {
 
 pub fn Tally.add_file(edit self, survey: Survey) {
   claim if survey.recipe.steps.any(step => step.ruling is :unsettled(_)) { @unsettled_files > 0 }
+  claim @disks.size == (old @disks).size
+  claim every replica in 0..min(@disks.size, survey.holdings.size) {
+    @disks[replica].is_after((old @disks)[replica], health_of(survey, replica))
+  }
 
   if survey.is_settled() { @settled_files += 1 } else { @unsettled_files += 1 }
   for replica in 0..@disks.size { @disks[replica].add(health_of(survey, replica)) }
