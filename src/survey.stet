@@ -3,11 +3,12 @@ import file_details
 import io
 import sha256 { Sha256 }
 import system { FsError }
-import ./compare { Sizes, compare }
+import ./compare { Sizes, compare, is_fair }
 import ./diagnosis { Sign }
+import ./poll { are_votes_on, is_checksum_of }
 import ./recipe { Recipe, Step }
 import ./replicas { Replica, stop_unless_disk_fault }
-import ./voters { Voter, Voters }
+import ./voters { Voter, Voters, all_hold }
 
 // What one replica has under the file's name.
 pub type Holding = compared | link(to_replica: Size) | missing | not_a_file | unusable(FsError)
@@ -57,17 +58,52 @@ pub fn Survey.checksum_of(self, step: Step) -> [u8; 32]? {
   (@checksums.get(step.span.start) else panic("a step with a source has a majority")).digest()
 }
 
+// Whether `copies`, which has an item for each replica, agrees with all that was read from them.
+spec fn Survey.was_read_from(self, names: [Text], copies: [List<u8>]) -> Bool {
+  names.size == @holdings.size
+    and copies.size == @holdings.size
+    and every voter, replica in @voters {
+      copies[replica].size == @lengths[voter]
+        and if @holdings[replica] is :compared { io.holds(names[replica], copies[replica]) }
+    }
+}
+
+pub spec fn Survey.is_true_to(self, copies: [List<u8>]) -> Bool {
+  copies.size == @holdings.size and every step in @recipe.steps {
+    are_votes_on(step.span.votes, step.span.start, step.span.end, by_voter(@voters, copies))
+      and is_checksum_of(@checksums.get(step.span.start), step.span, by_voter(@voters, copies))
+  }
+}
+
+spec fn by_voter(voters: [Size], copies: [List<u8>]) -> List<List<u8>> {
+  voters.map(replica => copies.get(replica) else [])
+}
+
 pub fn survey_file(replicas: [Replica], path: Str, sizes: Sizes) -> Survey {
   claim if succeeds {
     result.path == path and result.holdings.size == replicas.size
   }
 
-  var holdings = List<Holding>(), found = List<Voter>()
-  for index, replica in replicas {
-    invariant holdings.size == index and are_voters_of(replicas_of(found), holdings)
-    invariant every holding in holdings { holding is not :link(_) }
+  claim never uses files except [files.read]
+  claim every copies: List<List<u8>> {
+    if succeeds
+        and result.was_read_from(
+          replicas.map(replica => replica.locate(path)).map(at => at.display()),
+          copies,
+        ) {
+      result.is_true_to(copies)
+    }
+  }
 
-    holdings.push(open_copy(index, replica.locate(path), edit found))
+  paths = replicas.map(replica => replica.locate(path))
+  spec names = paths.map(at => at.display())
+  var holdings = List<Holding>(), found = List<Voter>()
+  for replica, copy_path in paths {
+    invariant holdings.size == replica and are_voters_of(replicas_of(found), holdings)
+    invariant every holding in holdings { holding is not :link(_) }
+    invariant are_open_at(found, names, holdings)
+
+    holdings.push(open_copy(replica, copy_path, edit found))
   }
 
   // The vote, and any blame, goes to the replica that really stores the file.
@@ -75,12 +111,60 @@ pub fn survey_file(replicas: [Replica], path: Str, sizes: Sizes) -> Survey {
     found.sort_by(voter => replicas[voter.replica].links_elsewhere(path))
   }
 
-  var voters = admit_all(found, edit holdings)
+  voters = admit_all(found, edit holdings)
+  prove are_open_at(voters.all, names, holdings)
+  Survey.new(path, voters, holdings, sizes)
+}
+
+// Each voter that has a file has its own replica's, and counts as compared.
+spec fn are_open_at(voters: [Voter], names: [Text], holdings: [Holding]) -> Bool {
+  every voter in voters {
+    if voter.file is some(file) {
+      names.get(voter.replica) == file.name and holdings.get(voter.replica) is some(:compared)
+    }
+  }
+}
+
+fn Survey.new(
+  path: Str,
+  take voters: Voters,
+  take holdings: List<Holding>,
+  sizes: Sizes,
+) -> Survey {
+  proved require are_voters_of(replicas_of(voters.all), holdings)
+  claim if succeeds {
+    result.path == path and result.holdings.size == (old holdings).size
+  }
+
+  claim every names: List<Text>, copies: List<List<u8>> {
+    if succeeds
+        and are_open_at((old voters).all, names, old holdings)
+        and result.was_read_from(names, copies) {
+      result.is_true_to(copies)
+    }
+  }
+
   var comparison = compare(voters.all, sizes)
   while withdraw_changed(edit voters, edit holdings) {
-    invariant holdings.size == replicas.size and are_voters_of(replicas_of(voters.all), holdings)
+    invariant holdings.size == (old holdings).size
+      and are_voters_of(replicas_of(voters.all), holdings)
+    invariant every names: List<Text> {
+      if are_open_at((old voters).all, names, old holdings) {
+        are_open_at(voters.all, names, holdings)
+      }
+    }
+
+    invariant every copies: List<List<u8>> {
+      if all_hold(voters.all, copies) { is_fair(comparison.poll, voters.all, copies) }
+    }
 
     comparison = compare(voters.all, sizes)
+  }
+
+  prove every copies: List<List<u8>> {
+    if all_hold(voters.all, by_voter(replicas_of(voters.all), copies)) {
+      comparison.poll.is_true_to(by_voter(replicas_of(voters.all), copies))
+    }
   }
 
   diagnosis = comparison.evidence.diagnose(voters.all.map(voter => voter.metadata.modified))
@@ -102,6 +186,9 @@ fn admit_all(take found: List<Voter>, edit holdings: [Holding]) -> Voters {
   proved require are_voters_of(replicas_of(found), holdings)
   proved require every holding in holdings { holding is not :link(_) }
   claim are_voters_of(replicas_of(result.all), holdings)
+  claim every names: List<Text> {
+    if are_open_at(old found, names, old holdings) { are_open_at(result.all, names, holdings) }
+  }
 
   spec waiting = replicas_of(found)
   var voters = Voters.new()
@@ -109,6 +196,12 @@ fn admit_all(take found: List<Voter>, edit holdings: [Holding]) -> Voters {
     invariant are_voters_of(replicas_of(voters.all) + waiting[at..], holdings)
     invariant every holding in holdings {
       if holding is :link(to) { replicas_of(voters.all).has(to) }
+    }
+
+    invariant every names: List<Text> {
+      if are_open_at(old found, names, old holdings) {
+        are_open_at(voters.all, names, holdings) and are_open_at((old found)[at..], names, holdings)
+      }
     }
 
     replica = voter.replica
@@ -120,6 +213,8 @@ fn admit_all(take found: List<Voter>, edit holdings: [Holding]) -> Voters {
 
 // Adds the replica's copy to `found`, if there's a regular file at `path`.
 fn open_copy(replica: Size, path: Path, edit found: List<Voter>) -> Holding {
+  claim before file_details.open_regular_file(opened) { opened.display() == path.display() }
+
   file = file_details.open_regular_file(path) catch e {
     stop_unless_disk_fault(e)
     if e.reason is :missing | :not_folder { return :missing }
@@ -132,7 +227,8 @@ fn open_copy(replica: Size, path: Path, edit found: List<Voter>) -> Holding {
     return add_unusable(replica, path, e.reason, edit found)
   }
 
-  found.push(Voter { replica, metadata, file })
+  // The claims know a file by its name, so that has to be the path that was opened.
+  found.push(Voter { replica, metadata, file: io.File.of(file.into_handle(), path.display()) })
   :compared
 }
 
@@ -152,11 +248,23 @@ fn withdraw_changed(edit voters: Voters, edit holdings: [Holding]) -> Bool {
   proved require are_voters_of(replicas_of(voters.all), holdings)
   claim are_voters_of(replicas_of(voters.all), holdings)
   claim voters.all.size == (old voters).all.size
+  claim result or identical(voters, old voters)
+  claim every names: List<Text> {
+    if are_open_at((old voters).all, names, old holdings) {
+      are_open_at(voters.all, names, holdings)
+    }
+  }
 
   var has_withdrawn = false
   for voter in 0..voters.all.size {
     invariant replicas_of(voters.all) == replicas_of((old voters).all)
     invariant are_voters_of(replicas_of((old voters).all), holdings)
+    invariant has_withdrawn or identical(voters, old voters)
+    invariant every names: List<Text> {
+      if are_open_at((old voters).all, names, old holdings) {
+        are_open_at(voters.all, names, holdings)
+      }
+    }
 
     reason = reason_to_withdraw(voters.all[voter]) else continue
     holdings[voters.all[voter].replica] = :unusable(reason)
