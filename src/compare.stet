@@ -11,13 +11,14 @@ pub data Sizes { block_size: BlockSize, window_size: BlockSize = 1 << 20 }
 
 pub data Comparison { poll: Poll, evidence: Evidence }
 
+pub spec fn Comparison.fits(self, voters: [Voter]) -> Bool {
+  @poll.ledger.size == (voters.map(voter => voter.metadata.size).max() else 0)
+    and @evidence.copy_count() == voters.size
+}
+
 pub fn compare(voters: [Voter], sizes: Sizes) -> Comparison {
   require every voter in voters { voter.metadata.size >= 0 }
-  claim if succeeds {
-    result.poll.ledger.size == (voters.map(voter => voter.metadata.size).max() else 0)
-  }
-
-  claim if succeeds { result.evidence.copy_count() == voters.size }
+  claim if succeeds { result.fits(voters) }
   claim never uses files except [files.read]
   claim every copies: List<List<u8>> {
     if succeeds and all_hold(voters, copies) { is_fair(result.poll, voters, copies) }
