@@ -1,6 +1,6 @@
 // Surveys one file: finds its copy in each replica, compares them and works out its recipe.
 import io
-import sha256 { Sha256 }
+import sha256 { Sha256, sha256_of }
 import ./compare { Comparison, Sizes, compare }
 import ./diagnosis { Sign }
 import ./poll { are_votes_on, is_checksum_of }
@@ -8,6 +8,7 @@ import ./recipe { Recipe, Step }
 import ./replicas { Replica }
 import ./roll { Holding, Roll, are_voters_of, replicas_of }
 import ./voters { all_hold }
+import ./votes
 
 // `holdings` has an item for each replica. `voters` gives the replica behind each vote, and
 // `lengths` the length of its copy.
@@ -38,6 +39,17 @@ pub fn Survey.sign_of(self, replica: Size) -> Sign? {
 
 // An aging disk may not give the same bytes twice, so a rebuild should check them against this.
 pub fn Survey.checksum_of(self, step: Step) -> [u8; 32]? {
+  claim every copies: List<List<u8>> {
+    if @is_true_to(copies) and @recipe.steps.has(step) and step.ruling is :source(voter) {
+      result is some(digest)
+        and digest == sha256_of(copies[@voters[voter]][step.span.start..step.span.end])
+    }
+  } by {
+    if step.ruling is :source(source) and @checksums.get(step.span.start) is some(hash) {
+      hash.digest_matches_spec(copies[@voters[source]][step.span.start..step.span.end])
+    }
+  }
+
   if step.ruling is :unsettled(_) { return none }
   (@checksums.get(step.span.start) else panic("a step with a source has a majority")).digest()
 }
@@ -56,6 +68,30 @@ pub spec fn Survey.is_true_to(self, copies: [List<u8>]) -> Bool {
   copies.size == @holdings.size and every step in @recipe.steps {
     are_votes_on(step.span.votes, step.span.start, step.span.end, by_voter(@voters, copies))
       and is_checksum_of(@checksums.get(step.span.start), step.span, by_voter(@voters, copies))
+  }
+}
+
+// The harm that a vote guards against: being sent to bytes that no other voter's replica holds.
+pub proof fn Survey.source_has_a_witness(self, step: Step, voter: Size, copies: [List<u8>]) {
+  require @is_true_to(copies), @recipe.steps.has(step), step.ruling == :source(voter)
+  claim has_witness(@voters[voter], @voters, step.span.start, step.span.end, copies)
+
+  cast = step.span.votes
+  votes.a_trusted_vote_has_a_second(cast, voter)
+}
+
+pub spec fn has_witness(
+  source: Int,
+  voters: [Size],
+  start: Int,
+  end: Int,
+  copies: [List<u8>],
+) -> Bool {
+  copies.get(source) is some(ours) and 0 <= start < end <= ours.size and any other in voters {
+    other != source
+      and copies.get(other) is some(theirs)
+      and end <= theirs.size
+      and theirs[start..end] == ours[start..end]
   }
 }
 

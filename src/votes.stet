@@ -76,6 +76,12 @@ proof fn no_copy_votes_twice(votes: [Vote], a: Vote, b: Vote) {
   if votes.size > 0 { no_copy_votes_twice(votes[..votes.size - 1], a, b) }
 }
 
+pub proof fn a_trusted_vote_has_a_second(votes: [Vote], voter: Size) {
+  require voter < votes.size, is_trusted(votes, votes[voter])
+  claim votes[voter] is :version(_)
+  claim any other in 0..votes.size { other != voter and votes[other] == votes[voter] }
+}
+
 // The same rule in terms of what was read, so that it doesn't depend on how versions are numbered.
 pub proof fn the_winner_holds_what_most_copies_hold(readings: [Reading], voter: Size) {
   require voter < readings.size
