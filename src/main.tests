@@ -1,10 +1,13 @@
 // These tests run the real main on a simulated machine.
 import codec
+import json { Json }
 import sha256
 import system { FakeDisk }
 import server/scenarios {
   CommandResult, check_all_or_nothing, main_host, read_file, run_command, write_file,
 }
+import ./archive_model { Archive, names }
+import ./findings { Finding }
 
 const survey_all = "a b c --recipe out --block-size 4"
 const old_recipe = `{"type":"survey","block_size":1,"replicas":[]}`
@@ -109,6 +112,32 @@ test "a folder that can't be listed is in the recipe and the report" with scenar
   })
 }
 
+test "a name that's skipped is in the recipe, the report and the exit code" with scenarios {
+  reason = each("folder_link", "special_file")
+  with_copies("good", "good", "good", () => {
+    main_host().edit_disk(disk => with Fs, Disk, FileInfo, FileControl = edit disk {
+      if reason == "folder_link" {
+        file_details.make_symlink("/here/a", "b/odd")
+      } else {
+        file_details.make_pipe("b/odd", 0o600)
+      }
+    })
+
+    result = run_command(survey_all)
+    expect result.exit_code == 1 and result.stdout.starts_with("skipped      odd: ")
+    expect recipe_lines()[2] == `{"type":"gap","path":"odd","reason":"` + reason + `"}`
+  })
+}
+
+test "a link to nothing is an unsettled file" with scenarios {
+  with_copies("good", "good", "good", () => {
+    make_link("b/lost", each("gone", "lost"))
+    result = run_command(survey_all)
+    expect result.exit_code == 3
+      and result.stdout.starts_with("unsettled    lost: too few copies\n")
+  })
+}
+
 fn refusal(message: Str) -> CommandResult {
   CommandResult { exit_code: 2, stderr: "three-copies: {message}\n" }
 }
@@ -181,5 +210,108 @@ test "whichever call fails, the damaged copy is never a source, and no copy chan
     expect not file.contains(`"source":"a"`)
     expect file.contains(`"settled":true`) == file.contains(`["b","c"]`)
     if file.contains(`"settled":false`) { expect exit_code == 3 }
+  })
+}
+
+data SeenFile { size: Int, settled: Bool, copies: List<SeenCopy>, ranges: List<SeenRange> }
+data SeenCopy { replica: Text, findings: List<Text>, link_to: Text?, sign: Text? }
+
+data SeenRange {
+  offset: Int,
+  length: Int,
+  source: Text?,
+  sha256: Text?,
+  versions: List<List<Text>>,
+  unreadable: List<Text> = [],
+  unchecked: List<Text> = [],
+}
+
+SeenFile is Json
+
+fn named(replicas: [Int]) -> List<Text> { replicas.map(replica => copy names[replica]).sorted() }
+
+fn expect_range(range: SeenRange, archive: Archive) {
+  end = range.offset + range.length
+  for at in range.offset..end {
+    majority = named(archive.majority(at))
+    expect if range.source is some(name) { majority.has(name) } else { majority.is_empty() }
+    expect range.versions.map(group => group.sorted()).sorted()
+      == archive.versions(at).map(group => named(group)).sorted()
+    expect range.unreadable.sorted() == named(archive.unreadable(at))
+    expect range.unchecked == named(archive.unchecked(at))
+  }
+
+  if range.source is some(name) {
+    held = archive.text(names.find(name) else panic("it was in the majority"))
+    expect range.sha256 == codec.hex(sha256.sha256(held[range.offset..end]))
+  }
+}
+
+fn cell(report: Str, title: Str, column: Int) -> Int? {
+  row = try report.lines().first_where(line => line.starts_with("{title} "))
+  (try row[title.size..].words().get(column)).to_int()
+}
+
+fn expect_column(report: Str, replica: Int, archive: Archive) {
+  findings = archive.findings(replica)
+  expect cell(report, "intact files", replica) == Int(findings.is_empty())
+  for finding in Finding.all {
+    expect cell(report, "{finding.name} files", replica) == Int(findings.has(finding.name))
+  }
+
+  for (title, fault) in [
+    ("outvoted", "damaged"),
+    ("disputed", "disputed"),
+    ("unreadable", "unreadable"),
+  ] {
+    expect cell(report, "{title} bytes", replica)
+      == archive.faults(replica).count(found => found == fault)
+  }
+}
+
+test "sources, findings and columns name the right replicas, whichever are missing or links" (
+  archive: Archive,
+) with scenarios {
+  scenarios.run(main, autostart: false, () => {
+    main_host().edit_disk(disk => archive.make(edit disk))
+    result = run_command("{names.join(" ")} --recipe out --block-size 1")
+    if every replica in 0..names.size { archive.speaker(replica) is none } {
+      expect result.exit_code == 0 and recipe_lines().size == 1  // No replica has a file at all.
+      return
+    }
+
+    file = json.decode<SeenFile>(recipe_lines()[1])
+    var covered = 0
+    for range in file.ranges {
+      expect range.offset == covered
+      expect_range(range, archive)
+      covered += range.length
+    }
+
+    expect covered == file.size == archive.size() and file.settled == archive.is_settled()
+    expect file.copies.map(entry => copy entry.replica) == names
+    expect result.stdout.lines().any(line => line.words().map(word => copy word) == names)
+    for replica, entry in file.copies {
+      expect entry.findings == archive.findings(replica)
+      expect (entry.link_to else entry.replica) == names[archive.speaker(replica) else replica]
+      expect_column(result.stdout, replica, archive)
+    }
+
+    has_finding = file.copies.any(entry => not entry.findings.is_empty())
+    expect result.exit_code == if file.settled { Int(has_finding) } else { 3 }
+    expect result.stdout.starts_with("unsettled    f: ") == not file.settled
+  })
+}
+
+test "a reprocessed copy is named rightly after one that's missing" with scenarios {
+  with_copies("aaaabbbbcccc", "AAAABBBBCCCC", "aaaabbbbcccc", () => {
+    write_file("bare/g", "")
+    expect run_command("bare {survey_all}").stdout
+        .lines()
+        .filter(line => line.starts_with("reprocessed  "))
+      == ["reprocessed  f: the copy in b has other contents throughout"]
+    file = json.decode<SeenFile>(recipe_lines()[1])
+    expect file.copies.map(entry => copy entry.sign) == [none, none, "rewritten_throughout", none]
+    expect file.ranges.map(range => copy range.source) == ["a"]
   })
 }

@@ -82,6 +82,22 @@ test "a copy that's written during the survey loses its votes" {
   expect survey.recipe.steps[0].ruling == :source(1)
 }
 
+test "a copy that's rewritten loses its votes, even if it keeps its size and its time" {
+  for replica in ["a", "b"] { put("{replica}/f", "go~d") }
+  before = file_details.metadata("a/f", follow: true) else panic("it was just written")
+  (survey, _) = tasks.all(
+    () => with Disk = AgingDisk { slow_read: 10s } { survey_f() },
+    () => {
+      _ = tasks.sleep(5s)
+      io.open_to_write("a/f", durable: false).write_at(0, "evil")
+      file_details.set_times("a/f", before.modified, before.accessed)
+    },
+  )
+
+  expect survey.holdings == [:unusable(:changed), :compared, :missing]
+  expect survey.recipe.steps.map(step => step.ruling) == [:unsettled(:too_few_copies)]
+}
+
 test "running out of descriptors stops the survey, and isn't blamed on a disk" {
   put("a/f", "good")
   Disk.open.answer_next(:failed(:too_many))

@@ -74,6 +74,12 @@ pub fn Tally.add_file(edit self, survey: Survey) {
 }
 
 pub fn Tally.add_gap(edit self, gap: Gap) {
+  claim match gap {
+    :unlisted(replica, _) =>
+      @disks[replica].unlisted_folders == (old @disks)[replica].unlisted_folders + 1
+    :folder_link | :special_file => @skipped_names == old @skipped_names + 1
+  }
+
   match gap {
     :unlisted(replica, _) => @disks[replica].unlisted_folders += 1
     :folder_link | :special_file => @skipped_names += 1
@@ -82,7 +88,15 @@ pub fn Tally.add_gap(edit self, gap: Gap) {
 
 // A folder that couldn't be listed may hide a file that no other replica has.
 pub fn Tally.verdict(self) -> Verdict {
-  claim if @unsettled_files > 0 { result is :unsettled }
+  claim (result is :unsettled)
+    == (@unsettled_files > 0 or any disk in @disks { disk.unlisted_folders > 0 })
+
+  // The operator is never told that all is well while there's something to read about.
+  claim if result is :all_agree {
+    @skipped_names <= 0 and every disk in @disks {
+      every finding: Finding { disk.files_with(finding) == 0 }
+    }
+  }
 
   if @unsettled_files > 0 or @disks.any(disk => disk.unlisted_folders > 0) { return :unsettled }
   if @skipped_names > 0 or @disks.any(disk => not disk.files.is_empty()) { return :recoverable }
