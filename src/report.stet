@@ -88,8 +88,8 @@ fn disk_table(replicas: [Replica], disks: [DiskTally]) -> Text {
   format_table(rows, [Align.left] + replicas.map(_ => Align.right))
 }
 
-fn row(title: Str, disks: [DiskTally], count: fn(DiskTally) -> Int) -> List<Text> {
-  [copy title] + disks.map(disk => count(disk).with_commas())
+fn row(title: Str, disks: [DiskTally], count: fn(DiskTally) -> i128) -> List<Text> {
+  [copy title] + disks.map(disk => "{count(disk)}".with_commas())
 }
 
 // A mount point whose disk isn't mounted looks like this too.

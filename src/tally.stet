@@ -9,7 +9,7 @@ pub data DiskTally {
   files: Map<Finding, Int> = Map(),
   outvoted_bytes: Int = 0,
   disputed_bytes: Int = 0,
-  unreadable_bytes: Int = 0,
+  unreadable_bytes: i128 = 0,  // A corrupt inode can claim any length.
   unlisted_folders: Int = 0,
 }
 
