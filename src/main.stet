@@ -57,6 +57,12 @@ fn folders_above(file: cli.File) -> List<Path> {
 }
 
 fn check_recipe_path(replicas: [Replica], file: cli.File) {
+  claim if succeeds {
+    every replica in replicas {
+      any find_way_to(_, searched) returned way { searched.name == replica.name and way is none }
+    }
+  }
+
   recipe = file.path()
 
   // `is_within` on the path alone would miss a link to a name that doesn't exist yet, and a
