@@ -1,7 +1,7 @@
 // Reads the copies of one file side by side, and takes a vote on each block.
 import tasks
 import ./diagnosis { Evidence }
-import ./poll { Poll, are_read_from }
+import ./poll { Poll }
 import ./voters { Voter, all_hold }
 import ./votes { Reading }
 import ./window { BlockSize, Window }
@@ -11,6 +11,7 @@ pub data Sizes { block_size: BlockSize, window_size: BlockSize = 1 << 20 }
 
 pub data Comparison { poll: Poll, evidence: Evidence }
 
+// It reaches the end of the longest copy, and has evidence on every copy.
 pub spec fn Comparison.fits(self, voters: [Voter]) -> Bool {
   @poll.ledger.size == (voters.map(voter => voter.metadata.size).max() else 0)
     and @evidence.copy_count() == voters.size
@@ -54,7 +55,7 @@ pub fn compare(voters: [Voter], sizes: Sizes) -> Comparison {
 }
 
 // The votes and checksums are true to the copies, and none is called unreadable without cause.
-pub spec fn is_fair(poll: Poll, voters: [Voter], copies: [List<u8>]) -> Bool {
+spec fn is_fair(poll: Poll, voters: [Voter], copies: [List<u8>]) -> Bool {
   poll.is_true_to(copies)
     and every index, voter in voters { not (voter.reads_well() and poll.has_unreadable(index)) }
 }
@@ -136,31 +137,10 @@ fn vote_on_blocks(
 
   spec start = poll.ledger.size
   while poll.ledger.size < end {
-    invariant start <= poll.ledger.size <= end
-    invariant every copies: List<List<u8>> {
-      if (old poll).is_true_to(copies)
-          and all_show(windows, start, end, block_size, copies)
-          and every held in copies { lengths.has(held.size) } {
-        poll.is_true_to(copies)
-      }
-    }
-
-    invariant every voter, window in windows {
-      if window.bad_blocks.is_empty() and poll.has_unreadable(voter) {
-        (old poll).has_unreadable(voter)
-      }
-    }
-
     at = poll.ledger.size
     stop = next_boundary(at, end, block_size, lengths)
     prove (at - start) % block_size == at % block_size
     readings = windows.map(window => window.reading(at, stop, block_size))
-    prove every copies: List<List<u8>> {
-      if all_show(windows, start, end, block_size, copies)
-          and every held in copies { lengths.has(held.size) } {
-        are_read_from(readings, at, stop, copies)
-      }
-    }
 
     cast = poll.add(stop, readings)
     evidence.add(at / block_size, readings, cast)

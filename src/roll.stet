@@ -134,8 +134,6 @@ pub fn Roll.withdraw_changed(edit self) -> Bool {
 
   var has_withdrawn = false
   for voter in 0..@voters.all.size {
-    invariant has_withdrawn or identical(self, old self)
-
     reason = reason_to_withdraw(@voters.all[voter]) else continue
     @withdraw(voter, reason)
     has_withdrawn = true

@@ -58,8 +58,6 @@ pub fn Window.load(edit self, voter: Voter, start: Int, end: Int, block_size: Bl
       }
     }
 
-    invariant every contents: List<u8> { not (voter.holds(contents) and voter.reads_well()) }
-
     at = block * block_size
     if not @fill(voter, at, min(at + block_size, size)) { @bad_blocks.add(block) }
   }
@@ -118,15 +116,6 @@ pub fn Window.reading(self, start: Int, end: Int, block_size: BlockSize) -> Read
   prove every at in from..end - @start {
     if from >= 0 and from % block_size + (end - start) <= block_size {
       at / block_size == from / block_size
-    }
-  }
-
-  prove every contents: List<u8> {
-    if @shows(contents, block_size)
-        and 0 <= from
-        and start < end <= @start + @bytes.size
-        and from % block_size + (end - start) <= block_size {
-      contents.get(end - 1) == @bytes[end - 1 - @start]
     }
   }
 
