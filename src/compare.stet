@@ -48,7 +48,7 @@ pub fn compare(voters: [Voter], sizes: Sizes) -> Comparison {
   if lengths.max() is some(longest) and longest > shared_length {
     tail =
       lengths.map(length => Reading.absent(if length == longest { :unchecked } else { :past_end }))
-    _ = poll.add(longest, tail)
+    poll.add(longest, tail, votes.cast(tail))
   }
 
   Comparison { poll, evidence }
@@ -141,9 +141,9 @@ fn vote_on_blocks(
     stop = next_boundary(at, end, block_size, lengths)
     prove (at - start) % block_size == at % block_size
     readings = windows.map(window => window.reading(at, stop, block_size))
-
-    cast = poll.add(stop, readings)
+    cast = votes.cast(readings)
     evidence.add(at / block_size, readings, cast)
+    poll.add(stop, readings, cast)
   }
 }
 

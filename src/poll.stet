@@ -70,9 +70,10 @@ pub spec fn are_read_from(readings: [Reading], start: Int, end: Int, copies: [Li
   }
 }
 
-// Takes the vote on the bytes from where the ledger ends, up to `end`, and returns it.
-pub fn Poll.add(edit self, end: Int, readings: [Reading]) -> List<Vote> {
+// Records the vote on the bytes from where the ledger ends, up to `end`.
+pub fn Poll.add(edit self, end: Int, readings: [Reading], take cast: List<Vote>) {
   require end > @ledger.size
+  proved require cast == votes.cast(readings)
   claim @ledger.size == end
   claim every copies: List<List<u8>> {
     if (old self).is_true_to(copies) and are_read_from(readings, old @ledger.size, end, copies) {
@@ -87,12 +88,11 @@ pub fn Poll.add(edit self, end: Int, readings: [Reading]) -> List<Vote> {
   }
 
   spec start = @ledger.size
-  cast = votes.cast(readings)
+  agreed = agreed_bytes(readings, cast)
   @ledger.record(end, cast)
   span = @ledger.spans.last() else panic("one was just recorded")
-  agreed = agreed_bytes(readings, cast) else return cast
-
-  @checksums.get_or_insert(span.start, Sha256.new()).add(agreed)
+  bytes = agreed else return
+  @checksums.get_or_insert(span.start, Sha256.new()).add(bytes)
 
   // The earlier spans keep their checksums, and the last one's now reaches `end`.
   spec hash = @checksums[span.start]
@@ -103,13 +103,11 @@ pub fn Poll.add(edit self, end: Int, readings: [Reading]) -> List<Vote> {
   prove every copies: List<List<u8>>, voter: Size {
     if (old self).is_true_to(copies)
         and are_read_from(readings, start, end, copies)
-        and voter < cast.size
-        and is_trusted(cast, cast[voter]) {
+        and voter < span.votes.size
+        and is_trusted(span.votes, span.votes[voter]) {
       0 <= span.start and hash.has_input(copies[voter][span.start..end])
     }
   }
-
-  cast
 }
 
 // What the majority holds, if there is one.
