@@ -25,6 +25,8 @@ The report lists what needs your decision, and then has a column for each disk.
 | 2 | The command was refused, or couldn't finish. |
 | 3 | Something is unsettled, or a folder couldn't be listed. |
 
+The recipe has to be outside the replicas and all that they link to. To check that, every folder is listed once before the survey starts.
+
 With the files cached, three copies of 2 GiB take about 2 seconds and 13 MB, as do three of 100,000 small files. A file needs about 1 KB of memory for each range in its recipe.
 
 ## The recipe
@@ -67,16 +69,26 @@ Such a copy still votes, but is never a source. The guess can leave a range unse
 
 Proved, for any number of copies and any contents:
 - A recipe covers every byte of the longest copy exactly once, with a source or as unsettled.
-- Two copies vote together exactly when the same bytes were read from both. An absent vote counts for and against nothing.
-- A range's source is one of at least two copies that voted together, and they're a majority of the votes cast. Every such majority gets a source, unless the guess about reprocessing withholds it.
-- No two of a file's voters have the same device and inode.
+- A range's source is one of at least two copies that voted together, and they're a majority of the votes cast. An absent vote counts for and against nothing. Every such majority gets a source, unless the guess about reprocessing withholds it.
+- No two of a file's voters have the same device and inode. A replica votes at most once, with the file that was opened at its own path, and one that's reported as a link or as missing has no vote.
 - A copy that's been judged reprocessed is never a source. If two copies were judged different editions, the recipe never sides with one against the other in one range and the opposite way in another.
-- A copy is only counted as outvoted on a range if it voted there, and the source voted otherwise.
-- Once a file with an unsettled range is tallied, the verdict stays "unsettled".
-- The survey's only write is one save. That it can only go to the `--recipe` path is checked at run time.
+- A replica is only called damaged, or has bytes counted as outvoted, where its own copy voted and the source voted otherwise. Its findings go under its own name in the recipe, and to its own totals in the tally.
+- Once a file with an unsettled range is tallied, the verdict stays "unsettled". It's never "all agree" while the tally has a finding, a skipped name or an unlisted folder.
+- The survey's only write is one save, after each replica has been searched for a link that leads there and none was found.
 
-Only tested, with disk errors and power cuts simulated:
-- Finding the files and their lengths, reading the right bytes for each vote, and turning errors and missing tails into absent votes. The comparison is checked against a model that decides each byte by itself.
+Also proved, provided that each copy has the length that the system gave (up to 256 TiB), and that each one which still votes gave the same bytes whenever they were read:
+- Two copies that vote on a range vote together exactly when their files hold the same bytes in that range.
+- A copy has no vote on a range only if it ends before it, no other copy reaches it, the copy couldn't be used at all, or some read of it failed.
+- The replica that a range names as its source holds bytes there whose SHA-256 is the range's `sha256`, and another independent copy holds the same bytes.
+
+The proofs say nothing about a run that panics. They stop at the values that are handed to the JSON encoder and to the report.
+
+Checked at run time: the program can't write anywhere but the `--recipe` path.
+
+Only tested, with disk errors, slow reads and power cuts simulated:
+- Walking the replicas, finding each copy's length and identity, and passing every file and gap on to the recipe, the tally and the report.
+- That a read error costs a copy only its own block, and that a read of over 30 seconds is an error. The comparison is checked against a model that decides each byte by itself.
 - Judging which copies were reprocessed, and noticing a copy that changes while it's read.
-- The JSON, the checksums, the tally's sums, the report and the exit code.
-- Refusing a recipe inside a replica, and leaving the old recipe or the whole new one after a kill or a power cut.
+- The JSON, the names in `versions`, `unreadable`, `unchecked` and `link_to`, the findings `short`, `disputed` and `unconfirmed`, the report and the exit code. They're checked against a model, on generated archives whose copies may be missing, locked or links.
+- Finding that a replica holds or links to the recipe's path. A link that can't be read, or is in a folder that can't be listed, is missed.
+- Leaving the old recipe or the whole new one after a kill or a power cut.
