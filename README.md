@@ -74,7 +74,7 @@ Proved, for any number of copies and any contents:
 - A copy that's been judged reprocessed is never a source. If two copies were judged different editions, the recipe never sides with one against the other in one range and the opposite way in another.
 - A replica is only called damaged, or has bytes counted as outvoted, where its own copy voted and the source voted otherwise. Its findings go under its own name in the recipe, and to its own totals in the tally.
 - Once a file with an unsettled range is tallied, the verdict stays "unsettled". It's never "all agree" while the tally has a finding, a skipped name or an unlisted folder.
-- The survey's only write is one save, after each replica has been searched for a link that leads there and none was found.
+- The survey's only write is one save, which isn't made until the search for links has passed every replica. What that search finds is only tested.
 
 Also proved, provided that each copy has the length that the system gave (up to 256 TiB), and that each one which still votes gave the same bytes whenever they were read:
 - Two copies that vote on a range vote together exactly when their files hold the same bytes in that range.
@@ -83,7 +83,7 @@ Also proved, provided that each copy has the length that the system gave (up to 
 
 The proofs say nothing about a run that panics. They stop at the values that are handed to the JSON encoder and to the report.
 
-Checked at run time: the program can't write anywhere but the `--recipe` path.
+Checked at run time: that save can only go to the `--recipe` path.
 
 Only tested, with disk errors, slow reads and power cuts simulated:
 - Walking the replicas, finding each copy's length and identity, and passing every file and gap on to the recipe, the tally and the report.
