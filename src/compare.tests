@@ -89,6 +89,12 @@ test "originals that are truncated don't hand the tail to another edition" {
   expect is_one_edition(rebuild([stub, stub, original, reprocessed, reprocessed]))
 }
 
+test "a damaged twin of a reprocessed copy doesn't add its tail to the original" {
+  whole = original[..6]
+  twin = each("!!", "\0\0") + reprocessed[2..]
+  expect rebuild([whole, whole, whole, reprocessed, twin]) == "aabbcc??????????"
+}
+
 // Repeating a case makes agreement common.
 table Cell  | text: Str {
   good      | "a"
