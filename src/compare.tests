@@ -169,3 +169,14 @@ test "the order of the disks doesn't change what's rebuilt" (blocks: List<List<B
   rebuilt = rebuild(copies)
   expect rebuild(copies.reversed()) == rebuilt and rebuild(copies.sorted()) == rebuilt
 }
+
+// Whatever a second reprocessed copy has lost, the tail that only their edition has stays out.
+test "an original is never lengthened by another edition" {
+  (edition, edited_at) = each((reprocessed, 0), ("AAbbccDD", 900))
+  head = List.filled_by(3, block => copy each(edition[2 * block..2 * block + 2], "!!", "\0\0"))
+  copies: List<Text> = ["aabbcc", "aabbcc", "aabbcc", edition, head.join("") + edition[6..]]
+  comparison = compare_texts(copies, Sizes { block_size: 2 })
+  modified = [0, 0, 0, edited_at, edited_at].map(time => FileTime.from_seconds(time))
+  recipe = Recipe.new(comparison.poll.ledger, comparison.evidence.diagnose(modified))
+  expect follow(recipe, copies) == "aabbcc".pad_end(edition.size, '?')
+}

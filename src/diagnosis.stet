@@ -8,18 +8,27 @@ import ./votes { Reading, Vote }
 pub type Sign = rewritten_throughout | header_edited
 
 // `signs` says why each copy seems reprocessed, if it does. `rivals` has the pairs of copies that
-// seem to be different editions of the file.
-pub type Diagnosis { pub readonly signs: List<Sign?>, pub readonly rivals: List<(Size, Size)> }
+// seem to be different editions of the file. `suspects` has the copies that couldn't be told from
+// one that seems reprocessed, as when damage hides the part that would show it.
+pub type Diagnosis {
+  pub readonly signs: List<Sign?>,
+  pub readonly rivals: List<(Size, Size)>,
+  pub readonly suspects: List<Size>,
+}
   claim every pair in @rivals { @rivals.has((pair.1, pair.0)) }
 
 // Each pair of `rivals` may be in either order.
-pub fn Diagnosis.new(take signs: List<Sign?>, rivals: [(Size, Size)] = []) -> Diagnosis {
-  claim result.signs == old signs
+pub fn Diagnosis.new(
+  take signs: List<Sign?>,
+  rivals: [(Size, Size)] = [],
+  take suspects: List<Size> = [],
+) -> Diagnosis {
+  claim result.signs == old signs and result.suspects == old suspects
   claim every a: Size, b: Size {
     result.rivals.has((a, b)) == (rivals.has((a, b)) or rivals.has((b, a)))
   }
 
-  Diagnosis { signs, rivals: rivals + rivals.map(((a, b)) => (b, a)) }
+  Diagnosis { signs, rivals: rivals + rivals.map(((a, b)) => (b, a)), suspects }
 }
 
 pub fn Diagnosis.seems_reprocessed(self, voter: Size) -> Bool { @signs.get(voter) is some(some(_)) }
@@ -40,6 +49,14 @@ type Pair {
 // So is two thirds, which is how far three copies differ if each has lost a different third.
 fn Pair.are_rivals(self) -> Bool {
   @rewritten_blocks >= 3 and 3 * i128(@rewritten_bytes) > 2 * i128(@shared_bytes)
+}
+
+// Whether they differ in the way that `sign` is about.
+fn Pair.shows(self, sign: Sign) -> Bool {
+  match sign {
+    :rewritten_throughout => @are_rivals()
+    :header_edited => @has_different_headers
+  }
 }
 
 // `pairs[a][b]` compares copy a with an earlier copy b.
@@ -117,6 +134,17 @@ pub fn Evidence.diagnose(self, modified: [FileTime]) -> Diagnosis {
     result.rivals.has((a, b)) == (a != b and @pair(a, b).are_rivals())
   }
 
+  // It takes a difference from every copy that seems reprocessed to clear one.
+  claim every voter in 0..@pairs.size {
+    (not result.suspects.has(voter)) == every other, sign in result.signs {
+      other == voter or match sign {
+        none => true
+        some(:rewritten_throughout) => result.rivals.has((voter, other))
+        some(:header_edited) => @pair(voter, other).has_different_headers
+      }
+    }
+  }
+
   var rivals = List<(Size, Size)>()
   for a, row in @pairs {
     invariant every i: Size, j: Size { rivals.has((i, j)) == (@has_rivals_at(i, j) and i < a) }
@@ -130,7 +158,9 @@ pub fn Evidence.diagnose(self, modified: [FileTime]) -> Diagnosis {
     }
   }
 
-  Diagnosis.new(@signs(modified), rivals)
+  signs = @signs(modified)
+  voters: List<Size> = List.filled_by(signs.size, voter => voter)
+  Diagnosis.new(signs, rivals, voters.filter(voter => @is_suspect(voter, signs)))
 }
 
 spec fn Evidence.has_rivals_at(self, a: Size, b: Size) -> Bool {
@@ -147,6 +177,16 @@ fn Evidence.signs(self, modified: [FileTime]) -> List<Sign?> {
       none
     }
   })
+}
+
+fn Evidence.is_suspect(self, voter: Size, signs: [Sign?]) -> Bool {
+  for other, sign in signs {
+    if other != voter and sign is some(shown) and not @pair(voter, other).shows(shown) {
+      return true
+    }
+  }
+
+  false
 }
 
 // If the copies are split evenly, this holds for both sides, since either may be the original.

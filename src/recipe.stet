@@ -28,6 +28,7 @@ spec fn is_fit_source(voter: Size, cast: [Vote], diagnosis: Diagnosis) -> Bool {
   voter < cast.size
     and is_trusted(cast, cast[voter])
     and not diagnosis.seems_reprocessed(voter)
+    and not diagnosis.suspects.has(voter)
     and every pair in diagnosis.rivals {
       if sides_with(cast, cast[voter], pair.0, pair.1) {
         diagnosis.seems_reprocessed(pair.1) and not diagnosis.seems_reprocessed(pair.0)
