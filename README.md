@@ -63,7 +63,7 @@ This is a guess. Two versions of a block differ by *decay* if at most one byte i
 - `rewritten_throughout`: it's a different edition from at least two copies, and its own side is no larger than theirs.
 - `header_edited`: its first block was rewritten, and it's newer than two copies that share a modification time and a header.
 
-Such a copy still votes, but is never a source. The guess can leave a range unsettled, but it can never settle one that has no majority. [NOTES.md](NOTES.md) has the open questions and the smaller rules.
+Such a copy still votes, but is never a source. Nor is any copy that can't be told from it by the same sign, as when damage hides the difference. The guess can leave a range unsettled, but it can never settle one that has no majority. [NOTES.md](NOTES.md) has the open questions and the smaller rules.
 
 ## What's proved, and what's only tested
 
@@ -71,7 +71,7 @@ Proved, for any number of copies and any contents:
 - A recipe covers every byte of the longest copy exactly once, with a source or as unsettled.
 - A range's source is one of at least two copies that voted together, and they're a majority of the votes cast. An absent vote counts for and against nothing. Every such majority gets a source, unless the guess about reprocessing withholds it.
 - No two of a file's voters have the same device and inode. A replica votes at most once, with the file that was opened at its own path, and one that's reported as a link or as missing has no vote.
-- A copy that's been judged reprocessed is never a source. If two copies were judged different editions, the recipe never sides with one against the other in one range and the opposite way in another.
+- A copy that's been judged reprocessed is never a source, and every source was judged to differ from it, in edition or in header. If two copies were judged different editions, the recipe never sides with one against the other in one range and the opposite way in another.
 - A replica is only called damaged, or has bytes counted as outvoted, where its own copy voted and the source voted otherwise. Its findings go under its own name in the recipe, and to its own totals in the tally.
 - Once a file with an unsettled range is tallied, the verdict stays "unsettled". It's never "all agree" while the tally has a finding, a skipped name or an unlisted folder.
 - The survey's only write is one save, which isn't made until the search for links has passed every replica. What that search finds is only tested.

@@ -33,6 +33,10 @@ pub fn Diagnosis.new(
 
 pub fn Diagnosis.seems_reprocessed(self, voter: Size) -> Bool { @signs.get(voter) is some(some(_)) }
 
+pub fn Diagnosis.seems_original(self, voter: Size) -> Bool {
+  not @seems_reprocessed(voter) and not @suspects.has(voter)
+}
+
 const bytes_per_speck = 512   // Decay leaves about one wrong byte in a sector at most.
 const clock_tick_seconds = 2  // FAT rounds a file's time to this.
 

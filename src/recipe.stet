@@ -72,7 +72,7 @@ fn best_sources_first(ledger: Ledger, copy_count: Size) -> List<Size> {
   voters.sorted_by(voter => -trusted_bytes[voter])
 }
 
-// Picks the first of `sources` that's in the majority, and doesn't seem reprocessed.
+// Picks the first of `sources` that's in the majority, and seems to be an original.
 fn rule_on(cast: [Vote], sources: [Size], diagnosis: Diagnosis) -> Ruling {
   require every voter in sources { voter < cast.size }
   claim if result is :source(voter) { is_fit_source(voter, cast, diagnosis) }
@@ -90,8 +90,7 @@ fn rule_on(cast: [Vote], sources: [Size], diagnosis: Diagnosis) -> Ruling {
 
   if may_splice(cast, winner, diagnosis) { return :unsettled(:may_be_reprocessed) }
 
-  source =
-    sources.first_where(voter => cast[voter] == winner and not diagnosis.seems_reprocessed(voter))
+  source = sources.first_where(voter => cast[voter] == winner and diagnosis.seems_original(voter))
   :source(source else return :unsettled(:may_be_reprocessed))
 }
 
