@@ -95,6 +95,10 @@ test "a damaged twin of a reprocessed copy doesn't add its tail to the original"
   expect rebuild([whole, whole, whole, reprocessed, twin]) == "aabbcc??????????"
 }
 
+test "truncated originals don't take a reprocessed copy's side" {
+  expect rebuild([original, original, reprocessed, "aa", "aabb"]) == original
+}
+
 // Repeating a case makes agreement common.
 table Cell  | text: Str {
   good      | "a"
