@@ -46,6 +46,40 @@ test "the original isn't blamed where its fellows are truncated" {
   ]) == [none, none, none, rewritten, rewritten]
 }
 
+type Wear = kept | lost | blank | speckled
+
+fn worn(text: Str, wear: [Wear]) -> Text {
+  blocks = text.split(' ').list()
+  List
+    .filled_by(blocks.size, at => match wear[at] {
+      :kept => copy blocks[at]
+      :lost => "-"
+      :blank => "___"
+      :speckled => "X{blocks[at][1..]}"
+    })
+    .join(" ")
+}
+
+test "worn originals, however many, don't hide a reprocessed copy" (wears: List<[Wear; 4]>) {
+  others = wears.map(wear => worn(original, wear))
+  reprocessed = each("AAA BBB CCC DDD", "aaa BBB CCC DDD")
+  copies: List<Str> = [reprocessed, original, original] + others.map(text => text[..])
+  signs = signs_of(copies, copies.map(_ => 0))
+  expect signs[0] == rewritten and signs[1..].all(sign => sign is none)
+}
+
+test "a truncated or unreadable original still takes the original's side" {
+  stub = each("aaa - - -", "- - - ddd")
+  reprocessed = "AAA BBB CCC -"
+  expect signs_of([original, stub, stub, reprocessed, reprocessed])[0] is none
+}
+
+test "a short original isn't blamed because its fellows have gone blank further on" {
+  blanked = "aaa bbb ccc ___ ___ ___ ___"
+  reprocessed = "AAA BBB CCC DDD EEE FFF GGG"
+  expect signs_of(["aaa bbb ccc - - - -", blanked, blanked, reprocessed, reprocessed])[0] is none
+}
+
 test "in an even split, either side may have been reprocessed" {
   reprocessed = "AAA BBB CCC DDD"
   expect signs_of([original, original, reprocessed, reprocessed]).all(sign => sign == rewritten)
