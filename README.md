@@ -60,7 +60,7 @@ A copy has its `replica` and its `findings`, of which an intact one has none:
 ## Damaged or reprocessed?
 
 This is a guess. Two versions of a block differ by *decay* if at most one byte in 512 is wrong, or if one has only gone blank (0x00 or 0xFF). Otherwise the block was *rewritten*. Two copies are different *editions* if at least three blocks, and over two thirds of what both can read, were rewritten. A copy seems reprocessed if it shows either sign:
-- `rewritten_throughout`: it's a different edition from at least two copies, and its own side is no larger than theirs.
+- `rewritten_throughout`: it's a different edition from at least two copies, and its own side is no larger than theirs. Any other copy is on its side only if it's closer to it than to one of them, by the share that was rewritten.
 - `header_edited`: its first block was rewritten, and it's newer than two copies that share a modification time and a header.
 
 Such a copy still votes, but is never a source. Nor is any copy that can't be told from it by the same sign, as when damage hides the difference. The guess can leave a range unsettled, but it can never settle one that has no majority. [NOTES.md](NOTES.md) has the open questions and the smaller rules.

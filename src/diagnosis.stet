@@ -55,6 +55,12 @@ fn Pair.are_rivals(self) -> Bool {
   @rewritten_blocks >= 3 and 3 * i128(@rewritten_bytes) > 2 * i128(@shared_bytes)
 }
 
+// Whether a smaller share of it was rewritten. Copies that don't overlap count as wholly unlike.
+fn Pair.is_closer_than(self, other: Pair) -> Bool {
+  if other.shared_bytes == 0 { return @rewritten_bytes < @shared_bytes }
+  i128(@rewritten_bytes) * other.shared_bytes < i128(other.rewritten_bytes) * @shared_bytes
+}
+
 // Whether they differ in the way that `sign` is about.
 fn Pair.shows(self, sign: Sign) -> Bool {
   match sign {
@@ -73,6 +79,8 @@ pub spec fn Evidence.copy_count(self) -> Int { @pairs.size }
 pub fn Evidence.new(copy_count: Size) -> Evidence {
   Evidence { pairs: List.filled_by(copy_count, voter => List.filled(voter, Pair {})) }
 }
+
+fn Evidence.voters(self) -> List<Size> { List.filled_by(@pairs.size, voter => voter) }
 
 fn Evidence.pair(self, a: Size, b: Size) -> Pair { @pairs[max(a, b)][min(a, b)] }
 
@@ -163,8 +171,7 @@ pub fn Evidence.diagnose(self, modified: [FileTime]) -> Diagnosis {
   }
 
   signs = @signs(modified)
-  voters: List<Size> = List.filled_by(signs.size, voter => voter)
-  Diagnosis.new(signs, rivals, voters.filter(voter => @is_suspect(voter, signs)))
+  Diagnosis.new(signs, rivals, @voters().filter(voter => @is_suspect(voter, signs)))
 }
 
 spec fn Evidence.has_rivals_at(self, a: Size, b: Size) -> Bool {
@@ -195,13 +202,16 @@ fn Evidence.is_suspect(self, voter: Size, signs: [Sign?]) -> Bool {
 
 // If the copies are split evenly, this holds for both sides, since either may be the original.
 fn Evidence.is_odd_one_out(self, voter: Size) -> Bool {
-  var alike = 1, unlike = 0
-  for other in 0..@pairs.size {
-    if other == voter or @pair(voter, other).shared_bytes == 0 { continue }
-    if @pair(voter, other).are_rivals() { unlike += 1 } else { alike += 1 }
-  }
+  others = @voters().filter(other => other != voter)
+  rivals = others.filter(other => @pair(voter, other).are_rivals())
 
-  unlike >= 2 and unlike >= alike
+  // A copy may be too short or too blank to be anyone's rival, and that doesn't make it an ally.
+  allies = others.count(other => {
+    not rivals.has(other)
+      and rivals.any(rival => @pair(other, voter).is_closer_than(@pair(other, rival)))
+  })
+
+  rivals.size >= 2 and rivals.size > allies
 }
 
 // Decay doesn't change a file's time. But a later time only means something in an archive whose
