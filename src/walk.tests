@@ -57,3 +57,23 @@ test "a pipe is skipped, and a link to nothing is a lost file" {
   file_details.make_symlink("/here/gone", "b/lost")
   expect visited() == [("lost", :file), ("pipe", :gap(:special_file))]
 }
+
+test "a linked folder doesn't hide a name that another replica can't look up" {
+  put(["a/night/1", "moved/1"])
+  file_details.make_symlink("/here/moved", "b/night")
+  file_details.chmod("a", 0o400)
+  expect visited() == [("night", :file), ("night", :gap(:folder_link))]
+}
+
+test "a file doesn't hide another replica's linked folder" {
+  put(["a/night", "moved/1"])
+  file_details.make_symlink("/here/moved", "b/night")
+  expect visited() == [("night", :file), ("night", :gap(:folder_link))]
+}
+
+test "a folder doesn't hide another replica's pipe" {
+  put([])
+  io.make_folders("a/night")
+  file_details.make_pipe("b/night", 0o600)
+  expect visited() == [("night", :gap(:special_file))]
+}
