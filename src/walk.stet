@@ -50,23 +50,33 @@ fn walk_folder<E>(
       )
     }
 
-    if as_leaf(kinds) is some(found) { visit(path, found) }
+    for found in found_at(kinds) { visit(path, found) }
 
     // A linked folder only joins in where some replica has a real one, so links can't form a loop.
     if kinds.has(:folder) { walk_folder(replicas, path, kinds, visit) }
   }
 }
 
-// A name that's a file in one replica and a folder in another is surveyed as both.
-fn as_leaf(kinds: [Kind]) -> Found? {
-  claim if kinds.has(:file) { result == :file }
-  claim result is not none or kinds.has(:folder)
+// A name may be a different thing in each replica, and none of them hides another.
+fn found_at(kinds: [Kind]) -> List<Found> {
+  claim not result.is_empty() or kinds.has(:folder)
+  claim every kind in kinds {
+    match kind {
+      :file => result.has(:file)
+      :special => result.has(:gap(:special_file))
 
-  if kinds.has(:file) { return :file }
-  if kinds.has(:folder) { return none }
-  if kinds.has(:linked_folder) { return :gap(:folder_link) }
-  if kinds.has(:special) and not kinds.has(:unknown) { return :gap(:special_file) }
-  :file  // It was listed, so it's reported as a file that has been lost.
+      // Beside a real folder, these two are listed, or else reported as unlisted.
+      :linked_folder => result.has(:gap(:folder_link)) or kinds.has(:folder)
+      :unknown => result.has(:file) or kinds.has(:folder)
+      :folder | :absent => true
+    }
+  }
+
+  if kinds.has(:file) { return [:file] }
+  if kinds.has(:folder) { return [] }
+  if kinds.has(:linked_folder) { return [:gap(:folder_link)] }
+  if kinds.has(:special) and not kinds.has(:unknown) { return [:gap(:special_file)] }
+  [:file]  // It was listed, so it's reported as a file that has been lost.
 }
 
 fn kind_of(path: Path, is_below_link: Bool) -> Kind {
