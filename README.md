@@ -34,7 +34,7 @@ With the files cached, three copies of 2 GiB take about 2 seconds and 13 MB, as 
 Each line is a JSON object, whose `type` is one of these:
 - `survey` comes first, with the `block_size`, and the `name` and real `path` of each of the `replicas`.
 - `file` has its `path`, its `size`, whether it's `settled`, its `ranges` in order, and its `copies`.
-- `gap` is a `path` that wasn't covered. Its `reason` is `special_file`, `folder_link`, or `unlisted` with the `replica` and the `error`.
+- `gap` is a `path` that wasn't covered. Its `reason` is `special_file`, `folder_link`, or `unlisted` with the `replica` and the `error`. What other replicas have at that path is still surveyed.
 
 A path that isn't UTF-8 also has its exact bytes in `path_hex`.
 

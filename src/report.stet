@@ -34,8 +34,9 @@ pub fn Report.add_gap(edit self, replicas: [Replica], path: Str, gap: Gap) {
   @note(match gap {
     :unlisted(replica, reason) =>
       "unlisted     {io.error(replicas[replica].locate(path), reason).unquoted()}"
-    :folder_link => "skipped      {path}: it's only reached by a link to a folder"
-    :special_file => "skipped      {path}: it's a pipe, a socket or a device"
+    :folder_link =>
+      "skipped      {path}: a replica links to a folder there, and none has a real one"
+    :special_file => "skipped      {path}: a replica has a pipe, a socket or a device there"
   })
 }
 

@@ -72,11 +72,14 @@ fn found_at(kinds: [Kind]) -> List<Found> {
     }
   }
 
-  if kinds.has(:file) { return [:file] }
-  if kinds.has(:folder) { return [] }
-  if kinds.has(:linked_folder) { return [:gap(:folder_link)] }
-  if kinds.has(:special) and not kinds.has(:unknown) { return [:gap(:special_file)] }
-  [:file]  // It was listed, so it's reported as a file that has been lost.
+  // A name that was listed, but can't be found, is reported as a file that has been lost.
+  is_entered = kinds.has(:folder)
+  is_lost = (kinds.has(:unknown) and not is_entered) or kinds.all(kind => kind is :absent)
+  var found = List<Found>()
+  if kinds.has(:file) or is_lost { found.push(:file) }
+  if kinds.has(:linked_folder) and not is_entered { found.push(:gap(:folder_link)) }
+  if kinds.has(:special) { found.push(:gap(:special_file)) }
+  found
 }
 
 fn kind_of(path: Path, is_below_link: Bool) -> Kind {
