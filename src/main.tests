@@ -182,6 +182,21 @@ test "the recipe can't be written where a replica's link leads" with scenarios {
   })
 }
 
+test "the recipe doesn't replace a copy whose link is in a folder that can't be listed"
+    with scenarios {
+  with_copies("x", "x", "x", () => {
+    for path in ["out", "a/night/other", "b/night/done", "c/night/done"] { write_file(path, "") }
+    make_link("a/night/done", "../../out")
+    main_host().edit_disk(disk => with Fs, Disk, FileInfo, FileControl = edit disk {
+      file_details.chmod("a/night", 0o100)
+    })
+
+    result = run_command(survey_all)
+    expect read_file("out") == ""
+    expect result == refusal("the recipe can't be written where a/night/done leads")
+  })
+}
+
 // A disk error in a replica rightly changes the recipe, so errors have the next test to themselves.
 test "after a kill or a power cut, the recipe is the old one or the whole new one" with scenarios {
   with_copies("x", "x", "x", () => {

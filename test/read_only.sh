@@ -38,6 +38,14 @@ expect_refusal not_yet
 [ ! -e not_yet ]
 rm a/to_empty b/to_empty c/to_empty other_disk/to_nothing
 
+# This link's path fits in Linux's 4,095 bytes from here, but not from /.
+deep=$(printf '%0254d/' $(seq 16))
+for replica in a b c; do mkdir -p "$replica/$deep"; done
+ln -s "$PWD/empty" "a/${deep}to_empty"
+expect_refusal empty
+[ ! -s empty ]
+rm "a/${deep}to_empty"
+
 # A path that only passes through a replica is fine.
 "$PROGRAM" a b c --recipe a/../recipe > report
 
