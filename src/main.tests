@@ -228,6 +228,24 @@ test "whichever call fails, the damaged copy is never a source, and no copy chan
   })
 }
 
+test "whichever call fails, the recipe doesn't replace a copy that's behind a link" with scenarios {
+  (link, target) = each(("b/night/done", "../../moved/done"), ("b/night", "../moved"))
+  failing_call = each(0..100)
+  with_copies("x", "x", "x", () => {
+    for path in ["a/night/done", "moved/done"] { write_file(path, "") }
+    if link != "b/night" { write_file("b/night/other", "") }
+    make_link(link, target)
+    main_host().edit_disk(disk => { disk.failing_calls = [failing_call] })
+    exit_code = run_command("a b c -o moved/done").exit_code
+    main_host().edit_disk(disk => {
+      if failing_call == 99 { expect not disk.failing_calls.is_empty() }  // Every call was tried.
+      disk.failing_calls = []
+    })
+
+    expect exit_code == 2 and read_file("moved/done") == ""
+  })
+}
+
 data SeenFile { size: Int, settled: Bool, copies: List<SeenCopy>, ranges: List<SeenRange> }
 data SeenCopy { replica: Text, findings: List<Text>, link_to: Text?, sign: Text? }
 
