@@ -6,7 +6,7 @@
 - **Should two copies that are zeroed in the same place outvote a third?** They do, as the spec's rule says. The recipe shows who was outvoted.
 - **What if most copies were reprocessed alike?** They win, and the original is the one that's reported as reprocessed.
 - **Does every majority have to be trusted?** The spec says "only when", so one is withheld, as `may_be_reprocessed`, if all its copies seem reprocessed, or if it sets one edition against another and it isn't clear that the loser is the reprocessed one. Two copies whose junk together fills over two thirds of a file look like that too.
-- **Where does a replica end?** For rule 7, it has all that its links lead to, except by a link to `/`, which would leave nowhere for the recipe. A link that can't be read, or is in a folder that can't be listed, can't be followed. The survey goes on regardless, since failing disks are what it's for.
+- **Where does a replica end?** For rule 7, it has all that its links lead to, except by a link to `/`, which would leave nowhere for the recipe. The survey goes on where the search for links can't, since failing disks are what it's for. So a link that the search missed may come to lead to a new recipe. If the survey can't reach it either, the empty file or old recipe that it leads to may be replaced. The alternative is to refuse any disk that has such an error.
 
 ## Rules that must always hold
 1. I'm never told to trust a range unless at least two independent copies agree on it, and they're a majority of those that could be read.
@@ -26,6 +26,6 @@
 - A symbolic link to a file is followed, wherever it leads. A link to a folder is followed only where another replica has a real folder, and is otherwise reported as skipped, as are pipes, sockets and devices.
 - A name that's listed but leads to no file in any replica, such as a dangling link or a path that's too long for Linux, is an unsettled file.
 - A recipe is about files' bytes. It leaves out empty folders, owners, modes and times.
-- The recipe can't be in a replica, where one of its links leads, or below a folder that it links to, even by a chain of links or to a name that has no file yet. The only file that it replaces is an earlier recipe or an empty one.
+- The recipe can't be in a replica, where one of its links leads, or below a folder that it links to, even by a chain of links or to a name that has no file yet. The only file that it replaces is an earlier recipe or an empty one. If that turns out to be one of the copies, even by a hard link, the survey stops there and saves nothing.
 - The report warns of replicas that share a file system.
 - Reading goes through the kernel's cache, and may update access times unless the disks are mounted `ro` or `noatime`.

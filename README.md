@@ -90,5 +90,6 @@ Only tested, with disk errors, slow reads and power cuts simulated:
 - That a read error costs a copy only its own block, and that a read of over 30 seconds is an error. The comparison is checked against a model that decides each byte by itself.
 - Judging which copies were reprocessed, and noticing a copy that changes while it's read.
 - The JSON, the names in `versions`, `unreadable`, `unchecked` and `link_to`, the findings `short`, `disputed` and `unconfirmed`, the report and the exit code. They're checked against a model, on generated archives whose copies may be missing, locked or links.
-- Finding that a replica holds or links to the recipe's path. A link that can't be read, or is in a folder that can't be listed, is missed.
+- Finding that a replica holds or links to the recipe's path. The search misses a link that can't be read, is in a folder that can't be listed, or has a full path of over 4,095 bytes.
+- That a file which was surveyed as a copy is never replaced, even if that search missed it.
 - Leaving the old recipe or the whole new one after a kill or a power cut.

@@ -82,7 +82,7 @@ spec fn is_unreadable(step: Step, voter: Int) -> Bool {
 
 // A copy that couldn't even be looked up isn't known to have any bytes.
 fn known_length(survey: Survey, replica: Size) -> Int {
-  survey.lengths[survey.voters.find(replica) else return 0]
+  survey.metadata[survey.voters.find(replica) else return 0].size
 }
 
 fn health_of_voter(recipe: Recipe, voter: Size) -> Health {

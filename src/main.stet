@@ -3,12 +3,13 @@ import cli
 import file_details
 import io
 import system
+import unix { Metadata }
 import ./compare { Sizes }
 import ./reach { Place, find_way_to }
 import ./recipe_file
 import ./replicas { Replica }
 import ./report { Report }
-import ./survey { survey_file }
+import ./survey { Survey, survey_file }
 import ./tally { Tally, Verdict }
 import ./walk { walk }
 import ./window { BlockSize }
@@ -84,10 +85,19 @@ fn check_recipe_path(replicas: [Replica], file: cli.File) {
 
   place = Place.at(recipe)
   for replica in replicas {
-    if find_way_to(place, replica) is some(way) {
-      fail Refusal { message: "the recipe can't be written where {way} leads" }
-    }
+    if find_way_to(place, replica) is some(way) { fail leads_to_recipe(way) }
   }
+}
+
+// The search for links misses any that it can't list or look up, but the survey may still get to
+// one by its name. Failing then abandons the save.
+fn check_not_a_copy(replicas: [Replica], survey: Survey, replaced: Metadata) {
+  replica = survey.replica_with(replaced) else return
+  fail leads_to_recipe(replicas[replica].locate(survey.path).display())
+}
+
+fn leads_to_recipe(way: Str) -> Refusal {
+  Refusal { message: "the recipe can't be written where {way} leads" }
 }
 
 fn run(options: Options) -> Verdict {
@@ -98,6 +108,7 @@ fn run(options: Options) -> Verdict {
 
   replicas = find_replicas(options.replicas)
   check_recipe_path(replicas, options.recipe)
+  replaced = file_details.metadata(options.recipe.path(), follow: true)
 
   sizes = Sizes { block_size: options.block_size }
   var tally = Tally.new(replicas.size), report = Report.new()
@@ -106,6 +117,7 @@ fn run(options: Options) -> Verdict {
     walk(replicas, (path, found) => match found {
       :file => {
         survey = survey_file(replicas, path, sizes)
+        if replaced is some(file) { check_not_a_copy(replicas, survey, file) }
         tally.add_file(survey)
         report.add_file(replicas, survey)
         add(recipe_file.file_line(replicas, survey))

@@ -1,6 +1,7 @@
 // Surveys one file: finds its copy in each replica, compares them and works out its recipe.
 import io
 import sha256 { Sha256, sha256_of }
+import unix { Metadata }
 import ./compare { Comparison, Sizes, compare }
 import ./diagnosis { Sign }
 import ./poll { are_votes_on, is_checksum_of }
@@ -11,18 +12,18 @@ import ./voters { all_hold }
 import ./votes
 
 // `holdings` has an item for each replica. `voters` gives the replica behind each vote, and
-// `lengths` the length of its copy.
+// `metadata` the length and identity of its copy.
 pub type Survey {
   pub readonly path: Text,
   pub readonly holdings: List<Holding>,
   pub readonly voters: List<Size>,
-  pub readonly lengths: List<Int>,
+  pub readonly metadata: List<Metadata>,
   pub readonly recipe: Recipe,
   checksums: Map<Int, Sha256>,
 }
   claim are_voters_of(@voters, @holdings)
-  claim @lengths.size == @voters.size and @recipe.diagnosis.signs.size == @voters.size
-  claim @recipe.size == (@lengths.max() else 0)
+  claim @metadata.size == @voters.size and @recipe.diagnosis.signs.size == @voters.size
+  claim @recipe.size == (@metadata.map(file => file.size).max() else 0)
   claim every step in @recipe.steps { step.span.votes.size == @voters.size }
 
 // A file with no bytes has no range to vote on, but it still takes two copies to say that it's
@@ -35,6 +36,11 @@ pub fn Survey.is_settled(self) -> Bool {
 // Returns why the replica's copy seems reprocessed, if it does.
 pub fn Survey.sign_of(self, replica: Size) -> Sign? {
   @recipe.diagnosis.signs[try @voters.find(replica)]
+}
+
+// Returns the replica whose copy is `file`, under whatever name.
+pub fn Survey.replica_with(self, file: Metadata) -> Size? {
+  @voters[try @metadata.find_where(other => other.is_same_file(file))]
 }
 
 // An aging disk may not give the same bytes twice, so a rebuild should check them against this.
@@ -59,7 +65,7 @@ spec fn Survey.was_read_from(self, names: [Text], copies: [List<u8>]) -> Bool {
   names.size == @holdings.size
     and copies.size == @holdings.size
     and every voter, replica in @voters {
-      copies[replica].size == @lengths[voter]
+      copies[replica].size == @metadata[voter].size
         and if @holdings[replica] is :compared { io.holds(names[replica], copies[replica]) }
     }
 }
@@ -144,7 +150,7 @@ fn Survey.new(path: Str, roll: Roll, take comparison: Comparison) -> Survey {
   proved require comparison.fits(roll.voters.all)
   claim result.path == path and result.holdings == roll.holdings
   claim result.voters == replicas_of(roll.voters.all)
-  claim result.lengths == roll.voters.all.map(voter => voter.metadata.size)
+  claim result.metadata == roll.voters.all.map(voter => voter.metadata)
   claim every copies: List<List<u8>> {
     if copies.size == roll.holdings.size
         and (old comparison).poll.is_true_to(by_voter(result.voters, copies)) {
@@ -158,7 +164,7 @@ fn Survey.new(path: Str, roll: Roll, take comparison: Comparison) -> Survey {
     path,
     holdings: roll.holdings,
     voters: voters.map(voter => voter.replica),
-    lengths: voters.map(voter => voter.metadata.size),
+    metadata: voters.map(voter => voter.metadata),
     recipe: Recipe.new(comparison.poll.ledger, diagnosis),
     checksums: comparison.poll.checksums,
   }
