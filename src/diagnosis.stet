@@ -55,9 +55,8 @@ fn Pair.are_rivals(self) -> Bool {
   @rewritten_blocks >= 3 and 3 * i128(@rewritten_bytes) > 2 * i128(@shared_bytes)
 }
 
-// Whether a smaller share of it was rewritten. Copies that don't overlap count as wholly unlike.
+// Whether a smaller share of it was rewritten. It's false if either pair has no bytes in common.
 fn Pair.is_closer_than(self, other: Pair) -> Bool {
-  if other.shared_bytes == 0 { return @rewritten_bytes < @shared_bytes }
   i128(@rewritten_bytes) * other.shared_bytes < i128(other.rewritten_bytes) * @shared_bytes
 }
 
@@ -204,14 +203,18 @@ fn Evidence.is_suspect(self, voter: Size, signs: [Sign?]) -> Bool {
 fn Evidence.is_odd_one_out(self, voter: Size) -> Bool {
   others = @voters().filter(other => other != voter)
   rivals = others.filter(other => @pair(voter, other).are_rivals())
+  allies = others.filter(other => not rivals.has(other) and @is_ally(other, voter, rivals))
+  rivals.size >= 2 and rivals.size > allies.size
+}
 
-  // A copy may be too short or too blank to be anyone's rival, and that doesn't make it an ally.
-  allies = others.count(other => {
-    not rivals.has(other)
-      and rivals.any(rival => @pair(other, voter).is_closer_than(@pair(other, rival)))
-  })
+// A copy may be too short or too blank to be anyone's rival, and that doesn't make it an ally.
+fn Evidence.is_ally(self, other: Size, voter: Size, rivals: [Size]) -> Bool {
+  ours = @pair(other, voter)
+  if rivals.all(rival => @pair(other, rival).shared_bytes == 0) {
+    return ours.rewritten_bytes < ours.shared_bytes
+  }
 
-  rivals.size >= 2 and rivals.size > allies
+  rivals.any(rival => ours.is_closer_than(@pair(other, rival)))
 }
 
 // Decay doesn't change a file's time. But a later time only means something in an archive whose

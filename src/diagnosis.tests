@@ -68,6 +68,12 @@ test "worn originals, however many, don't hide a reprocessed copy" (wears: List<
   expect signs[0] == rewritten and signs[1..].all(sign => sign is none)
 }
 
+test "a copy that only has what both editions share takes no side" {
+  stub = "aaa - - -"
+  copies: List<Str> = ["aaa BBB CCC DDD", original, original, "- bbb ccc ddd", stub, stub, stub]
+  expect signs_of(copies, copies.map(_ => 0))[0] == rewritten
+}
+
 test "a truncated or unreadable original still takes the original's side" {
   stub = each("aaa - - -", "- - - ddd")
   reprocessed = "AAA BBB CCC -"
