@@ -18,7 +18,7 @@
 7. A survey never changes my replicas.
 
 ## Other rules
-- A read error costs a copy only the blocks that fail when they're read one at a time. A read that takes over 30 seconds is an error. That's counted from when its bytes last arrived, and doesn't cover opening a file or looking it up.
+- A read error costs a copy only the blocks that fail when they're read one at a time. A read that takes over 30 seconds is an error. A read is at most 1 MiB. The limit doesn't cover opening a file, looking it up or listing a folder.
 - A copy that ends inside a block votes on the part that it has.
 - A copy that can't be opened, or that changes while it's read, has no votes. Its length still counts, if it's known.
 - An empty file is settled only if two independent copies are empty.

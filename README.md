@@ -27,7 +27,7 @@ The report lists what needs your decision, and then has a column for each disk.
 
 The recipe has to be outside the replicas and all that they link to. To check that, every folder is listed once before the survey starts.
 
-With the files cached, three copies of 2 GiB take about 2 seconds and 13 MB, as do three of 100,000 small files. A file needs about 1 KB of memory for each range in its recipe.
+With the files cached, three copies of 2 GiB take about 3 seconds and 14 MB, and three of 100,000 small files take about 5 seconds. A file needs about 1 KB of memory for each range in its recipe.
 
 ## The recipe
 
@@ -78,7 +78,7 @@ Proved, for any number of copies and any contents:
 
 Also proved, provided that each copy has the length that the system gave (up to 256 TiB), and that each one which still votes gave the same bytes whenever they were read:
 - Two copies that vote on a range vote together exactly when their files hold the same bytes in that range.
-- A copy has no vote on a range only if it ends before it, no other copy reaches it, the copy couldn't be used at all, or some read of it failed.
+- A copy has no vote on a range only if it ends before it, no other copy reaches it, the copy couldn't be used at all, or some read of it failed or ran out of time.
 - The replica that a range names as its source holds bytes there whose SHA-256 is the range's `sha256`, and another independent copy holds the same bytes.
 
 The proofs say nothing about a run that panics. They stop at the values that are handed to the JSON encoder and to the report.
@@ -87,7 +87,7 @@ Checked at run time: that save can only go to the `--recipe` path.
 
 Only tested, with disk errors, slow reads and power cuts simulated:
 - Walking the replicas, finding each copy's length and identity, and passing every file and gap on to the recipe, the tally and the report.
-- That a read error costs a copy only its own block, and that a read of over 30 seconds is an error. The comparison is checked against a model that decides each byte by itself.
+- That a read error costs a copy only its own block, and that a read is given up on after 30 seconds and no sooner. The comparison is checked against a model that decides each byte by itself.
 - Judging which copies were reprocessed, and noticing a copy that changes while it's read.
 - The JSON, the names in `versions`, `unreadable`, `unchecked` and `link_to`, the findings `short`, `disputed` and `unconfirmed`, the report and the exit code. They're checked against a model, on generated archives whose copies may be missing, locked or links.
 - Finding that a replica holds or links to the recipe's path. The search misses a link that can't be read, is in a folder that can't be listed, or has a full path of over 4,095 bytes.

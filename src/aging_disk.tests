@@ -3,6 +3,7 @@ import system { OpenFile }
 import tasks
 
 // A read that touches a ! fails, and leaves junk behind. One that touches a ~ takes `slow_read`.
+// One that gets to a $ stops there, as if the file had ended.
 pub data AgingDisk { slow_read: Duration = 1h }
 
 pub AgingDisk is Disk {
@@ -11,7 +12,7 @@ pub AgingDisk is Disk {
 
     // The caller's time limit interrupts the sleep.
     if into[..count].has('~') and tasks.sleep(@slow_read) is not :woke { return :canceled }
-    if not into[..count].has('!') { return :ok(count) }
+    if not into[..count].has('!') { return :ok(into[..count].find_or_end('$')) }
 
     for edit byte in into { byte = 'a' }
     :failed(:other)

@@ -1,5 +1,6 @@
 import file_details
 import system { FakeDisk }
+import ./aging_disk { AgingDisk }
 import ./compare { Sizes }
 import ./replicas { Replica }
 import ./survey { survey_file }
@@ -41,11 +42,8 @@ test "a longer copy that was reprocessed doesn't make the originals short" {
 }
 
 test "a read error isn't damage" {
-  // The first copy's window fails, and so does its first block when that's tried by itself.
-  Disk.read_at_yielding.answer_next(:failed(:other))
-  Disk.read_at_yielding.answer_next(:failed(:other))
-  expect healths("aabb", "aabb", "aabb")
-    == [Health { findings: [:unreadable], unreadable_bytes: 2 }, intact, intact]
+  found = with Disk = AgingDisk {} { healths("a!bb", "aabb", "aabb") }
+  expect found == [Health { findings: [:unreadable], unreadable_bytes: 2 }, intact, intact]
 }
 
 test "all the bytes of a copy that can't be opened are unreadable" {

@@ -8,10 +8,10 @@ with Fs, Disk, FileInfo, FileControl = FakeDisk.new()
 
 fn put(path: Str, text: Str) { Fs.write_file(path, text) }
 
-fn survey_f() -> Survey {
+fn survey_f(block_size: Int = 2) -> Survey {
   for folder in ["a", "b", "c"] { io.make_folders("./{folder}") }
   replicas = [Replica.at("a"), Replica.at("b"), Replica.at("c")]
-  survey_file(replicas, "f", Sizes { block_size: 2 })
+  survey_file(replicas, "f", Sizes { block_size })
 }
 
 test "two copies settle a file that the third replica lacks" {
@@ -127,6 +127,16 @@ test "a read that takes over 30 seconds is an absent vote, on its own block alon
   expect (Clock.now() - started).seconds() == 60
 }
 
+test "a large block has 30 seconds for each MiB" {
+  block_size = (1 << 20) + 2
+  for (replica, last) in [("a", "x"), ("b", "x"), ("c", "y")] {
+    put("{replica}/f", "~".repeat(block_size - 1) + last)
+  }
+
+  survey = with Disk = AgingDisk { slow_read: 29s } { survey_f(block_size) }
+  expect survey.is_settled() and votes_of(survey, 2) == [(0, :version(2))]
+}
+
 test "two reads that come too late don't make a majority" {
   for replica in ["a", "b"] { put("{replica}/f", "b~") }
   put("c/f", "bb")
@@ -135,11 +145,10 @@ test "two reads that come too late don't make a majority" {
 }
 
 test "a read that comes up short is an absent vote" {
-  for replica in ["a", "b", "c"] { put("{replica}/f", "aa") }
-
-  // The first copy seems to have ended, both for its window and when its block is tried again.
-  for _ in 0..2 { Disk.read_at_yielding.answer_next(:ok(0)) }
-  expect votes_of(survey_f(), 0) == [(0, :absent(:unreadable))]
+  for replica in ["b", "c"] { put("{replica}/f", "aa") }
+  put("a/f", each("$a", "a$"))
+  survey = with Disk = AgingDisk {} { survey_f() }
+  expect votes_of(survey, 0) == [(0, :absent(:unreadable))]
 }
 
 test "a read that's canceled stops the survey, and isn't blamed on a disk" {

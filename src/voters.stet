@@ -1,6 +1,7 @@
 // Keeps the copies of one file that may vote. This is the only way to gather them.
 import io
 import unix { Metadata }
+import ./timed_read { read_in_time }
 
 // `replica` is a position on the command line. A copy that can't be used has no `file`, but
 // its length still counts, or two truncated copies could pass for the whole.
@@ -17,7 +18,7 @@ pub spec fn all_hold(voters: [Voter], copies: [List<u8>]) -> Bool {
 }
 
 pub spec fn Voter.reads_well(self) -> Bool {
-  @file is some(ours) and every io.File.read_at(file, _, _) failed _ { file.name != ours.name }
+  @file is some(ours) and every read_in_time(file, _, _) failed _ { file.name != ours.name }
 }
 
 pub type Voters { pub readonly all: List<Voter> = [] }

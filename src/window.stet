@@ -1,11 +1,14 @@
 // Holds some consecutive blocks of one copy.
 import io
 import ./replicas { is_disk_fault }
+import ./timed_read { read_in_time }
 import ./voters { Voter }
 import ./votes { Reading }
 
 // A block of every copy is in memory at once.
 pub type BlockSize = Int where 1 <= it <= 1 << 30, "has to be from 1 to 1073741824"
+
+const max_read_size = 1 << 20  // A huge block mustn't run out of time on a disk that's just slow.
 
 // `bad_blocks` has the positions of those that didn't read, counting from `start`. `failure` is one
 // that has to stop the survey. It's kept here since a proof can't follow tasks that may fail.
@@ -88,12 +91,28 @@ fn Window.fill(edit self, voter: Voter, from: Int, to: Int) -> Bool {
   if @failure is not none { return false }
 
   file = voter.file else return false
-  count = file.read_at(@start + from, edit @bytes[from..to]) catch e {
-    if not is_disk_fault(e) { @failure = e }
-    return false
+  var done = from
+  while done < to {
+    invariant from <= done <= to and @bytes.size == (old @bytes).size
+    invariant every at in 0..from { @bytes[at] == (old @bytes)[at] }
+    invariant every contents: List<u8> {
+      if voter.holds(contents) {
+        every at in from..done { contents.get(@start + at) == @bytes[at] }
+      }
+    }
+
+    size = min(to - done, max_read_size)
+    piece = read_in_time(file, @start + done, size) catch e {
+      if not is_disk_fault(e) { @failure = e }
+      return false
+    }
+
+    if piece.size != size { return false }
+    @bytes[done..done + size].copy_from(piece)
+    done += size
   }
 
-  count == to - from
+  true
 }
 
 // The range lies within one block, and the copy has either all of it or none.
