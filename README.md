@@ -88,6 +88,7 @@ Checked at run time: that save can only go to the `--recipe` path.
 Only tested, with disk errors, slow reads and power cuts simulated:
 - Walking the replicas, finding each copy's length and identity, and passing every file and gap on to the recipe, the tally and the report.
 - That a read error costs a copy only its own block, and that a read is given up on after 30 seconds and no sooner. The comparison is checked against a model that decides each byte by itself.
+- That a recipe doesn't splice two editions, beyond what's proved above. NOTES.md has a case in which it does.
 - Judging which copies were reprocessed, and noticing a copy that changes while it's read.
 - The JSON, the names in `versions`, `unreadable`, `unchecked` and `link_to`, the findings `short`, `disputed` and `unconfirmed`, the report and the exit code. They're checked against a model, on generated archives whose copies may be missing, locked or links.
 - Finding that a replica holds or links to the recipe's path. The search misses a link that can't be read, is in a folder that can't be listed, or has a full path of over 4,095 bytes.
