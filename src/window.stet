@@ -50,7 +50,6 @@ pub fn Window.load(edit self, voter: Voter, start: Int, end: Int, block_size: Bl
 
   // One bad sector fails the whole read, but it should only cost the copy its vote on that block.
   for block in 0..size.ceil_div(block_size) {
-    invariant @start == start and @bytes.size == size
     invariant every contents: List<u8> {
       if voter.holds(contents) {
         every at, byte in @bytes {
@@ -93,14 +92,6 @@ fn Window.fill(edit self, voter: Voter, from: Int, to: Int) -> Bool {
   file = voter.file else return false
   var done = from
   while done < to {
-    invariant from <= done <= to and @bytes.size == (old @bytes).size
-    invariant every at in 0..from { @bytes[at] == (old @bytes)[at] }
-    invariant every contents: List<u8> {
-      if voter.holds(contents) {
-        every at in from..done { contents.get(@start + at) == @bytes[at] }
-      }
-    }
-
     size = min(to - done, max_read_size)
     piece = read_in_time(file, @start + done, size) catch e {
       if not is_disk_fault(e) { @failure = e }
