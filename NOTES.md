@@ -1,13 +1,7 @@
 # Notes
 
 ## Open questions
-- **Are two files on one disk independent?** The spec only rules out links, so they vote separately. Reflinks, and one export that's mounted twice, can't be told from real copies.
-- **Did two copies lose their tails, or did the third gain one?** A missing tail is an absent vote, so a file is as long as its longest copy, and a tail that only one copy has is unsettled. That holds even if the longer copy seems reprocessed, since that's only a guess.
-- **Should two copies that are zeroed in the same place outvote a third?** They do, as the spec's rule says. The recipe shows who was outvoted.
-- **What if most copies were reprocessed alike?** They win, even if they're newer. The original is then reported as reprocessed, or as damaged if only its header differs. An edited header is withheld if two originals share a time.
 - **May a reprocessed copy be a range's second vote?** It may, since reprocessing often leaves some blocks alone. But that's an exception to rule 5. If a copy was partly overwritten from the reprocessed one, just where no original can be read, the recipe settles on that mixture. The alternative is to leave every such range unsettled.
-- **Does every majority have to be trusted?** The spec says "only when", so one is withheld, as `may_be_reprocessed`, if all its copies seem reprocessed or can't be told from one that does, or if it sets one edition against another and it isn't clear that the loser is the reprocessed one. Two copies whose junk together fills over two thirds of a file look like that too. So do a reprocessed copy and two originals, if one of those is a third blank.
-- **Where does a replica end?** For rule 7, it has all that its links lead to, except by a link to `/`, which would leave nowhere for the recipe. The survey goes on where the search for links can't, since failing disks are what it's for. So a link that the search missed may come to lead to a new recipe. If the survey can't reach it either, the empty file or old recipe that it leads to may be replaced. The alternative is to refuse any disk that has such an error.
 - **When should a stalled disk be given up on?** It never is, since its next block may settle a range. Each stalled block costs 30 seconds, which is over two hours for a MiB, and no recipe is saved until the end. The alternative is to drop a copy after a few timeouts in a row.
 - **Is it all well if no replica has a file?** The exit code is 0, with "0 files". Mount points whose disks aren't mounted look like that, so the alternative is to refuse.
 
@@ -21,6 +15,11 @@
 7. A survey never changes my replicas.
 
 ## Other rules
+- Two files on one disk vote separately. So do reflinks, and the files of one export that's mounted twice, which can't be told from real copies.
+- A file is as long as its longest copy, and a tail that only one copy has is unsettled, even if that copy seems reprocessed.
+- Two copies that are zeroed in the same place outvote a third.
+- If most copies were reprocessed alike, they win, even if they're newer. The original is then reported as reprocessed, or as damaged if only its header differs. An edited header is withheld if two originals share a time.
+- A doubtful majority is withheld, as `may_be_reprocessed`: if all its copies seem reprocessed or can't be told from one that does, or if it sets one edition against another and it isn't clear that the loser is the reprocessed one. Two copies whose junk together fills over two thirds of a file look like that too. So do a reprocessed copy and two originals, if one of those is a third blank.
 - A read error costs a copy only the blocks that fail when they're read one at a time. A read that takes over 30 seconds is an error. A read is at most 1 MiB. The limit doesn't cover opening a file, looking it up or listing a folder.
 - A copy that ends inside a block votes on the part that it has.
 - A copy that can't be opened, or that changes while it's read, has no votes. Its length still counts, if it's known.
@@ -30,6 +29,7 @@
 - A name that's listed but leads to no file in any replica, such as a dangling link or a path that's too long for Linux, is an unsettled file.
 - A recipe is about files' bytes. It leaves out empty folders, owners, modes and times.
 - The recipe can't be in a replica, where one of its links leads, or below a folder that it links to, even by a chain of links or to a name that has no file yet. The only file that it replaces is an earlier recipe or an empty one. If that turns out to be one of the copies, even by a hard link, the survey stops there and saves nothing.
+- For rule 7, a replica has all that its links lead to, except by a link to `/`, which would leave nowhere for the recipe. The survey goes on where the search for links can't, so a link that the search missed may come to lead to a new recipe. If the survey can't reach it either, the empty file or old recipe that it leads to may be replaced.
 - A survey that's killed leaves a hidden draft beside the recipe, which the next one replaces.
 - The report warns of replicas that share a file system.
 - Reading goes through the kernel's cache, and may update access times unless the disks are mounted `ro` or `noatime`.
