@@ -348,3 +348,141 @@ test "a reprocessed copy is named rightly after one that's missing" with scenari
     expect file.ranges.map(range => copy range.source) == ["a"]
   })
 }
+
+// Surveys a replica for each of these copies of m31.fits, named from a on.
+fn expect_report(copies: [Str], options: Str, exit_code: u8, stdout: Str) {
+  replicas = "a b c d e".words().list()[..copies.size]
+  scenarios.run(main, autostart: false, () => {
+    for index, replica in replicas { write_file("{replica}/m31.fits", copies[index]) }
+    expect run_command("{replicas.join(" ")} --recipe recipe.jsonl {options}")
+      == CommandResult { exit_code, stdout }
+  })
+}
+
+const cut_short = "aaaabbbbccccddddeeeeffffgggg"
+const same_ending = "aaaabbbbccccddddeeeeffffggggHHHH"
+const rewritten = "AAAABBBBCCCCDDDDEEEEFFFFGGGGHHHH"
+
+test "a block that was overwritten from a rewritten copy isn't settled by it" with scenarios {
+  report = """
+    reprocessed  m31.fits: the copy in c has other contents throughout
+    unsettled    m31.fits: 4 of 32 bytes (the majority may be reprocessed)
+
+                       a  b   c
+    intact files       0  0   0
+    damaged files      0  0   0
+    reprocessed files  0  0   1
+    disputed files     0  0   0
+    unreadable files   0  0   0
+    short files        1  0   0
+    missing files      0  0   0
+    link files         0  0   0
+    unconfirmed files  0  1   0
+    unlisted folders   0  0   0
+    outvoted bytes     0  0  28
+    disputed bytes     0  0   0
+    unreadable bytes   0  0   0
+
+    warning: b is on the same file system as a
+    warning: c is on the same file system as a
+
+    1 file: 0 settled, 1 unsettled
+
+    """
+  expect_report([cut_short, same_ending, rewritten], "--block-size 4", 3, report)
+}
+
+test "a block that reprocessing left alone is settled by two originals" with scenarios {
+  report = """
+    reprocessed  m31.fits: the copy in c has other contents throughout
+
+                       a  b   c
+    intact files       1  1   0
+    damaged files      0  0   0
+    reprocessed files  0  0   1
+    disputed files     0  0   0
+    unreadable files   0  0   0
+    short files        0  0   0
+    missing files      0  0   0
+    link files         0  0   0
+    unconfirmed files  0  0   0
+    unlisted folders   0  0   0
+    outvoted bytes     0  0  28
+    disputed bytes     0  0   0
+    unreadable bytes   0  0   0
+
+    warning: b is on the same file system as a
+    warning: c is on the same file system as a
+
+    1 file: 1 settled, 0 unsettled
+
+    """
+  expect_report([same_ending, same_ending, rewritten], "--block-size 4", 1, report)
+}
+
+test "two rewritten copies are no better a witness than one" with scenarios {
+  report = """
+    reprocessed  m31.fits: the copy in c has other contents throughout
+    reprocessed  m31.fits: the copy in e has other contents throughout
+    unsettled    m31.fits: 4 of 32 bytes (the majority may be reprocessed)
+
+                       a  b   c  d   e
+    intact files       0  0   0  0   0
+    damaged files      0  0   0  0   0
+    reprocessed files  0  0   1  0   1
+    disputed files     0  0   0  0   0
+    unreadable files   0  0   0  0   0
+    short files        1  0   0  1   0
+    missing files      0  0   0  0   0
+    link files         0  0   0  0   0
+    unconfirmed files  0  1   0  0   0
+    unlisted folders   0  0   0  0   0
+    outvoted bytes     0  0  28  0  28
+    disputed bytes     0  0   0  0   0
+    unreadable bytes   0  0   0  0   0
+
+    warning: b is on the same file system as a
+    warning: c is on the same file system as a
+    warning: d is on the same file system as a
+    warning: e is on the same file system as a
+
+    1 file: 0 settled, 1 unsettled
+
+    """
+  expect_report(
+    [cut_short, same_ending, rewritten, cut_short, rewritten],
+    "--block-size 4",
+    3,
+    report,
+  )
+}
+
+test "two originals settle a block that a third has lost, and a rewritten copy shares"
+    with scenarios {
+  report = """
+    reprocessed  m31.fits: the copy in c has other contents throughout
+
+                       a  b   c  d
+    intact files       0  1   0  1
+    damaged files      0  0   0  0
+    reprocessed files  0  0   1  0
+    disputed files     0  0   0  0
+    unreadable files   0  0   0  0
+    short files        1  0   0  0
+    missing files      0  0   0  0
+    link files         0  0   0  0
+    unconfirmed files  0  0   0  0
+    unlisted folders   0  0   0  0
+    outvoted bytes     0  0  28  0
+    disputed bytes     0  0   0  0
+    unreadable bytes   0  0   0  0
+
+    warning: b is on the same file system as a
+    warning: c is on the same file system as a
+    warning: d is on the same file system as a
+
+    1 file: 1 settled, 0 unsettled
+
+    """
+  expect_report([cut_short, same_ending, rewritten, same_ending], "--block-size 4", 1, report)
+}
