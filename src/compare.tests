@@ -84,6 +84,20 @@ test "a copy that was half overwritten doesn't make a splice" {
   expect is_one_edition(rebuild([original, reprocessed, reprocessed[..cut] + original[cut..]]))
 }
 
+// In each block, one original may be lost, and the other may have been overwritten.
+test "nothing of a rewritten edition is rebuilt, whichever blocks were copied from it" {
+  var worn: Text = original[..10], overwritten: Text = original[..10]
+  for at in 10..14 by 2 {
+    worn += each(original[at..at + 2], "!!", "\0\0")
+    overwritten += each(original, reprocessed)[at..at + 2]
+  }
+
+  var copies: List<Text> = [worn[..each(10, 13, 14)], overwritten, reprocessed]
+  if each(false, true) { copies += [worn[..10], reprocessed] }
+  rebuilt = rebuild(copies)
+  expect rebuilt.starts_with(original[..10]) and rebuilt == rebuilt.lower_ascii()
+}
+
 test "originals that are truncated don't hand the tail to another edition" {
   stub = original[..each(0..=16)]
   expect is_one_edition(rebuild([stub, stub, original, reprocessed, reprocessed]))

@@ -29,11 +29,21 @@ spec fn is_fit_source(voter: Size, cast: [Vote], diagnosis: Diagnosis) -> Bool {
     and is_trusted(cast, cast[voter])
     and not diagnosis.seems_reprocessed(voter)
     and not diagnosis.suspects.has(voter)
+    and is_seconded(voter, cast, diagnosis)
     and every pair in diagnosis.rivals {
       if sides_with(cast, cast[voter], pair.0, pair.1) {
         diagnosis.seems_reprocessed(pair.1) and not diagnosis.seems_reprocessed(pair.0)
       }
     }
+}
+
+// A copy that was rewritten throughout is never the only witness.
+spec fn is_seconded(voter: Size, cast: [Vote], diagnosis: Diagnosis) -> Bool {
+  any other, vote in cast {
+    other != voter
+      and cast.get(voter) == vote
+      and diagnosis.signs.get(other) is not some(some(:rewritten_throughout))
+  }
 }
 
 spec fn sides_with(cast: [Vote], chosen: Vote, ally: Size, opponent: Size) -> Bool {
