@@ -1,7 +1,6 @@
 # Notes
 
 ## Open questions
-- **May a reprocessed copy be a range's second vote?** It may, since reprocessing often leaves some blocks alone. But that's an exception to rule 5. If a copy was partly overwritten from the reprocessed one, just where no original can be read, the recipe settles on that mixture. The alternative is to leave every such range unsettled.
 - **When should a stalled disk be given up on?** It never is, since its next block may settle a range. Each stalled block costs 30 seconds, which is over two hours for a MiB, and no recipe is saved until the end. The alternative is to drop a copy after a few timeouts in a row.
 - **Is it all well if no replica has a file?** The exit code is 0, with "0 files". Mount points whose disks aren't mounted look like that, so the alternative is to refuse.
 
@@ -10,9 +9,10 @@
 2. Links to one file cast one vote.
 3. A recipe covers every byte of a file exactly once, with a source or as a range that it can't settle.
 4. A read error or a missing tail is an absent vote. It never counts for or against any bytes.
-5. A rebuilt file is never a splice of the original and a copy that seems reprocessed.
+5. A rebuilt file is never a splice of the original and a copy that seems reprocessed. README.md gives the splices that no survey can detect.
 6. Whatever couldn't be read or settled is reported, and never passed over in silence.
 7. A survey never changes my replicas.
+8. A copy that was rewritten throughout is never the only witness for a range that I'm told to trust.
 
 ## Other rules
 - Two files on one disk vote separately. So do reflinks, and the files of one export that's mounted twice, which can't be told from real copies.

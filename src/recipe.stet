@@ -100,8 +100,22 @@ fn rule_on(cast: [Vote], sources: [Size], diagnosis: Diagnosis) -> Ruling {
 
   if may_splice(cast, winner, diagnosis) { return :unsettled(:may_be_reprocessed) }
 
-  source = sources.first_where(voter => cast[voter] == winner and diagnosis.seems_original(voter))
+  source = sources.first_where(voter => {
+    cast[voter] == winner and diagnosis.seems_original(voter) and has_second(voter, cast, diagnosis)
+  })
+
   :source(source else return :unsettled(:may_be_reprocessed))
+}
+
+// A copy that was rewritten throughout is no second, since the bytes may have come from it.
+fn has_second(voter: Size, cast: [Vote], diagnosis: Diagnosis) -> Bool {
+  for other, vote in cast {
+    if other != voter and vote == cast[voter] and diagnosis.signs[other] != :rewritten_throughout {
+      return true
+    }
+  }
+
+  false
 }
 
 // One edition may only outvote another if it's clear that the loser is the reprocessed one.

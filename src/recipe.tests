@@ -39,6 +39,17 @@ test "reprocessed copies don't settle a range by themselves" {
   expect rulings(["0000", "!!22"], diagnosis) == [:source(0), :unsettled(:may_be_reprocessed)]
 }
 
+test "a rewritten copy is never the second vote, but one with an edited header may be" {
+  diagnosis = Diagnosis.new([none, :rewritten_throughout, :header_edited])
+  expect rulings(["00!", "0!0", "000"], diagnosis)
+    == [:unsettled(:may_be_reprocessed), :source(0), :source(0)]
+}
+
+test "a rewritten copy still counts toward and against a majority" {
+  diagnosis = Diagnosis.new([none, none, :rewritten_throughout, none, none])
+  expect rulings(["00034", "0023!"], diagnosis) == [:source(0), :unsettled(:no_majority)]
+}
+
 test "of two editions, neither outvotes the other unless only the loser seems reprocessed" {
   rivals: List<(Size, Size)> = [each((0, 1), (1, 0))]
   withheld = Ruling.unsettled(:may_be_reprocessed)
