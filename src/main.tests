@@ -486,3 +486,43 @@ test "two originals settle a block that a third has lost, and a rewritten copy s
     """
   expect_report([cut_short, same_ending, rewritten, same_ending], "--block-size 4", 1, report)
 }
+
+const one_intact_file = """
+                     a  b  c
+  intact files       1  1  1
+  damaged files      0  0  0
+  reprocessed files  0  0  0
+  disputed files     0  0  0
+  unreadable files   0  0  0
+  short files        0  0  0
+  missing files      0  0  0
+  link files         0  0  0
+  unconfirmed files  0  0  0
+  unlisted folders   0  0  0
+  outvoted bytes     0  0  0
+  disputed bytes     0  0  0
+  unreadable bytes   0  0  0
+
+  warning: b is on the same file system as a
+  warning: c is on the same file system as a
+
+  1 file: 1 settled, 0 unsettled
+
+  """
+
+test "an empty file is still a file" with scenarios {
+  expect_report(["", "", ""], "", 0, one_intact_file)
+}
+
+fn make_folder(path: Str) {
+  main_host().edit_disk(disk => { disk.folders[path] = true })
+}
+
+test "three empty folders are refused, and the last recipe is kept" with scenarios {
+  scenarios.run(main, autostart: false, () => {
+    for replica in ["a", "b", "c"] { make_folder(replica) }
+    write_file("out", old_recipe)
+    expect run_command(survey_all) == refusal("no replica has a file")
+    expect read_file("out") == old_recipe
+  })
+}
