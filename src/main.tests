@@ -309,7 +309,7 @@ test "sources, findings and columns name the right replicas, whichever are missi
     main_host().edit_disk(disk => archive.make(edit disk))
     result = run_command("{names.join(" ")} --recipe out --block-size 1")
     if every replica in 0..names.size { archive.speaker(replica) is none } {
-      expect result.exit_code == 0 and recipe_lines().size == 1  // No replica has a file at all.
+      expect result == refusal("no replica has a file") and read_file("out") is none
       return
     }
 
@@ -524,5 +524,44 @@ test "three empty folders are refused, and the last recipe is kept" with scenari
     write_file("out", old_recipe)
     expect run_command(survey_all) == refusal("no replica has a file")
     expect read_file("out") == old_recipe
+  })
+}
+
+type Entry = nothing | empty_folders | empty_file | dangling_link | folder_link | locked_folder
+
+fn make_entry(path: Str, entry: Entry) {
+  match entry {
+    :nothing => {}
+    :empty_folders => make_folder("{path}/inner")
+    :empty_file => write_file("{path}/inner", "")
+    :dangling_link => make_link(path, "gone")
+    :folder_link => make_link(path, "/")
+    :locked_folder => main_host().edit_disk(disk => {
+      disk.folders[path] = true
+      with Fs, Disk, FileInfo, FileControl = edit disk {
+        file_details.chmod(system.any_path(path), 0)
+      }
+    })
+  }
+}
+
+test "a survey is refused, and leaves no trace, just when it finds nothing" with scenarios {
+  before: Str? = each(none, "", old_recipe)
+  entries = [each(Entry.nothing, :empty_folders), each(Entry.all), :nothing]
+  scenarios.run(main, autostart: false, () => {
+    if before is some(text) { write_file("out", text) }
+    for index, replica in ["a", "b", "c"] {
+      make_folder(replica)
+      make_entry("{replica}/in_{replica}", entries[index])
+    }
+
+    result = run_command(survey_all)
+    if entries.all(entry => entry is :nothing | :empty_folders) {
+      expect result == refusal("no replica has a file") and read_file("out") == before
+      main_host().edit_disk(disk => { expect disk.files.size == Int(before is not none) })
+    } else {
+      expect result.stderr == "" and recipe_lines().size == 2
+      expect result.exit_code == if entries.has(:folder_link) { 1 } else { 3 }
+    }
   })
 }
