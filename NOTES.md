@@ -2,7 +2,6 @@
 
 ## Open questions
 - **When should a stalled disk be given up on?** It never is, since its next block may settle a range. Each stalled block costs 30 seconds, which is over two hours for a MiB, and no recipe is saved until the end. The alternative is to drop a copy after a few timeouts in a row.
-- **Is it all well if no replica has a file?** The exit code is 0, with "0 files". Mount points whose disks aren't mounted look like that, so the alternative is to refuse.
 
 ## Rules that must always hold
 1. I'm never told to trust a range unless at least two independent copies agree on it, and they're a majority of those that could be read.
@@ -13,6 +12,7 @@
 6. Whatever couldn't be read or settled is reported, and never passed over in silence.
 7. A survey never changes my replicas.
 8. A copy that was rewritten throughout is never the only witness for a range that I'm told to trust.
+9. A survey that found nothing never says that all is well, or costs me my last recipe.
 
 ## Other rules
 - Two files on one disk vote separately. So do reflinks, and the files of one export that's mounted twice, which can't be told from real copies.

@@ -128,6 +128,9 @@ fn run(options: Options) -> Verdict {
         add(recipe_file.gap_line(replicas, path, gap))
       }
     })
+
+    // Disks that aren't mounted look like this. Failing here abandons the save.
+    if tally.is_empty() { fail Refusal { message: "no replica has a file" } }
   })
 
   // Nothing is printed until the recipe is safe, so a closed pipe can't cost hours of reading.
