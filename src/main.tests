@@ -514,6 +514,11 @@ test "an empty file is still a file" with scenarios {
   expect_report(["", "", ""], "", 0, one_intact_file)
 }
 
+test "a file of one FITS record is intact" with scenarios {
+  record = ("SIMPLE  =                    T".pad_end(80) + "END").pad_end(2880)
+  expect_report([record, record, record], "", 0, one_intact_file)
+}
+
 fn make_folder(path: Str) {
   main_host().edit_disk(disk => { disk.folders[path] = true })
 }
