@@ -85,7 +85,7 @@ Proved, for any number of copies and any contents:
 
 Also proved, provided that each copy has the length that the system gave (up to 256 TiB), and that each one which still votes gave the same bytes whenever they were read:
 - Two copies that vote on a range vote together exactly when their files hold the same bytes in that range.
-- A copy has no vote on a range only if it ends before it, no other copy reaches it, the copy couldn't be used at all, or some read of it failed or ran out of time.
+- A copy has no vote on a range only if it ends before it, no other copy reaches it, the copy couldn't be used at all, the system failed some read of it, or the runtime said that one's 30 seconds were up.
 - The replica that a range names as its source holds bytes there whose SHA-256 is the range's `sha256`, and another independent copy holds the same bytes.
 
 The proofs say nothing about a run that panics. They stop at the values that are handed to the JSON encoder and to the report.

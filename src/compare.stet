@@ -63,7 +63,7 @@ spec fn is_fair(poll: Poll, voters: [Voter], copies: [List<u8>]) -> Bool {
 fn load_all(edit windows: [Window], voters: [Voter], start: Int, end: Int, block_size: BlockSize) {
   require windows.size == voters.size, start >= 0
   claim every copies: List<List<u8>> {
-    if all_hold(voters, copies) {
+    if succeeds and all_hold(voters, copies) {
       all_show(windows, start, end, block_size, copies) and every index, voter in voters {
         not voter.reads_well() or windows[index].bad_blocks.is_empty()
       }
@@ -85,7 +85,7 @@ fn load_all(edit windows: [Window], voters: [Voter], start: Int, end: Int, block
 
   prove every voter, window in windows {
     every contents: List<u8> {
-      if voters[voter].holds(contents) and voters[voter].reads_well() {
+      if voters[voter].holds(contents) and voters[voter].reads_well() and window.failure is none {
         window.bad_blocks.is_empty()
       }
     }

@@ -17,8 +17,13 @@ pub spec fn all_hold(voters: [Voter], copies: [List<u8>]) -> Bool {
   copies.size == voters.size and every index, voter in voters { voter.holds(copies[index]) }
 }
 
+// Whether the system has failed no read of the copy, and none has run out of time.
 pub spec fn Voter.reads_well(self) -> Bool {
-  @file is some(ours) and every read_in_time(file, _, _) failed _ { file.name != ours.name }
+  @file is some(ours)
+    and (every io.File.read_at(file, _, _) failed _ { file.name != ours.name })
+    and every read_in_time(file, _, _) returned piece {
+      file.name != ours.name or piece is not none
+    }
 }
 
 pub type Voters { pub readonly all: List<Voter> = [] }

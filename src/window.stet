@@ -37,7 +37,7 @@ pub fn Window.load(edit self, voter: Voter, start: Int, end: Int, block_size: Bl
   }
 
   claim every contents: List<u8> {
-    if voter.holds(contents) and voter.reads_well() { @bad_blocks.is_empty() }
+    if voter.holds(contents) and voter.reads_well() and @failure is none { @bad_blocks.is_empty() }
   }
 
   size = max(min(end, voter.metadata.size) - start, 0)
@@ -82,7 +82,7 @@ fn Window.fill(edit self, voter: Voter, from: Int, to: Int) -> Bool {
     if voter.holds(contents)
         and voter.reads_well()
         and @start + to <= contents.size
-        and old @failure is none {
+        and @failure is none {
       result
     }
   }
@@ -93,11 +93,12 @@ fn Window.fill(edit self, voter: Voter, from: Int, to: Int) -> Bool {
   var done = from
   while done < to {
     size = min(to - done, max_read_size)
-    piece = read_in_time(file, @start + done, size) catch e {
+    answer = read_in_time(file, @start + done, size) catch e {
       if not is_disk_fault(e) { @failure = e }
       return false
     }
 
+    piece = answer else return false
     if piece.size != size { return false }
     @bytes[done..done + size].copy_from(piece)
     done += size
