@@ -2,10 +2,11 @@
 import codec
 import json { Json }
 import sha256
-import system { FakeDisk }
+import system { FakeDisk, FakeEnv, FakeStdout }
 import server/scenarios {
   CommandResult, check_all_or_nothing, main_host, read_file, run_command, write_file,
 }
+import ./aging_disk { AgingDisk }
 import ./archive_model { Archive, names }
 import ./findings { Finding }
 
@@ -569,4 +570,53 @@ test "a survey is refused, and leaves no trace, just when it finds nothing" with
       expect result.exit_code == if entries.has(:folder_link) { 1 } else { 3 }
     }
   })
+}
+
+// Surveys files named f0, f1 and so on, each given as its copies in a, b and c. A block is one
+// byte, and a read that touches a ~ stalls, which a scenario's disk can't do.
+fn survey_aging(files: [List<Text>]) -> CommandResult {
+  for number, copies in files {
+    for index, replica in ["a", "b", "c"] {
+      io.make_folders("./{replica}")
+      io.save("./{replica}/f{number}", copies[index])
+    }
+  }
+
+  var printed = FakeStdout.new()
+  env = FakeEnv {
+    arguments: ["a", "b", "c", "--recipe", "out", "--block-size", "1"],
+    trusts_arguments: true,
+  }
+
+  exit_code = with Disk = AgingDisk {}, Env = env, Stdout, Console = edit printed { main() }
+  CommandResult { exit_code, stdout: printed.out.utf8_lossy() }
+}
+
+fn notices(result: CommandResult) -> List<Str> { result.stdout.cut_text("\n\n").0.lines() }
+
+test "a stalled copy is given up on after three reads, and its votes so far stand"
+    with Fs, Disk, FileInfo, FileControl = FakeDisk.new() {
+  started = Clock.now()
+  result = survey_aging([["!" + "x".repeat(99), "x" + "~".repeat(99), "x".repeat(100)]])
+
+  // The read of all the blocks at once was too late too, but the first block ended that row.
+  expect (Clock.now() - started).seconds() == 4 * 30
+  expect notices(result) == ["stalled      f0: gave up on the copy in b"]
+  expect result.exit_code == 1 and cell(result.stdout, "unreadable bytes", 1) == 99
+}
+
+test "a stalled replica is given up on after ten reads, across files"
+    with Fs, Disk, FileInfo, FileControl = FakeDisk.new() {
+  stalled: List<Text> = ["xxx", "~~~", "xxx"]
+  started = Clock.now()
+  result = survey_aging(List.filled(5, stalled) + [["xxx", "xxx", "xx!"]])
+  expect (Clock.now() - started).seconds() == 10 * 30
+  expect notices(result) == [
+    "stalled      f0: gave up on the copy in b",
+    "stalled      f1: gave up on the copy in b",
+    "stalled      f2: gave up on the copy in b",
+    "stalled      f3: gave up on the replica b",
+    "unsettled    f5: 1 of 3 bytes (too few copies)",
+  ]
+  expect result.exit_code == 3 and cell(result.stdout, "unreadable bytes", 1) == 18
 }
