@@ -9,6 +9,7 @@ import server/scenarios {
 import ./aging_disk { AgingDisk }
 import ./archive_model { Archive, names }
 import ./findings { Finding }
+import ./stall_model { ModelDisk, Sector }
 
 const survey_all = "a b c --recipe out --block-size 4"
 const old_recipe = `{"type":"survey","block_size":1,"replicas":[]}`
@@ -592,7 +593,9 @@ fn survey_aging(files: [List<Text>]) -> CommandResult {
   CommandResult { exit_code, stdout: printed.out.utf8_lossy() }
 }
 
-fn notices(result: CommandResult) -> List<Str> { result.stdout.cut_text("\n\n").0.lines() }
+fn notices(result: CommandResult) -> List<Text> {
+  result.stdout.lines().filter(line => line.contains("  f")).map(line => copy line)
+}
 
 test "a stalled copy is given up on after three reads, and its votes so far stand"
     with Fs, Disk, FileInfo, FileControl = FakeDisk.new() {
@@ -619,4 +622,43 @@ test "a stalled replica is given up on after ten reads, across files"
     "unsettled    f5: 1 of 3 bytes (too few copies)",
   ]
   expect result.exit_code == 3 and cell(result.stdout, "unreadable bytes", 1) == 18
+}
+
+fn seen_file(number: Int) -> SeenFile {
+  json.decode<SeenFile>(io.read_text("out").lines()[number + 1])
+}
+
+fn SeenFile.range_at(self, at: Int) -> SeenRange {
+  @ranges.first_where(range => at < range.offset + range.length) else panic("it's past the end")
+}
+
+test "what's read, given up on and reported matches a model" (sectors: [[[Sector; 3]; 3]; 6])
+    with Fs, Disk, FileInfo, FileControl = FakeDisk.new() {
+  files = sectors.map(file => file.map(held => held.map(sector => sector.text).join("")))
+  result = survey_aging(files)
+  reads = Disk.read_at.calls.size
+
+  var disks = List.filled(3, ModelDisk {}), expected = List<Text>()
+  for number, copies in files {
+    file = seen_file(number)
+    var vote_counts = [0, 0, 0]
+    for index, replica in ["a", "b", "c"] {
+      outcome = disks[index].survey(copies[index])
+      if outcome.gave_up_on is some(what) {
+        expected.push("stalled      f{number}: gave up on {what} {replica}")
+      }
+
+      for at, has_voted in outcome.votes {
+        expect file.range_at(at).unreadable.has(replica) == not has_voted
+        vote_counts[at] += Int(has_voted)
+      }
+    }
+
+    unsettled = vote_counts.count(count => count < 2)
+    if unsettled > 0 {
+      expected.push("unsettled    f{number}: {unsettled} of 3 bytes (too few copies)")
+    }
+  }
+
+  expect notices(result) == expected and reads == disks.sum(disk => disk.reads)
 }
