@@ -1,7 +1,7 @@
 # Notes
 
 ## Open questions
-- **When should a stalled disk be given up on?** It never is, since its next block may settle a range. Each stalled block costs 30 seconds, which is over two hours for a MiB, and no recipe is saved until the end. The alternative is to drop a copy after a few timeouts in a row.
+None.
 
 ## Rules that must always hold
 1. I'm never told to trust a range unless at least two independent copies agree on it, and they're a majority of those that could be read.
@@ -13,6 +13,7 @@
 7. A survey never changes my replicas.
 8. A copy that was rewritten throughout is never the only witness for a range that I'm told to trust.
 9. A survey that found nothing never says that all is well, or costs me my last recipe.
+10. Bytes that were given up on are absent votes, and I'm told of them.
 
 ## Other rules
 - Two files on one disk vote separately. So do reflinks, and the files of one export that's mounted twice, which can't be told from real copies.
@@ -20,7 +21,9 @@
 - Two copies that are zeroed in the same place outvote a third.
 - If most copies were reprocessed alike, they win, even if they're newer. The original is then reported as reprocessed, or as damaged if only its header differs. An edited header is withheld if two originals share a time.
 - A doubtful majority is withheld, as `may_be_reprocessed`: if all its copies seem reprocessed or can't be told from one that does, or if it sets one edition against another and it isn't clear that the loser is the reprocessed one. Two copies whose junk together fills over two thirds of a file look like that too. So do a reprocessed copy and two originals, if one of those is a third blank.
-- A read error costs a copy only the blocks that fail when they're read one at a time. A read that takes over 30 seconds is an error. A read is at most 1 MiB. The limit doesn't cover opening a file, looking it up or listing a folder.
+- A read error costs a copy only the blocks that fail when they're read one at a time. A read that takes over 30 seconds is an error. A read is at most 1 MiB.
+- The read of many blocks counts in a row of timeouts, as do its retries. So one stalled block counts twice, and two at the start of a MiB cost a copy the rest of its votes. An error or an empty read neither counts nor ends the row.
+- A replica that's been given up on is still listed, and its copies are still opened. Their lengths count, an empty one votes, and a lone tail is `unchecked`.
 - A copy that ends inside a block votes on the part that it has.
 - A copy that can't be opened, or that changes while it's read, has no votes. Its length still counts, if it's known.
 - An empty file is settled only if two independent copies are empty.

@@ -31,6 +31,12 @@ The recipe has to be outside the replicas and all that they link to. To check th
 
 With the files cached, three copies of 2 GiB take about 3 seconds and 14 MB, and three of 100,000 small files take about 5 seconds. A file needs about 1 KB of memory for each range in its recipe.
 
+## Stalled disks
+
+A read has 30 seconds. After three reads of a copy in a row have run out of time, no more of that copy is read. After ten in one replica, across files, no more of its copies are. Only a read that gives bytes ends a row. The votes so far stand, what would have been read is `unreadable`, and the report has a `stalled` line each time.
+
+Opens, lookups and listings have no limit, so a disk that stalls in one of those still holds up the survey.
+
 ## The recipe
 
 Each line is a JSON object, whose `type` is one of these:

@@ -2,6 +2,7 @@
 import tasks
 import ./diagnosis { Evidence }
 import ./poll { Poll }
+import ./stalls { Stalls }
 import ./voters { Voter, all_hold }
 import ./votes { Reading }
 import ./window { BlockSize, Window }
@@ -17,12 +18,13 @@ pub spec fn Comparison.fits(self, voters: [Voter]) -> Bool {
     and @evidence.copy_count() == voters.size
 }
 
-pub fn compare(voters: [Voter], sizes: Sizes) -> Comparison {
-  require every voter in voters { voter.metadata.size >= 0 }
+// `stalls` has an item for each replica.
+pub fn compare(voters: [Voter], sizes: Sizes, edit stalls: [Stalls]) -> Comparison {
+  require every voter in voters { voter.metadata.size >= 0 and voter.replica < stalls.size }
   claim if succeeds { result.fits(voters) }
   claim never uses files except [files.read]
   claim every copies: List<List<u8>> {
-    if succeeds and all_hold(voters, copies) { is_fair(result.poll, voters, copies) }
+    if succeeds and all_hold(voters, copies) { is_fair(result.poll, voters, old stalls, copies) }
   }
 
   lengths = voters.map(voter => voter.metadata.size)
@@ -30,12 +32,16 @@ pub fn compare(voters: [Voter], sizes: Sizes) -> Comparison {
   window_size = Int(sizes.window_size).round_up(block_size)
   shared_length = second_longest(lengths)
   var poll = Poll.new(), evidence = Evidence.new(lengths.size)
-  var windows = List.filled(lengths.size, Window.new())
+  var windows = voters.map(voter => Window.new(stalls[voter.replica]))
   while poll.ledger.size < shared_length {
     invariant evidence.copy_count() == voters.size
     invariant windows.size == voters.size and 0 <= poll.ledger.size <= shared_length
     invariant every copies: List<List<u8>> {
-      if all_hold(voters, copies) { is_fair(poll, voters, copies) }
+      if all_hold(voters, copies) {
+        is_fair(poll, voters, stalls, copies) and every index, voter in voters {
+          is_excused(voter, stalls) or not windows[index].stalls.has_given_up()
+        }
+      }
     }
 
     start = poll.ledger.size
@@ -43,6 +49,8 @@ pub fn compare(voters: [Voter], sizes: Sizes) -> Comparison {
     load_all(edit windows, voters, start, end, block_size)
     vote_on_blocks(edit poll, edit evidence, windows, end, block_size, lengths)
   }
+
+  for index, voter in voters { stalls[voter.replica] = windows[index].stalls }
 
   // This tail isn't read, which also keeps a length that's corrupt from stalling the survey.
   if lengths.max() is some(longest) and longest > shared_length {
@@ -55,9 +63,14 @@ pub fn compare(voters: [Voter], sizes: Sizes) -> Comparison {
 }
 
 // The votes and checksums are true to the copies, and none is called unreadable without cause.
-spec fn is_fair(poll: Poll, voters: [Voter], copies: [List<u8>]) -> Bool {
+spec fn is_fair(poll: Poll, voters: [Voter], stalls: [Stalls], copies: [List<u8>]) -> Bool {
   poll.is_true_to(copies)
-    and every index, voter in voters { not (voter.reads_well() and poll.has_unreadable(index)) }
+    and every index, voter in voters { is_excused(voter, stalls) or not poll.has_unreadable(index) }
+}
+
+// `stalls` is as it was before the copy was read.
+spec fn is_excused(voter: Voter, stalls: [Stalls]) -> Bool {
+  not voter.reads_well() or (stalls.get(voter.replica) is some(row) and row.has_given_up())
 }
 
 fn load_all(edit windows: [Window], voters: [Voter], start: Int, end: Int, block_size: BlockSize) {
@@ -65,7 +78,9 @@ fn load_all(edit windows: [Window], voters: [Voter], start: Int, end: Int, block
   claim every copies: List<List<u8>> {
     if succeeds and all_hold(voters, copies) {
       all_show(windows, start, end, block_size, copies) and every index, voter in voters {
-        not voter.reads_well() or windows[index].bad_blocks.is_empty()
+        not voter.reads_well()
+          or (old windows)[index].stalls.has_given_up()
+          or (windows[index].bad_blocks.is_empty() and not windows[index].stalls.has_given_up())
       }
     }
   }
@@ -85,8 +100,11 @@ fn load_all(edit windows: [Window], voters: [Voter], start: Int, end: Int, block
 
   prove every voter, window in windows {
     every contents: List<u8> {
-      if voters[voter].holds(contents) and voters[voter].reads_well() and window.failure is none {
-        window.bad_blocks.is_empty()
+      if voters[voter].holds(contents)
+          and voters[voter].reads_well()
+          and window.failure is none
+          and not (old windows)[voter].stalls.has_given_up() {
+        window.bad_blocks.is_empty() and not window.stalls.has_given_up()
       }
     }
   }

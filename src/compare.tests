@@ -19,7 +19,8 @@ fn voters_with(copies: [Text]) -> List<Voter> {
 // A read that touches a ! fails.
 fn compare_texts(copies: [Text], sizes: Sizes) -> Comparison {
   voters = voters_with(copies)
-  with Disk = AgingDisk {} { compare(voters, sizes) }
+  var stalls = voters.map(_ => Stalls.new())
+  with Disk = AgingDisk {} { compare(voters, sizes, edit stalls) }
 }
 
 fn rebuild(copies: [Text]) -> Text {
@@ -62,7 +63,8 @@ test "a copy that ends inside a block votes on the part that it has" {
 test "a tail that one copy has isn't read, however long it claims to be" {
   var voters = voters_with(["abc", "abcdef", "abc"])
   voters[1].metadata.size = Int.max_value()
-  comparison = compare(voters, Sizes { block_size: 2 })
+  var stalls = voters.map(_ => Stalls.new())
+  comparison = compare(voters, Sizes { block_size: 2 }, edit stalls)
   expect comparison.poll.ledger.spans.map(span => span.end) == [3, Int.max_value()]
   expect Disk.read_at_yielding.calls.size == 3
   expect Disk.read_at_yielding.calls.all(call => call.args.at == 0 and call.result == :ok(3))

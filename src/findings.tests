@@ -3,6 +3,7 @@ import system { FakeDisk }
 import ./aging_disk { AgingDisk }
 import ./compare { Sizes }
 import ./replicas { Replica }
+import ./stalls { Stalls }
 import ./survey { survey_file }
 
 with Fs, Disk, FileInfo, FileControl = FakeDisk.new()
@@ -16,7 +17,8 @@ fn healths(a: Str, b: Str, c: Str) -> List<Health> {
 
 fn healths_on_disk() -> List<Health> {
   replicas = [Replica.at("a"), Replica.at("b"), Replica.at("c")]
-  surveyed = survey_file(replicas, "f", Sizes { block_size: 2 })
+  var stalls = replicas.map(_ => Stalls.new())
+  surveyed = survey_file(replicas, "f", Sizes { block_size: 2 }, edit stalls)
   List.filled_by(3, replica => health_of(surveyed, replica))
 }
 

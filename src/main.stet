@@ -9,6 +9,7 @@ import ./reach { Place, find_way_to }
 import ./recipe_file
 import ./replicas { Replica }
 import ./report { Report }
+import ./stalls { Stalls }
 import ./survey { Survey, survey_file }
 import ./tally { Tally, Verdict }
 import ./walk { walk }
@@ -112,11 +113,12 @@ fn run(options: Options) -> Verdict {
 
   sizes = Sizes { block_size: options.block_size }
   var tally = Tally.new(replicas.size), report = Report.new()
+  var stalls = replicas.map(_ => Stalls.new())
   io.save_with(options.recipe.path(), add => {
     add(recipe_file.header_line(replicas, sizes.block_size))
     walk(replicas, (path, found) => match found {
       :file => {
-        survey = survey_file(replicas, path, sizes)
+        survey = survey_file(replicas, path, sizes, edit stalls)
         if replaced is some(file) { check_not_a_copy(replicas, survey, file) }
         tally.add_file(survey)
         report.add_file(replicas, survey)

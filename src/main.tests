@@ -624,6 +624,31 @@ test "a stalled replica is given up on after ten reads, across files"
   expect result.exit_code == 3 and cell(result.stdout, "unreadable bytes", 1) == 18
 }
 
+test "stalls come first in a file's lines, and a replica's stands for its copy's"
+    with Fs, Disk, FileInfo, FileControl = FakeDisk.new() {
+  // In a, that's three timeouts, then two, two and three.
+  result = survey_aging([["~~", "xx", "xx"], ["~", "x", "x"], ["~", "x", "x"], ["~~", "xx", "~~"]])
+  expect notices(result) == [
+    "stalled      f0: gave up on the copy in a",
+    "stalled      f3: gave up on the replica a",
+    "stalled      f3: gave up on the copy in c",
+    "unsettled    f3: 2 of 2 bytes (too few copies)",
+  ]
+}
+
+test "a replica that was given up on still gives its copies' lengths"
+    with Fs, Disk, FileInfo, FileControl = FakeDisk.new() {
+  stalled: List<Text> = ["x", "~", "x"]
+  result = survey_aging(List.filled(5, stalled) + [["x", "xx", "x"], ["", "", ""]])
+  expect notices(result) == [
+    "stalled      f4: gave up on the replica b",
+    "unsettled    f5: 1 of 2 bytes (too few copies)",
+  ]
+  expect seen_file(5).range_at(0).unreadable == ["b"]
+    and seen_file(5).range_at(1).unchecked == ["b"]
+  expect seen_file(6).copies[1].findings.is_empty()
+}
+
 fn seen_file(number: Int) -> SeenFile {
   json.decode<SeenFile>(io.read_text("out").lines()[number + 1])
 }

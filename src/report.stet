@@ -6,6 +6,7 @@ import ./diagnosis { Sign }
 import ./findings { Finding }
 import ./recipe { Doubt }
 import ./replicas { Replica }
+import ./stalls { GivenUp }
 import ./survey { Survey }
 import ./tally { DiskTally, Tally }
 import ./walk { Gap }
@@ -19,6 +20,12 @@ pub fn Report.new() -> Report { Report {} }
 fn Report.note(edit self, line: Str) { @notices.add("{system.unquoted_line(line)}\n") }
 
 pub fn Report.add_file(edit self, replicas: [Replica], survey: Survey) {
+  for index, replica in replicas {
+    if survey.given_up[index] is some(what) {
+      @note("stalled      {survey.path}: gave up on {describe_given_up(what)} {replica.name}")
+    }
+  }
+
   for index, replica in replicas {
     if survey.sign_of(index) is some(sign) {
       @note("reprocessed  {survey.path}: the copy in {replica.name} {describe_sign(sign)}")
@@ -38,6 +45,11 @@ pub fn Report.add_gap(edit self, replicas: [Replica], path: Str, gap: Gap) {
       "skipped      {path}: a replica links to a folder there, and none has a real one"
     :special_file => "skipped      {path}: a replica has a pipe, a socket or a device there"
   })
+}
+
+table describe_given_up(what: GivenUp) -> Str {
+  :this_copy     => "the copy in"
+  :whole_replica => "the replica"
 }
 
 table describe_sign(sign: Sign) -> Str {

@@ -37,6 +37,7 @@ fn ModelDisk.read(edit self, text: Str) -> Bool {
     @replica_row += 1
   } else if not text.has('!') and not text.starts_with("$") {
     (@copy_row, @replica_row) = (0, 0)
+    if text.has('$') { @reads += 1 }  // `read_at` asks the disk for the rest.
   }
 
   text.bytes.all(byte => byte == 'x')

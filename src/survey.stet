@@ -8,14 +8,16 @@ import ./poll { are_votes_on, is_checksum_of }
 import ./recipe { Recipe, Step }
 import ./replicas { Replica }
 import ./roll { Holding, Roll, are_voters_of, replicas_of }
+import ./stalls { GivenUp, Stalls }
 import ./voters { all_hold }
 import ./votes
 
-// `holdings` has an item for each replica. `voters` gives the replica behind each vote, and
-// `metadata` the length and identity of its copy.
+// `holdings` and `given_up` have an item for each replica. `voters` gives the replica behind each
+// vote, and `metadata` the length and identity of its copy.
 pub type Survey {
   pub readonly path: Text,
   pub readonly holdings: List<Holding>,
+  pub readonly given_up: List<GivenUp?>,
   pub readonly voters: List<Size>,
   pub readonly metadata: List<Metadata>,
   pub readonly recipe: Recipe,
@@ -105,7 +107,8 @@ spec fn by_voter(voters: [Size], copies: [List<u8>]) -> List<List<u8>> {
   voters.map(replica => copies.get(replica) else [])
 }
 
-pub fn survey_file(replicas: [Replica], path: Str, sizes: Sizes) -> Survey {
+// `stalls` has an item for each replica, which is kept from one file to the next.
+pub fn survey_file(replicas: [Replica], path: Str, sizes: Sizes, edit stalls: [Stalls]) -> Survey {
   claim if succeeds {
     result.path == path and result.holdings.size == replicas.size
   }
@@ -122,8 +125,9 @@ pub fn survey_file(replicas: [Replica], path: Str, sizes: Sizes) -> Survey {
   }
 
   var roll = Roll.call(replicas, path)
-  comparison = take_votes(edit roll, sizes)
-  survey = Survey.new(path, roll, comparison)
+  for edit row in stalls { row.start_copy() }
+  comparison = take_votes(edit roll, sizes, edit stalls)
+  survey = Survey.new(path, roll, comparison, stalls)
   prove every copies: List<List<u8>> {
     if survey.was_read_from(roll.names, copies) {
       all_hold(roll.voters.all, by_voter(survey.voters, copies))
@@ -133,7 +137,7 @@ pub fn survey_file(replicas: [Replica], path: Str, sizes: Sizes) -> Survey {
   survey
 }
 
-fn take_votes(edit roll: Roll, sizes: Sizes) -> Comparison {
+fn take_votes(edit roll: Roll, sizes: Sizes, edit stalls: [Stalls]) -> Comparison {
   claim roll.names == old roll.names
   claim if succeeds { result.fits(roll.voters.all) }
   claim every copies: List<List<u8>> {
@@ -141,12 +145,12 @@ fn take_votes(edit roll: Roll, sizes: Sizes) -> Comparison {
   }
 
   loop {
-    comparison = compare(roll.voters.all, sizes)
+    comparison = compare(roll.voters.all, sizes, edit stalls)
     if not roll.withdraw_changed() { return comparison }
   }
 }
 
-fn Survey.new(path: Str, roll: Roll, take comparison: Comparison) -> Survey {
+fn Survey.new(path: Str, roll: Roll, take comparison: Comparison, stalls: [Stalls]) -> Survey {
   proved require comparison.fits(roll.voters.all)
   claim result.path == path and result.holdings == roll.holdings
   claim result.voters == replicas_of(roll.voters.all)
@@ -163,6 +167,7 @@ fn Survey.new(path: Str, roll: Roll, take comparison: Comparison) -> Survey {
   Survey {
     path,
     holdings: roll.holdings,
+    given_up: stalls.map(row => row.newly_given_up()),
     voters: voters.map(voter => voter.replica),
     metadata: voters.map(voter => voter.metadata),
     recipe: Recipe.new(comparison.poll.ledger, diagnosis),

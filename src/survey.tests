@@ -11,7 +11,8 @@ fn put(path: Str, text: Str) { Fs.write_file(path, text) }
 fn survey_f(block_size: Int = 2) -> Survey {
   for folder in ["a", "b", "c"] { io.make_folders("./{folder}") }
   replicas = [Replica.at("a"), Replica.at("b"), Replica.at("c")]
-  survey_file(replicas, "f", Sizes { block_size })
+  var stalls = replicas.map(_ => Stalls.new())
+  survey_file(replicas, "f", Sizes { block_size }, edit stalls)
 }
 
 test "two copies settle a file that the third replica lacks" {
@@ -142,6 +143,23 @@ test "two reads that come too late don't make a majority" {
   put("c/f", "bb")
   survey = with Disk = AgingDisk { slow_read: 30.1s } { survey_f() }
   expect survey.recipe.steps.map(step => step.ruling) == [:unsettled(:too_few_copies)]
+}
+
+test "a copy that's given up on isn't read in later windows" {
+  for (replica, start) in [("a", "xxxx"), ("b", "~~~~"), ("c", "xxxx")] {
+    put("{replica}/f", start.repeat(2048) + "x".repeat(2 << 20))
+  }
+
+  survey = with Disk = AgingDisk {} { survey_f(4096) }
+  expect survey.given_up == [none, :this_copy, none] and survey.is_settled()
+  expect votes_of(survey, 1) == [(0, :absent(:unreadable))]
+}
+
+test "a disk that says at once that it's busy hasn't run out of time" {
+  for replica in ["a", "b", "c"] { put("{replica}/f", "aabbccdd") }
+  for _ in 0..3 * 4 { Disk.read_at_yielding.answer_next(:failed(:busy)) }
+  survey = survey_f()
+  expect survey.given_up == [none, none, none] and Disk.read_at_yielding.calls.size == 3 * 5
 }
 
 test "a read that comes up short is an absent vote" {

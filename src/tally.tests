@@ -3,6 +3,7 @@ import system { FakeDisk }
 import ./compare { Sizes }
 import ./replicas { Replica }
 import ./report { Report }
+import ./stalls { Stalls }
 import ./survey { survey_file }
 
 with Fs, Disk, FileInfo, FileControl = FakeDisk.new()
@@ -13,10 +14,10 @@ test "corrupt lengths that add up to more than 64 bits don't stop the survey" {
   var corrupt = file_details.metadata("a/f", follow: true) else panic("it was just written")
   corrupt.size = Int.max_value()
 
-  var tally = Tally.new(3)
+  var tally = Tally.new(3), stalls = replicas.map(_ => Stalls.new())
   for _ in 0..2 {
     FileInfo.stat_of.answer_next(:ok(corrupt))
-    tally.add_file(survey_file(replicas, "f", Sizes { block_size: 2 }))
+    tally.add_file(survey_file(replicas, "f", Sizes { block_size: 2 }, edit stalls))
   }
 
   expect Report.new()

@@ -1,7 +1,7 @@
 // Holds some consecutive blocks of one copy.
 import io
 import ./replicas { is_disk_fault }
-import ./timed_read { read_in_time }
+import ./stalls { Stalls }
 import ./voters { Voter }
 import ./votes { Reading }
 
@@ -13,13 +13,14 @@ const max_read_size = 1 << 20  // A huge block mustn't run out of time on a disk
 // `bad_blocks` has the positions of those that didn't read, counting from `start`. `failure` is one
 // that has to stop the survey. It's kept here since a proof can't follow tasks that may fail.
 pub type Window {
+  pub readonly stalls: Stalls,
   pub readonly start: Int = 0,
   pub readonly bytes: List<u8> = [],
   pub readonly bad_blocks: Set<Int> = Set(),
   pub readonly failure: io.Error? = none,
 }
 
-pub fn Window.new() -> Window { Window {} }
+pub fn Window.new(stalls: Stalls) -> Window { Window { stalls } }
 
 // Whether each byte outside the bad blocks is the one that `contents` has in that place.
 pub spec fn Window.shows(self, contents: [u8], block_size: BlockSize) -> Bool {
@@ -37,7 +38,12 @@ pub fn Window.load(edit self, voter: Voter, start: Int, end: Int, block_size: Bl
   }
 
   claim every contents: List<u8> {
-    if voter.holds(contents) and voter.reads_well() and @failure is none { @bad_blocks.is_empty() }
+    if voter.holds(contents)
+        and voter.reads_well()
+        and @failure is none
+        and not (old @stalls).has_given_up() {
+      @bad_blocks.is_empty() and not @stalls.has_given_up()
+    }
   }
 
   size = max(min(end, voter.metadata.size) - start, 0)
@@ -82,8 +88,9 @@ fn Window.fill(edit self, voter: Voter, from: Int, to: Int) -> Bool {
     if voter.holds(contents)
         and voter.reads_well()
         and @start + to <= contents.size
-        and @failure is none {
-      result
+        and @failure is none
+        and not (old @stalls).has_given_up() {
+      result and not @stalls.has_given_up()
     }
   }
 
@@ -93,7 +100,7 @@ fn Window.fill(edit self, voter: Voter, from: Int, to: Int) -> Bool {
   var done = from
   while done < to {
     size = min(to - done, max_read_size)
-    answer = read_in_time(file, @start + done, size) catch e {
+    answer = @stalls.read(file, @start + done, size) catch e {
       if not is_disk_fault(e) { @failure = e }
       return false
     }
