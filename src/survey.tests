@@ -8,9 +8,9 @@ with Fs, Disk, FileInfo, FileControl = FakeDisk.new()
 
 fn put(path: Str, text: Str) { Fs.write_file(path, text) }
 
-fn survey_f(block_size: Int = 2) -> Survey {
-  for folder in ["a", "b", "c"] { io.make_folders("./{folder}") }
-  replicas = [Replica.at("a"), Replica.at("b"), Replica.at("c")]
+fn survey_f(block_size: Int = 2, folders: [Str] = ["a", "b", "c"]) -> Survey {
+  for folder in folders { io.make_folders("./{folder}") }
+  replicas = folders.map(folder => Replica.at("./{folder}"))
   var stalls = replicas.map(_ => Stalls.new())
   survey_file(replicas, "f", Sizes { block_size }, edit stalls)
 }
@@ -153,6 +153,35 @@ test "a copy that's given up on isn't read in later windows" {
   survey = with Disk = AgingDisk {} { survey_f(4096) }
   expect survey.given_up == [none, :this_copy, none] and survey.is_settled()
   expect votes_of(survey, 1) == [(0, :absent(:unreadable))]
+}
+
+// With four copies, a's second block is part of a tie, which its loss breaks.
+test "a copy that's given up on keeps its votes, and isn't read again, when another changes" {
+  folders = "a b c d".words().list()[..each(3, 4)]
+  put("a/f", each("aabbccddee", "XXbbccddee", "AAYYCCDDEE"))
+  put("b/f", "aabbcc~~~~~~")
+  put("c/f", "aabbccddeeff")
+  put("d/f", "aaYYcc")
+  started = Clock.now()
+  (survey, _) = tasks.all(
+    () => with Disk = AgingDisk {} { survey_f(folders: folders) },
+    () => {
+      _ = tasks.sleep(5s)
+      io.open_to_write("a/f", durable: false).add("new")
+    },
+  )
+
+  expect (Clock.now() - started).seconds() == 4 * 30 and survey.given_up[1] == :this_copy
+  expect survey.holdings[0] == :unusable(:changed) and survey.sign_of(0) is none
+  for step in survey.recipe.steps {
+    expect not step.span.votes[0].is_cast()
+    if step.span.start < 6 {
+      expect step.ruling is :source(_)
+      expect survey.checksum_of(step) == sha256.sha256("aabbcc"[step.span.start..step.span.end])
+    } else {
+      expect step.ruling == :unsettled(:too_few_copies)
+    }
+  }
 }
 
 test "a disk that says at once that it's busy hasn't run out of time" {
