@@ -25,7 +25,7 @@ None.
 - The read of many blocks counts in a row of timeouts, as do its retries. So one stalled block counts twice, and two at the start of a MiB cost a copy the rest of its votes. An error or an empty read neither counts nor ends the row.
 - A replica that's been given up on is still listed, and its copies are still opened. Their lengths count, an empty one votes, and a lone tail is `unchecked`.
 - A copy that ends inside a block votes on the part that it has.
-- A copy that can't be opened, or that changes while it's read, has no votes. Its length still counts, if it's known.
+- A copy that can't be opened, or that changes while it's read, has no votes. Its length still counts, if it's known. If one copy changes and one is given up on, neighboring ranges may have the same votes.
 - An empty file is settled only if two independent copies are empty.
 - The tally counts the whole of a block as outvoted, however few of its bytes are wrong.
 - A symbolic link to a file is followed, wherever it leads. A link to a folder is followed only where another replica has a real folder, and is otherwise reported as skipped, as are pipes, sockets and devices.

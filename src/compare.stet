@@ -4,7 +4,7 @@ import ./diagnosis { Evidence }
 import ./poll { Poll }
 import ./stalls { Stalls }
 import ./voters { Voter, all_hold }
-import ./votes { Reading }
+import ./votes { Reading, stands }
 import ./window { BlockSize, Window }
 
 // `window_size` is roughly how much of each copy is read at a time.
@@ -23,8 +23,10 @@ pub fn compare(voters: [Voter], sizes: Sizes, edit stalls: [Stalls]) -> Comparis
   require every voter in voters { voter.metadata.size >= 0 and voter.replica < stalls.size }
   claim if succeeds { result.fits(voters) }
   claim never uses files except [files.read]
-  claim every copies: List<List<u8>> {
-    if succeeds and all_hold(voters, copies) { is_fair(result.poll, voters, old stalls, copies) }
+  claim every copies: List<List<u8>>, withdrawn: List<Bool> {
+    if succeeds and all_hold(voters, copies, withdrawn) {
+      is_fair(result.poll, voters, old stalls, copies, withdrawn)
+    }
   }
 
   lengths = voters.map(voter => voter.metadata.size)
@@ -36,10 +38,12 @@ pub fn compare(voters: [Voter], sizes: Sizes, edit stalls: [Stalls]) -> Comparis
   while poll.ledger.size < shared_length {
     invariant evidence.copy_count() == voters.size
     invariant windows.size == voters.size and 0 <= poll.ledger.size <= shared_length
-    invariant every copies: List<List<u8>> {
-      if all_hold(voters, copies) {
-        is_fair(poll, voters, stalls, copies) and every index, voter in voters {
-          is_excused(voter, stalls) or not windows[index].stalls.has_given_up()
+    invariant every copies: List<List<u8>>, withdrawn: List<Bool> {
+      if all_hold(voters, copies, withdrawn) {
+        is_fair(poll, voters, stalls, copies, withdrawn) and every index, voter in voters {
+          not stands(index, withdrawn)
+            or is_excused(voter, stalls)
+            or not windows[index].stalls.has_given_up()
         }
       }
     }
@@ -63,9 +67,16 @@ pub fn compare(voters: [Voter], sizes: Sizes, edit stalls: [Stalls]) -> Comparis
 }
 
 // The votes and checksums are true to the copies, and none is called unreadable without cause.
-spec fn is_fair(poll: Poll, voters: [Voter], stalls: [Stalls], copies: [List<u8>]) -> Bool {
-  poll.is_true_to(copies)
-    and every index, voter in voters { is_excused(voter, stalls) or not poll.has_unreadable(index) }
+spec fn is_fair(
+  poll: Poll,
+  voters: [Voter],
+  stalls: [Stalls],
+  copies: [List<u8>],
+  withdrawn: [Bool],
+) -> Bool {
+  poll.is_true_to(copies, withdrawn) and every index, voter in voters {
+    not stands(index, withdrawn) or is_excused(voter, stalls) or not poll.has_unreadable(index)
+  }
 }
 
 // `stalls` is as it was before the copy was read.
@@ -75,13 +86,15 @@ spec fn is_excused(voter: Voter, stalls: [Stalls]) -> Bool {
 
 fn load_all(edit windows: [Window], voters: [Voter], start: Int, end: Int, block_size: BlockSize) {
   require windows.size == voters.size, start >= 0
-  claim every copies: List<List<u8>> {
-    if succeeds and all_hold(voters, copies) {
-      all_show(windows, start, end, block_size, copies) and every index, voter in voters {
-        not voter.reads_well()
-          or (old windows)[index].stalls.has_given_up()
-          or (windows[index].bad_blocks.is_empty() and not windows[index].stalls.has_given_up())
-      }
+  claim every copies: List<List<u8>>, withdrawn: List<Bool> {
+    if succeeds and all_hold(voters, copies, withdrawn) {
+      all_show(windows, start, end, block_size, copies, withdrawn)
+        and every index, voter in voters {
+          not stands(index, withdrawn)
+            or not voter.reads_well()
+            or (old windows)[index].stalls.has_given_up()
+            or (windows[index].bad_blocks.is_empty() and not windows[index].stalls.has_given_up())
+        }
     }
   }
 
@@ -120,11 +133,12 @@ spec fn all_show(
   end: Int,
   block_size: BlockSize,
   copies: [List<u8>],
+  withdrawn: [Bool],
 ) -> Bool {
   windows.size == copies.size and every voter, window in windows {
     window.start == start
       and window.bytes.size == max(min(end, copies[voter].size) - start, 0)
-      and window.shows(copies[voter], block_size)
+      and if stands(voter, withdrawn) { window.shows(copies[voter], block_size) }
   }
 }
 
@@ -139,11 +153,11 @@ fn vote_on_blocks(
 ) {
   require 0 <= poll.ledger.size < end, poll.ledger.size % block_size == 0
   claim poll.ledger.size == end and evidence.copy_count() == (old evidence).copy_count()
-  claim every copies: List<List<u8>> {
-    if (old poll).is_true_to(copies)
-        and all_show(windows, old poll.ledger.size, end, block_size, copies)
+  claim every copies: List<List<u8>>, withdrawn: List<Bool> {
+    if (old poll).is_true_to(copies, withdrawn)
+        and all_show(windows, old poll.ledger.size, end, block_size, copies, withdrawn)
         and every held in copies { lengths.has(held.size) } {
-      poll.is_true_to(copies)
+      poll.is_true_to(copies, withdrawn)
     }
   }
 

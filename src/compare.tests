@@ -172,7 +172,7 @@ test "a range with a source has the checksum of just its own bytes" (
   recipe = Recipe.new(comparison.poll.ledger, Diagnosis.new(List.filled(copies.size, none)))
   for step in recipe.steps {
     :source(voter) = step.ruling else continue
-    expect comparison.poll.checksums.get(step.span.start)?.digest()
+    expect comparison.poll.checksums.get((step.span.start, step.span.votes[voter]))?.digest()
       == sha256.sha256(copies[voter][step.span.start..step.span.end])
   }
 }

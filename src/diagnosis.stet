@@ -101,6 +101,15 @@ pub fn Evidence.add(edit self, block: Int, readings: [Reading], cast: [Vote]) {
   }
 }
 
+// Forgets what was read from the marked copies.
+pub fn Evidence.withdraw(edit self, withdrawn: [Bool]) {
+  for a in 0..@pairs.size {
+    for b in 0..a {
+      if withdrawn[a] or withdrawn[b] { @pairs[a][b] = Pair {} }
+    }
+  }
+}
+
 // Decay is a few wrong bytes, or a stretch of one copy that has gone blank.
 fn looks_like_decay(ours: [u8], theirs: [u8]) -> Bool {
   require ours.size == theirs.size

@@ -40,6 +40,11 @@ pub fn Ledger.record(edit self, end: Int, take cast: List<Vote>) {
   @size = end
 }
 
+// Neighbors that come to have the same votes stay apart, since their checksums can't be joined.
+pub fn Ledger.withdraw(edit self, withdrawn: [Bool]) {
+  @spans = @spans.map(span => Span { ..span, votes: votes.without(span.votes, withdrawn) })
+}
+
 test "neighbors with the same votes become one span" {
   agreed: List<Vote> = [:version(0), :version(0)]
   split: List<Vote> = [:version(0), :version(1)]

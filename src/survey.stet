@@ -1,10 +1,10 @@
 // Surveys one file: finds its copy in each replica, compares them and works out its recipe.
 import io
-import sha256 { Sha256, sha256_of }
+import sha256 { sha256_of }
 import unix { Metadata }
 import ./compare { Comparison, Sizes, compare }
 import ./diagnosis { Sign }
-import ./poll { are_votes_on, is_checksum_of }
+import ./poll { Checksums, are_votes_on, has_checksums }
 import ./recipe { Recipe, Step }
 import ./replicas { Replica }
 import ./roll { Holding, Roll, are_voters_of, replicas_of }
@@ -21,7 +21,7 @@ pub type Survey {
   pub readonly voters: List<Size>,
   pub readonly metadata: List<Metadata>,
   pub readonly recipe: Recipe,
-  checksums: Map<Int, Sha256>,
+  checksums: Checksums,
 }
   claim are_voters_of(@voters, @holdings)
   claim @metadata.size == @voters.size and @recipe.diagnosis.signs.size == @voters.size
@@ -53,13 +53,15 @@ pub fn Survey.checksum_of(self, step: Step) -> [u8; 32]? {
         and digest == sha256_of(copies[@voters[voter]][step.span.start..step.span.end])
     }
   } by {
-    if step.ruling is :source(source) and @checksums.get(step.span.start) is some(hash) {
+    if step.ruling is :source(source)
+        and @checksums.get((step.span.start, step.span.votes[source])) is some(hash) {
       hash.digest_matches_spec(copies[@voters[source]][step.span.start..step.span.end])
     }
   }
 
-  if step.ruling is :unsettled(_) { return none }
-  (@checksums.get(step.span.start) else panic("a step with a source has a majority")).digest()
+  :source(chosen) = step.ruling else return none
+  key = (step.span.start, step.span.votes[chosen])
+  (@checksums.get(key) else panic("a step with a source has a majority")).digest()
 }
 
 // Whether `copies`, which has an item for each replica, agrees with all that was read from them.
@@ -74,8 +76,8 @@ spec fn Survey.was_read_from(self, names: [Text], copies: [List<u8>]) -> Bool {
 
 pub spec fn Survey.is_true_to(self, copies: [List<u8>]) -> Bool {
   copies.size == @holdings.size and every step in @recipe.steps {
-    are_votes_on(step.span.votes, step.span.start, step.span.end, by_voter(@voters, copies))
-      and is_checksum_of(@checksums.get(step.span.start), step.span, by_voter(@voters, copies))
+    are_votes_on(step.span.votes, step.span.start, step.span.end, by_voter(@voters, copies), [])
+      and has_checksums(@checksums, step.span, by_voter(@voters, copies), [])
   }
 }
 
@@ -130,7 +132,7 @@ pub fn survey_file(replicas: [Replica], path: Str, sizes: Sizes, edit stalls: [S
   survey = Survey.new(path, roll, comparison, stalls)
   prove every copies: List<List<u8>> {
     if survey.was_read_from(roll.names, copies) {
-      all_hold(roll.voters.all, by_voter(survey.voters, copies))
+      all_hold(roll.voters.all, by_voter(survey.voters, copies), [])
     }
   }
 
@@ -141,12 +143,21 @@ fn take_votes(edit roll: Roll, sizes: Sizes, edit stalls: [Stalls]) -> Compariso
   claim roll.names == old roll.names
   claim if succeeds { result.fits(roll.voters.all) }
   claim every copies: List<List<u8>> {
-    if succeeds and all_hold(roll.voters.all, copies) { result.poll.is_true_to(copies) }
+    if succeeds and all_hold(roll.voters.all, copies, []) { result.poll.is_true_to(copies, []) }
   }
 
   loop {
-    comparison = compare(roll.voters.all, sizes, edit stalls)
+    var comparison = compare(roll.voters.all, sizes, edit stalls)
     if not roll.withdraw_changed() { return comparison }
+
+    // A new vote joins the ranges that only a changed copy had split. But it would lose the votes
+    // of a copy that has just been given up on.
+    if stalls.any(row => row.newly_given_up() is not none) {
+      withdrawn = roll.voters.all.map(voter => voter.file is none)
+      comparison.poll.withdraw(withdrawn)
+      comparison.evidence.withdraw(withdrawn)
+      return comparison
+    }
   }
 }
 
@@ -157,7 +168,7 @@ fn Survey.new(path: Str, roll: Roll, take comparison: Comparison, stalls: [Stall
   claim result.metadata == roll.voters.all.map(voter => voter.metadata)
   claim every copies: List<List<u8>> {
     if copies.size == roll.holdings.size
-        and (old comparison).poll.is_true_to(by_voter(result.voters, copies)) {
+        and (old comparison).poll.is_true_to(by_voter(result.voters, copies), []) {
       result.is_true_to(copies)
     }
   }

@@ -2,6 +2,7 @@
 import io
 import unix { Metadata }
 import ./timed_read { read_in_time }
+import ./votes { stands }
 
 // `replica` is a position on the command line. A copy that can't be used has no `file`, but
 // its length still counts, or two truncated copies could pass for the whole.
@@ -13,8 +14,11 @@ pub spec fn Voter.holds(self, contents: [u8]) -> Bool {
   contents.size == @metadata.size and if @file is some(file) { io.holds(file.name, contents) }
 }
 
-pub spec fn all_hold(voters: [Voter], copies: [List<u8>]) -> Bool {
-  copies.size == voters.size and every index, voter in voters { voter.holds(copies[index]) }
+pub spec fn all_hold(voters: [Voter], copies: [List<u8>], withdrawn: [Bool]) -> Bool {
+  copies.size == voters.size and every index, voter in voters {
+    copies[index].size == voter.metadata.size
+      and if stands(index, withdrawn) { voter.holds(copies[index]) }
+  }
 }
 
 // Whether the system has failed no read of the copy, and none has run out of time.

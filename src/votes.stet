@@ -38,6 +38,24 @@ fn vote_of(readings: [Reading], voter: Size) -> Vote {
   }
 }
 
+// Whether the copy's votes count, given a mark for each one that's withdrawn.
+pub spec fn stands(voter: Int, withdrawn: [Bool]) -> Bool { withdrawn.get(voter) != true }
+
+// The other copies' versions keep their numbers.
+pub fn without(votes: [Vote], withdrawn: [Bool]) -> List<Vote> {
+  List.filled_by(votes.size, voter => {
+    if withdrawn[voter] and votes[voter].is_cast() {
+      Vote.absent(:unreadable)
+    } else {
+      votes[voter]
+    }
+  })
+}
+
+pub spec fn is_shared(votes: [Vote], vote: Vote) -> Bool {
+  votes.count(other => other is :version(_) and other == vote) >= 2
+}
+
 // The spec's rule: at least two copies agree, and they form a majority of those readable.
 pub spec fn is_trusted(votes: [Vote], vote: Vote) -> Bool {
   agreeing = votes.count(other => other is :version(_) and other == vote)
