@@ -1,0 +1,26 @@
+#!/bin/sh
+# Holds each of $PROGRAM's reads of replica b for 40 seconds. It takes five minutes, and needs strace
+# and an empty working folder.
+set -eu
+
+mkdir a b c
+set --
+for name in 1 2 3 4 5; do
+  for replica in a b c; do head -c 3000000 /dev/zero > $replica/$name; done
+  set -- "$@" -P "$PWD/b/$name"
+done
+
+code=0
+reads=read,pread64,preadv,preadv2
+timeout 360 strace -f -o reads "$@" -e trace=$reads -e inject=$reads:delay_enter=40s \
+  "$PROGRAM" a b c --recipe recipe > report || code=$?
+
+[ "$code" = 1 ]
+grep -q '^unreadable bytes  *0  15,000,000  0$' report
+grep '^stalled' report > stalled
+diff - stalled <<END
+stalled      1: gave up on the copy in b
+stalled      2: gave up on the copy in b
+stalled      3: gave up on the copy in b
+stalled      4: gave up on the replica b
+END
