@@ -23,6 +23,7 @@ pub fn compare(voters: [Voter], sizes: Sizes, edit stalls: [Stalls]) -> Comparis
   require every voter in voters { voter.metadata.size >= 0 and voter.replica < stalls.size }
   claim if succeeds { result.fits(voters) }
   claim never uses files except [files.read]
+  claim never uses files except [Stalls.read]
   claim every copies: List<List<u8>>, withdrawn: List<Bool> {
     if succeeds and all_hold(voters, copies, withdrawn) {
       is_fair(result.poll, voters, old stalls, copies, withdrawn)
