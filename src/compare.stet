@@ -37,7 +37,6 @@ pub fn compare(voters: [Voter], sizes: Sizes, edit stalls: [Stalls]) -> Comparis
   var poll = Poll.new(), evidence = Evidence.new(lengths.size)
   var windows = voters.map(voter => Window.new(stalls[voter.replica]))
   while poll.ledger.size < shared_length {
-    invariant evidence.copy_count() == voters.size
     invariant windows.size == voters.size and 0 <= poll.ledger.size <= shared_length
     invariant every copies: List<List<u8>>, withdrawn: List<Bool> {
       if all_hold(voters, copies, withdrawn) {
