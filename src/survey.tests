@@ -184,6 +184,15 @@ test "a copy that's given up on keeps its votes, and isn't read again, when anot
   }
 }
 
+test "a short read ends a row of timeouts, but an empty one or an error doesn't" {
+  (block, is_given_up) = each(("b$", false), ("$b", true), ("b!", true))
+  for replica in ["a", "c"] { put("{replica}/f", "aabbccddee") }
+  put("b/f", "~~{block}~~~~ee")
+  survey = with Disk = AgingDisk {} { survey_f() }
+  expect (survey.given_up[1] == :this_copy) == is_given_up
+  expect votes_of(survey, 1).has((8, :version(0))) == not is_given_up
+}
+
 test "a disk that says at once that it's busy hasn't run out of time" {
   for replica in ["a", "b", "c"] { put("{replica}/f", "aabbccdd") }
   for _ in 0..3 * 4 { Disk.read_at_yielding.answer_next(:failed(:busy)) }
