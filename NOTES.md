@@ -1,7 +1,8 @@
 # Notes
 
 ## Open questions
-None.
+- **Has a survey with only gaps found nothing?** It isn't refused, since its recipe has `gap` lines. So three replicas that can't be listed exit with 3, but do replace the last recipe.
+- **May one of just two editions second the other?** It may, since it takes two rivals to get the sign `rewritten_throughout`. So where only two copies can be read, and they differ throughout, the blocks that they share are settled, though the file isn't.
 
 ## Rules that must always hold
 1. I'm never told to trust a range unless at least two independent copies agree on it, and they're a majority of those that could be read.
@@ -22,7 +23,7 @@ None.
 - If most copies were reprocessed alike, they win, even if they're newer. The original is then reported as reprocessed, or as damaged if only its header differs. An edited header is withheld if two originals share a time.
 - A doubtful majority is withheld, as `may_be_reprocessed`: if all its copies seem reprocessed or can't be told from one that does, or if it sets one edition against another and it isn't clear that the loser is the reprocessed one. Two copies whose junk together fills over two thirds of a file look like that too. So do a reprocessed copy and two originals, if one of those is a third blank.
 - A read error costs a copy only the blocks that fail when they're read one at a time. A read that takes over 30 seconds is an error. A read is at most 1 MiB.
-- The read of many blocks counts in a row of timeouts, as do its retries. So one stalled block counts twice, and two at the start of a MiB cost a copy the rest of its votes. An error or an empty read neither counts nor ends the row.
+- The read of many blocks counts in a row of timeouts, as do its retries. So two stalled blocks at the start of a MiB cost a copy the rest of its votes. An error or an empty read neither counts nor ends the row.
 - A replica that's been given up on is still listed, and its copies are still opened. Their lengths count, an empty one votes, and a lone tail is `unchecked`.
 - A copy that ends inside a block votes on the part that it has.
 - A copy that can't be opened, or that changes while it's read, has no votes. Its length still counts, if it's known. If one copy changes and one is given up on, neighboring ranges may have the same votes.

@@ -35,7 +35,7 @@ With the files cached, three copies of 2 GiB take about 3 seconds and 14 MB, and
 
 A read has 30 seconds. After three reads of a copy in a row have run out of time, no more of that copy is read. After ten in one replica, across files, no more of its copies are. Only a read that gives bytes ends a row. The votes so far stand, what would have been read is `unreadable`, and the report has a `stalled` line each time.
 
-Opens, lookups and listings have no limit, so a disk that stalls in one of those still holds up the survey.
+Opens, lookups and listings have no limit, and nor does closing a file, so a disk that stalls in one of those still holds up the survey.
 
 ## The recipe
 
@@ -71,7 +71,7 @@ This is a guess. Two versions of a block differ by *decay* if at most one byte i
 - `rewritten_throughout`: it's a different edition from at least two copies, and its own side is no larger than theirs. Any other copy is on its side only if it's closer to it than to one of them, by the share that was rewritten.
 - `header_edited`: its first block was rewritten, and it's newer than two copies that share a modification time and a header.
 
-Such a copy still votes, but is never a source. Nor is any copy that can't be told from it by the same sign, as when damage hides the difference. At least two of the copies that agree on a range have to be without the sign `rewritten_throughout`, or the range is unsettled, as `may_be_reprocessed`. The guess can leave a range unsettled, but it can never settle one that has no majority. [NOTES.md](NOTES.md) has the smaller rules.
+Such a copy still votes, but is never a source. Nor is any copy that can't be told from it by the same sign, as when damage hides the difference. At least two of the copies that agree on a range have to be without the sign `rewritten_throughout`, or the range is unsettled, as `may_be_reprocessed`. The guess can leave a range unsettled, but it can never settle one that has no majority. [NOTES.md](NOTES.md) has the open questions and the smaller rules.
 
 No survey can detect these splices, since the same bytes could have come about without one:
 - Two copies had the same blocks overwritten from the reprocessed one, and no original can be read there. That looks like blocks that reprocessing left alone.
@@ -87,11 +87,12 @@ Proved, for any number of copies and any contents:
 - A copy that's been judged reprocessed is never a source, and every source was judged to differ from it, in edition or in header. Every source voted with another copy that wasn't judged rewritten throughout. If two copies were judged different editions, the recipe never sides with one against the other in one range and the opposite way in another.
 - A replica is only called damaged, or has bytes counted as outvoted, where its own copy voted and the source voted otherwise. Its findings go under its own name in the recipe, and to its own totals in the tally.
 - Once a file with an unsettled range is tallied, the verdict stays "unsettled". It's never "all agree" while the tally has a finding, a skipped name or an unlisted folder.
+- Every read of a copy goes through a count of timeouts, and none is made once that's three for the copy or ten for the replica. A read only adds to those by running out of time, and only clears them by giving bytes.
 - The survey's only write is one save, which isn't made until the search for links has passed every replica. What that search finds is only tested.
 
 Also proved, provided that each copy has the length that the system gave (up to 256 TiB), and that each one which still votes gave the same bytes whenever they were read:
 - Two copies that vote on a range vote together exactly when their files hold the same bytes in that range.
-- A copy has no vote on a range only if it ends before it, no other copy reaches it, the copy couldn't be used at all, the system failed some read of it, or the runtime said that one's 30 seconds were up.
+- A copy has no vote on a range only if it ends before it, no other copy reaches it, the copy couldn't be used at all or had already been given up on, the system failed some read of it, or the runtime said that one's 30 seconds were up.
 - The replica that a range names as its source holds bytes there whose SHA-256 is the range's `sha256`, and another independent copy holds the same bytes.
 
 The proofs say nothing about a run that panics. They stop at the values that are handed to the JSON encoder and to the report.
@@ -101,6 +102,7 @@ Checked at run time: that save can only go to the `--recipe` path.
 Only tested, with disk errors, slow reads and power cuts simulated:
 - Walking the replicas, finding each copy's length and identity, and passing every file and gap on to the recipe, the tally and the report.
 - That a read error costs a copy only its own block, and that a read is given up on after 30 seconds and no sooner. The comparison is checked against a model that decides each byte by itself.
+- Carrying each replica's count of timeouts from file to file, the `stalled` lines, and that a copy's earlier votes stand when it's given up on. They're checked against a model, and slow/stalled_disk.sh stalls the built program.
 - That a recipe doesn't splice two editions, beyond what's proved above, and apart from the splices that can't be detected.
 - Judging which copies were reprocessed, and noticing a copy that changes while it's read.
 - The JSON, the names in `versions`, `unreadable`, `unchecked` and `link_to`, the findings `short`, `disputed` and `unconfirmed`, the report and the exit code. They're checked against a model, on generated archives whose copies may be missing, locked or links.
