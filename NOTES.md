@@ -1,8 +1,7 @@
 # Notes
 
 ## Open questions
-- **Has a survey with only gaps found nothing?** It isn't refused, since its recipe has `gap` lines. So three replicas that can't be listed exit with 3, but do replace the last recipe.
-- **May one of just two editions second the other?** It may, since it takes two rivals to get the sign `rewritten_throughout`. So where only two copies can be read, and they differ throughout, the blocks that they share are settled, though the file isn't.
+- **May a better salvage replace an earlier one?** It may not, since a rebuild replaces nothing. So if a disk comes back, or decays further, the file is `blocked` until the old salvage is moved away.
 
 ## Rules that must always hold
 1. I'm never told to trust a range unless at least two independent copies agree on it, and they're a majority of those that could be read.
@@ -13,15 +12,20 @@
 6. Whatever couldn't be read or settled is reported, and never passed over in silence.
 7. A survey never changes my replicas.
 8. A copy that was rewritten throughout is never the only witness for a range that I'm told to trust.
-9. A survey that found nothing never says that all is well, or costs me my last recipe.
+9. A survey that found no file never says that all is well, or costs me my last recipe.
 10. Bytes that were given up on are absent votes, and I'm told of them.
+11. A file that a rebuild puts under its name in FOLDER is whole and has the recipe's hashes, even if a copy changes meanwhile or the power fails.
+12. A rebuild never changes my replicas, replaces a file of mine, or writes files outside the folders that I named.
+13. Every file in the recipe is rebuilt, kept, or named in the report.
 
 ## Other rules
+### Surveying
 - Two files on one disk vote separately. So do reflinks, and the files of one export that's mounted twice, which can't be told from real copies.
 - A file is as long as its longest copy, and a tail that only one copy has is unsettled, even if that copy seems reprocessed.
 - Two copies that are zeroed in the same place outvote a third.
 - If most copies were reprocessed alike, they win, even if they're newer. The original is then reported as reprocessed, or as damaged if only its header differs. An edited header is withheld if two originals share a time.
 - A doubtful majority is withheld, as `may_be_reprocessed`: if all its copies seem reprocessed or can't be told from one that does, or if it sets one edition against another and it isn't clear that the loser is the reprocessed one. Two copies whose junk together fills over two thirds of a file look like that too. So do a reprocessed copy and two originals, if one of those is a third blank.
+- One of just two editions may second the other. So where only two copies can be read, and they differ throughout, the blocks that they share are settled, though the file isn't.
 - A read error costs a copy only the blocks that fail when they're read one at a time. A read that takes over 30 seconds is an error. A read is at most 1 MiB.
 - The read of many blocks counts in a row of timeouts, as do its retries. So two stalled blocks at the start of a MiB cost a copy the rest of its votes. An error or an empty read neither counts nor ends the row.
 - A replica that's been given up on is still listed, and its copies are still opened. Their lengths count, an empty one votes, and a lone tail is `unchecked`.
@@ -37,3 +41,17 @@
 - A survey that's killed leaves a hidden draft beside the recipe, which the next one replaces.
 - The report warns of replicas that share a file system.
 - Reading goes through the kernel's cache, and may update access times unless the disks are mounted `ro` or `noatime`.
+
+### Rebuilding
+- `rebuild` is only a command as the first argument.
+- A recipe's line is also malformed if it's blank, names a replica twice or one that the header doesn't have, has a `settled` that its ranges contradict, or has a path with an empty or `.` part.
+- A replica counts as `failed` for a file if it was a range's turn to be read from it, even if it's gone or had been given up on.
+- A settled file that's blocked in FOLDER isn't read or salvaged. A file that's there but can't be read blocks it too.
+- What's in FOLDER under an unsettled file's name is ignored, as is an earlier salvage of a file that can now be rebuilt.
+- A kept file and an identical salvage keep their times. New files and folders get the usual mode, less the umask.
+- FOLDER and FOLDER2 are made even if nothing goes in them, and may themselves be links. A subfolder is only made for a file that's ready to go in it.
+- "Overlaps" covers the place of a replica that's gone, and where a dangling link would lead.
+- A draft is named `.three-copies-` and its recipe's SHA-256. So only a rebuild from the same recipe removes one that a kill left.
+- A rebuild waits for any other that's writing to the same FOLDER or FOLDER2.
+- A rebuild that stops with 2 prints no report. The files that it had finished stay.
+- A gap at a replica's top has an empty path, so its line is `gap          : unlisted`.
