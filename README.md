@@ -25,7 +25,7 @@ The report lists what needs your decision, and then has a column for each disk.
 | 2 | The command was refused, or couldn't finish. |
 | 3 | Something is unsettled, or a folder couldn't be listed. |
 
-A survey that finds no file and no gap is refused, since disks that aren't mounted look like that. Any earlier recipe stays as it was.
+A survey that finds no file is refused, since disks that aren't mounted look like that. It names its gaps on standard error, and any earlier recipe stays as it was.
 
 The recipe has to be outside the replicas and all that they link to. To check that, every folder is listed once before the survey starts.
 
@@ -108,5 +108,5 @@ Only tested, with disk errors, slow reads and power cuts simulated:
 - The JSON, the names in `versions`, `unreadable`, `unchecked` and `link_to`, the findings `short`, `disputed` and `unconfirmed`, the report and the exit code. They're checked against a model, on generated archives whose copies may be missing, locked or links.
 - Finding that a replica holds or links to the recipe's path. The search misses a link that can't be read, is in a folder that can't be listed, or has a full path of over 4,095 bytes.
 - That a file which was surveyed as a copy is never replaced, even if that search missed it.
-- Refusing a survey that found nothing, and keeping the old recipe then.
+- Refusing a survey that found no file, and keeping the old recipe then.
 - Leaving the old recipe or the whole new one after a kill or a power cut.

@@ -132,7 +132,10 @@ fn run(options: Options) -> Verdict {
     })
 
     // Disks that aren't mounted look like this. Failing here abandons the save.
-    if tally.is_empty() { fail Refusal { message: "no replica has a file" } }
+    if tally.file_count() == 0 {
+      for gap in report.notices.lines() { io.print_error(gap) }
+      fail Refusal { message: "no replica has a file" }
+    }
   })
 
   // Nothing is printed until the recipe is safe, so a closed pipe can't cost hours of reading.

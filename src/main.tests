@@ -552,7 +552,7 @@ fn make_entry(path: Str, entry: Entry) {
   }
 }
 
-test "a survey is refused, and leaves no trace, just when it finds nothing" with scenarios {
+test "a survey is refused, and leaves no trace, just when it finds no file" with scenarios {
   before: Str? = each(none, "", old_recipe)
   entries = [each(Entry.nothing, :empty_folders), each(Entry.all), :nothing]
   scenarios.run(main, autostart: false, () => {
@@ -563,13 +563,31 @@ test "a survey is refused, and leaves no trace, just when it finds nothing" with
     }
 
     result = run_command(survey_all)
-    if entries.all(entry => entry is :nothing | :empty_folders) {
-      expect result == refusal("no replica has a file") and read_file("out") == before
+    if not entries.any(entry => entry is :empty_file | :dangling_link) {
+      gaps = match entries[1] {
+        :folder_link =>
+          "skipped      in_b: a replica links to a folder there, and none has a real one\n"
+        :locked_folder => "unlisted     b/in_b: access is denied\n"
+        else => ""
+      }
+
+      stderr = "{gaps}three-copies: no replica has a file\n"
+      expect result == CommandResult { exit_code: 2, stderr } and read_file("out") == before
       main_host().edit_disk(disk => { expect disk.files.size == Int(before is not none) })
     } else {
       expect result.stderr == "" and recipe_lines().size == 2
-      expect result.exit_code == if entries.has(:folder_link) { 1 } else { 3 }
+      expect result.exit_code == 3
     }
+  })
+}
+
+test "three replicas that can't be listed are named, and the last recipe is kept" with scenarios {
+  with_copies("x", "x", "x", () => {
+    write_file("out", old_recipe)
+    for replica in ["a", "b", "c"] { make_entry(replica, :locked_folder) }
+    result = run_command(survey_all)
+    expect result.exit_code == 2 and result.stdout == "" and read_file("out") == old_recipe
+    for replica in ["a", "b", "c"] { expect result.stderr.contains("unlisted     {replica}: ") }
   })
 }
 

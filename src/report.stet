@@ -12,7 +12,7 @@ import ./tally { DiskTally, Tally }
 import ./walk { Gap }
 
 // `notices` has a line for each thing that calls for a person's decision.
-pub type Report { notices: Text = "" }
+pub type Report { pub readonly notices: Text = "" }
 
 pub fn Report.new() -> Report { Report {} }
 
@@ -76,7 +76,7 @@ fn describe_unsettled(survey: Survey) -> Text {
 }
 
 pub fn Report.text(self, replicas: [Replica], tally: Tally) -> Text {
-  files = (tally.settled_files + tally.unsettled_files).with_noun("file")
+  files = tally.file_count().with_noun("file")
   sections: List<Text> = [
     @notices,
     disk_table(replicas, tally.disks),

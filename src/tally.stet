@@ -86,13 +86,7 @@ pub fn Tally.add_gap(edit self, gap: Gap) {
   }
 }
 
-// Whether no file and no gap has been added.
-pub fn Tally.is_empty(self) -> Bool {
-  @settled_files == 0
-    and @unsettled_files == 0
-    and @skipped_names == 0
-    and @disks.all(disk => disk.unlisted_folders == 0)
-}
+pub fn Tally.file_count(self) -> Int { @settled_files + @unsettled_files }
 
 // A folder that couldn't be listed may hide a file that no other replica has.
 pub fn Tally.verdict(self) -> Verdict {
