@@ -13,13 +13,13 @@ import ./walk { Gap }
 
 pub const first_bytes = `{"type":"survey",`
 
-type Line = survey(Header) | file(File) | gap(GapEntry)
-Line is Json { tag = :member("type") }
+pub type Line = survey(Header) | file(File) | gap(GapEntry)
+pub Line is Json { tag = :member("type") }
 
-data Header { block_size: Int, replicas: List<Place> }
-data Place { name: Text, path: Text, path_hex: Text? }
+pub data Header { block_size: Int, replicas: List<Place> }
+pub data Place { name: Text, path: Text, path_hex: Text? }
 
-data File {
+pub data File {
   path: Text,
   path_hex: Text?,
   size: Int,
@@ -28,10 +28,16 @@ data File {
   ranges: List<Range>,
 }
 
-data CopyEntry { replica: Text, findings: List<Finding>, sign: Sign?, link_to: Text?, error: Text? }
+pub data CopyEntry {
+  replica: Text,
+  findings: List<Finding>,
+  sign: Sign?,
+  link_to: Text?,
+  error: Text?,
+}
 
 // `versions` groups the replicas that hold the same bytes.
-data Range {
+pub data Range {
   offset: Int,
   length: Int,
   source: Text?,
@@ -42,9 +48,9 @@ data Range {
   unchecked: List<Text> = [],
 }
 
-Range is Json { omits_defaults = true }
+pub Range is Json { omits_defaults = true }
 
-data GapEntry {
+pub data GapEntry {
   path: Text,
   path_hex: Text?,
   reason: Text,
@@ -193,6 +199,12 @@ fn who_voted(wanted: Vote, cast: [Vote], voter_names: [Str]) -> List<Text> {
 fn hex_if_needed(path: Str) -> Text? {
   raw = system.raw_name_bytes(path)
   if raw == path.bytes { none } else { codec.hex(raw) }
+}
+
+// Undoes `hex_if_needed`, and spells the path as a listing would.
+pub fn exact_path(path: Str, path_hex: Str?) -> Text? {
+  hex = path_hex else return system.decode_file_name(path)
+  system.decode_file_name(try codec.from_hex(hex))
 }
 
 fn encode(line: Line) -> Text { json.encode(line) + "\n" }
