@@ -110,3 +110,72 @@ test "a way is found exactly when a save would show in the replica" (
   expect (way is not none) == shows_a_file("a", edit seen)
   expect way_to(path_from(saved.path)) == way
 }
+
+fn overlap(folder: Str, replica: Str = "a") -> Text? {
+  find_overlap(Area.at(path_from(folder)), Replica.recorded(replica, replica))
+}
+
+test "a folder overlaps a replica that it is, holds or lies in" {
+  make_links([("y/to_a", "../a"), ("y/to_new", "../a/new")])
+  for folder in ["a", "a/", ".", "/", "a/deep", "a/new/er", "x/../a", "y/to_a/new", "y/to_new"] {
+    expect overlap(folder) == "a"
+  }
+
+  for folder in ["x", "ab", "new/a", "a/../new", "/tmp/a"] { expect overlap(folder) is none }
+}
+
+test "a replica that's gone still has its place" {
+  make_links([("link", "x/gone/a")])
+  replica = each("x/gone/a", "link")
+  for folder in ["x", "x/gone", "x/gone/a", "x/gone/a/new"] {
+    expect overlap(folder, replica) == replica
+  }
+
+  for folder in ["x/deep", "x/gone/b", "y/gone/a"] { expect overlap(folder, replica) is none }
+}
+
+test "a folder holds a replica even if that can't be looked up" {
+  make_links([])
+  file_details.chmod("x/deep", 0)
+  expect overlap("x", "x/deep/a") == "x/deep/a" and overlap("y", "x/deep/a") is none
+}
+
+test "a folder overlaps what a replica links to, whether or not that's there yet" {
+  make_links([("a/night", "../y"), ("y/link", "../x/new/f")])
+  match each("nothing", "file", "folder") {
+    "file" => Fs.write_file("x/new/f", "")
+    "folder" => io.make_folders("x/new/f")
+    else => {}
+  }
+
+  for folder in ["x", "x/new", "x/new/f", "x/new/f/g"] { expect overlap(folder) == "a/night/link" }
+  for folder in ["x/deep", "x/new/g", "new"] { expect overlap(folder) is none }
+}
+
+test "a link to / overlaps nothing" {
+  make_links([("a/root", "/")])
+  expect overlap("new") is none
+}
+
+test "an overlap is found whenever a rebuilt file would show in the replica" (
+  links: Map<Name, (Target, Bool)>,
+  folder: Name,
+) {
+  paths = links.map((name, (target, goes_on)) => {
+    start = match target {
+      :name(other) => other.path
+      :folder(other) => other.path
+    }
+
+    (name.path, if goes_on { "{start}/new/night" } else { copy start })
+  })
+
+  make_links(paths.map(link => (link.0, link.1[..])))
+  way = overlap("{folder.path}/new") catch io.Error { reason: :invalid, .. } { none }
+
+  // Nothing can be made below a loop or a dangling link.
+  io.make_folders(path_from("{folder.path}/new/night")) catch _ { return }
+  io.save(path_from("{folder.path}/new/night/f"), "rebuilt")
+  var seen = Set<Text>()
+  if shows_a_file("a", edit seen) { expect way is not none }
+}

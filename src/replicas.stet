@@ -1,8 +1,9 @@
 // Names the files in a replica.
 import io
+import system
 
 // `name` is the folder as the operator typed it.
-pub data Replica { name: Text, root: Path, real_path: Text, device: Int }
+pub data Replica { name: Text, root: Path, real_path: Text, device: Int? }
 
 // Fails if `root` isn't a folder, since a mistyped name would look like a disk that lost
 // everything.
@@ -12,11 +13,23 @@ pub fn Replica.at(root: Path) -> Replica {
   Replica { name: root.display(), root, real_path: io.real_path(root), device: stat.device }
 }
 
+// A replica that a recipe names, which may have gone since. It's only ever read.
+pub fn Replica.recorded(name: Str, path: Str) -> Replica {
+  root = system.any_path(path)
+  found = Replica.at(root) catch e {
+    stop_unless_disk_fault(e)
+    return Replica { name, root, real_path: path, device: none }
+  }
+
+  Replica { ..found, name }
+}
+
 // `path` is relative to the replica, and "" is its top. Links are followed wherever they lead,
 // since a copy may have been moved to another disk. Nothing is ever written through one.
 pub fn Replica.locate(self, path: Str) -> Path {
   if path.is_empty() { return @root }
-  (@root.inside(path) else panic("a path is made of names from listings")).any_links()
+  (@root.inside(path)
+    else panic("a path is made of names from listings or a checked recipe")).any_links()
 }
 
 // Whether a symbolic link takes `path` out of this replica. If that can't be told, it may.
