@@ -1,0 +1,100 @@
+// Reads a file's ranges from the replicas, each from the first copy that still has it.
+import file_details
+import io
+import sha256 { Sha256 }
+import system { FileTime }
+import ./plan { Range, Wanted }
+import ./replicas { Replica, stop_unless_disk_fault }
+import ./stalls { GivenUp, Stalls }
+import ./voters { Voter }
+import ./window { BlockSize, Window }
+
+// What came of reading one file. `obtained` has an item for each range, and `failed` and `given_up`
+// for each replica. `modified` is the oldest time of the copies that gave a range.
+pub data Haul {
+  obtained: List<Bool> = [],
+  modified: FileTime? = none,
+  failed: List<Bool>,
+  given_up: List<GivenUp?> = [],
+}
+
+// `window_size` is how much is read at a time.
+pub type Supply {
+  replicas: List<Replica>,
+  stalls: List<Stalls>,
+  block_size: BlockSize,
+  window_size: BlockSize = 1 << 20,
+}
+
+pub fn Supply.new(replicas: [Replica], block_size: BlockSize) -> Supply {
+  Supply { replicas, stalls: replicas.map(_ => Stalls.new()), block_size }
+}
+
+// Writes each range that's obtained to its place in `draft`, if there is one, and leaves nothing in
+// the others. A copy isn't opened until it's needed.
+pub fn Supply.fetch(edit self, file: Wanted, draft: read io.File?) -> Haul {
+  for edit row in @stalls { row.start_copy() }
+
+  var haul = Haul { failed: List.filled(@replicas.size, false) }, copies = Map<Size, Voter?>()
+  for range in file.ranges {
+    is_obtained = @obtain(file.path, range, draft, edit copies, edit haul)
+    haul.obtained.push(is_obtained)
+  }
+
+  haul.given_up = @stalls.map(row => row.newly_given_up())
+  haul
+}
+
+fn Supply.obtain(
+  edit self,
+  path: Str,
+  range: Range,
+  draft: read io.File?,
+  edit copies: Map<Size, Voter?>,
+  edit haul: Haul,
+) -> Bool {
+  for replica in range.suppliers {
+    if not copies.has(replica) { copies[replica] = @open(replica, path) }
+    if copies.get(replica) is some(some(held)) and @transfer(range, held, draft) {
+      modified = held.metadata.modified
+      haul.modified = min(haul.modified else modified, modified)
+      return true
+    }
+
+    haul.failed[replica] = true
+    if draft is some(file) and file.size() > range.start { file.resize(range.start) }
+  }
+
+  false
+}
+
+fn Supply.open(self, replica: Size, path: Str) -> Voter? {
+  {
+    file = file_details.open_regular_file(@replicas[replica].locate(path))
+    some(Voter { replica, metadata: file_details.metadata_of(file), file })
+  } catch e {
+    stop_unless_disk_fault(e)
+    none
+  }
+}
+
+// Returns whether the copy gave the range. It's read just once, so the bytes that are hashed are
+// the ones that are written, however it changes.
+fn Supply.transfer(edit self, range: Range, from: Voter, draft: read io.File?) -> Bool {
+  if from.metadata.size < range.end or @stalls[from.replica].has_given_up() { return false }
+
+  var window = Window.new(@stalls[from.replica]), hash = Sha256.new(), at = range.start
+  while at < range.end {
+    end = at + min(range.end - at, @window_size)
+    window.load(from, at, end, @block_size)
+    @stalls[from.replica] = window.stalls
+    if window.failure is some(failure) { fail failure }
+    if not window.bad_blocks.is_empty() { return false }
+
+    hash.add(window.bytes)
+    if draft is some(file) { file.write_at(at, window.bytes) }
+    at = end
+  }
+
+  hash.digest()[..] == range.sha256
+}
