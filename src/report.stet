@@ -21,9 +21,7 @@ fn Report.note(edit self, line: Str) { @notices.add("{system.unquoted_line(line)
 
 pub fn Report.add_file(edit self, replicas: [Replica], survey: Survey) {
   for index, replica in replicas {
-    if survey.given_up[index] is some(what) {
-      @note("stalled      {survey.path}: gave up on {describe_given_up(what)} {replica.name}")
-    }
+    if survey.given_up[index] is some(what) { @note(stalled_line(survey.path, what, replica)) }
   }
 
   for index, replica in replicas {
@@ -45,6 +43,10 @@ pub fn Report.add_gap(edit self, replicas: [Replica], path: Str, gap: Gap) {
       "skipped      {path}: a replica links to a folder there, and none has a real one"
     :special_file => "skipped      {path}: a replica has a pipe, a socket or a device there"
   })
+}
+
+pub fn stalled_line(path: Str, what: GivenUp, replica: Replica) -> Text {
+  "stalled      {path}: gave up on {describe_given_up(what)} {replica.name}"
 }
 
 table describe_given_up(what: GivenUp) -> Str {
