@@ -43,7 +43,6 @@
 - Reading goes through the kernel's cache, and may update access times unless the disks are mounted `ro` or `noatime`.
 
 ### Rebuilding
-- `rebuild` is only a command as the first argument.
 - A recipe's line is also malformed if it's blank, names a replica twice or one that the header doesn't have, has a `settled` that its ranges contradict, or has a path with an empty or `.` part.
 - A replica counts as `failed` for a file if it was a range's turn to be read from it, even if it's gone or had been given up on.
 - A settled file that's blocked in FOLDER isn't read or salvaged. A file that's there but can't be read blocks it too.

@@ -4,4 +4,5 @@ stet 55 sha384:26ddffcae810c9e652173bd82c143449b901fbec22662ef3d37be99e9c436ea6b
 limits src/main.stet
   // A replica may link to a copy on any disk.
   may read anything
-  may edit $--recipe
+  // $2 is a rebuild's FOLDER. In a survey it's a replica, which the claims of `run_survey` protect.
+  may edit $--recipe, $2

@@ -1,11 +1,14 @@
 // three-copies REPLICA REPLICA REPLICA... --recipe FILE
+// three-copies rebuild RECIPE FOLDER
 import cli
 import file_details
 import io
 import system
 import unix { Metadata }
 import ./compare { Sizes }
-import ./reach { Place, find_way_to }
+import ./plan { Plan }
+import ./reach { Area, Place, find_overlap, find_way_to }
+import ./rebuild { rebuild_all }
 import ./recipe_file
 import ./replicas { Replica }
 import ./report { Report }
@@ -17,16 +20,21 @@ import ./window { BlockSize }
 
 // Compares the replicas of an archive block by block, and writes a recipe for rebuilding each file.
 data Options {
-  replicas: Folders,             // the top folder of each replica
-  recipe: cli.File,              // where to write the recipe, outside the replicas
-  block_size: BlockSize = 4096,  // how many bytes each vote covers
+  replicas: List<cli.File>,  // the top folder of each replica
+  recipe: cli.File?,         // where a survey writes the recipe, outside the replicas
+  block_size: BlockSize?,    // how many bytes each of a survey's votes covers (4096 by default)
+  command: Command?,
 }
-
-type Folders = List<cli.File> where it.size >= 3, "has to be three or more folders"
 
 Options is cli.Cli {
-  replicas as "REPLICA", recipe as "-o --recipe FILE", block_size as "--block-size BYTES"
+  replicas as "REPLICA",
+  recipe as "-o --recipe FILE",
+  block_size as "--block-size BYTES",
+  command as "COMMAND"
 }
+
+type Command =
+  | rebuild(recipe: cli.File, folder: cli.File)  // write a recipe's settled files below FOLDER
 
 type Refusal { message: Text }
 
@@ -101,20 +109,20 @@ fn leads_to_recipe(way: Str) -> Refusal {
   Refusal { message: "the recipe can't be written where {way} leads" }
 }
 
-fn run(options: Options) -> Verdict {
+fn run_survey(folders: [cli.File], recipe: cli.File, block_size: BlockSize) -> Verdict {
   // The recipe is all that a survey writes.
   claim never uses files except [files.read, io.save_with]
   claim io.save_with.calls.size <= 1
   claim before io.save_with(_, _, _) { check_recipe_path returned _ }
 
-  replicas = find_replicas(options.replicas)
-  check_recipe_path(replicas, options.recipe)
-  replaced = file_details.metadata(options.recipe.path(), follow: true)
+  replicas = find_replicas(folders)
+  check_recipe_path(replicas, recipe)
+  replaced = file_details.metadata(recipe.path(), follow: true)
 
-  sizes = Sizes { block_size: options.block_size }
+  sizes = Sizes { block_size }
   var tally = Tally.new(replicas.size), report = Report.new()
   var stalls = replicas.map(_ => Stalls.new())
-  io.save_with(options.recipe.path(), add => {
+  io.save_with(recipe.path(), add => {
     add(recipe_file.header_line(replicas, sizes.block_size))
     walk(replicas, (path, found) => match found {
       :file => {
@@ -143,16 +151,60 @@ fn run(options: Options) -> Verdict {
   tally.verdict()
 }
 
-fn main() -> u8 {
-  options = cli.read<Options>("three-copies") catch e { return cli.report(e) }
-  verdict = run(options) catch e {
+fn read_plan(recipe: Path) -> Plan {
+  text = io.read(recipe)
+  found = Plan.read(text) catch bad {
+    fail Refusal { message: "{recipe.display()}: line {bad.number}: {bad.flaw.message}" }
+  }
+
+  found else fail Refusal { message: "{recipe.display()} has no file" }
+}
+
+fn check_folder(replicas: [Replica], folder: cli.File) {
+  area = Area.at(folder.path())
+  for replica in replicas {
+    // The search would miss a link that the path goes through, in a folder that can't be listed.
+    is_below =
+      folders_above(folder).any(above => Area.at(above).lies_in(Area.roughly_at(replica.root)))
+    way = if is_below { some(copy replica.name) } else { find_overlap(area, replica) }
+    if way is some(shown) { fail Refusal { message: "{folder.text()} overlaps {shown}" } }
+  }
+}
+
+fn run_rebuild(recipe: cli.File, folder: cli.File) -> u8 {
+  plan = read_plan(recipe.path())
+  replicas = plan.replicas.map(replica => Replica.recorded(replica.name, replica.path))
+  check_folder(replicas, folder)
+
+  report = rebuild_all(plan, replicas, folder.path())
+  io.write_stdout(report.text(replicas))
+  report.exit_code()
+}
+
+fn run(options: Options) -> u8 {
+  if options.command is some(:rebuild(recipe, folder)) {
+    if options.recipe is not none or options.block_size is not none {
+      fail misuse("--recipe and --block-size are only for a survey")
+    }
+
+    return run_rebuild(recipe, folder)
+  }
+
+  recipe = options.recipe else fail misuse("--recipe is needed")
+  if options.replicas.size < 3 { fail misuse("REPLICA: has to be three or more folders") }
+  run_survey(options.replicas, recipe, options.block_size else 4096).exit_code
+}
+
+fn misuse(message: LogLine) -> cli.Error { cli.invalid("three-copies", message) }
+
+pub fn main() -> u8 {
+  run(cli.read<Options>("three-copies")) catch e {
     message = match e {
+      cli.Error(wrong) => return cli.report(wrong)
       Refusal(refusal) => copy refusal.message
       io.Error(failure) => failure.unquoted()
     }
 
-    return io.report(2, "three-copies: {system.unquoted_line(message)}")
+    io.report(2, "three-copies: {system.unquoted_line(message)}")
   }
-
-  verdict.exit_code
 }

@@ -18,6 +18,8 @@ pub data BadLine { number: Int, flaw: Flaw }
 // `suppliers` has the replicas to try, from the source on. An unsettled range has none.
 pub data Range { start: Int, end: Int, sha256: List<u8> = [], suppliers: List<Size> = [] }
 
+pub fn Range.is_settled(self) -> Bool { not @suppliers.is_empty() }
+
 // No other module can make one, so these claims hold for each file that's rebuilt.
 pub type Wanted {
   pub readonly path: Text,

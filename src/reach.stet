@@ -43,7 +43,9 @@ pub type Area { folders: List<FolderId>, names: List<Text> }
 pub fn Area.at(path: Path) -> Area { resolve(path, failure => fail failure) }
 
 // For a path on a failing disk. A name that can't be looked up counts as missing.
-fn Area.roughly_at(path: Path) -> Area { resolve(path, failure => stop_unless_disk_fault(failure)) }
+pub fn Area.roughly_at(path: Path) -> Area {
+  resolve(path, failure => stop_unless_disk_fault(failure))
+}
 
 // Follows the links in `path`, as they'd lead if its missing folders were made.
 fn resolve(path: Path, on_failure: fn(io.Error) fails io.Error) -> Area {
@@ -85,7 +87,7 @@ fn go_along(path: Str, edit folder: Text, edit ahead: List<Text>) {
   }
 }
 
-fn Area.lies_in(self, other: Area) -> Bool {
+pub fn Area.lies_in(self, other: Area) -> Bool {
   if other.names.is_empty() {
     return other.folders.last() is some(top) and @folders.has(top)
   }

@@ -5,7 +5,7 @@ import ./replicas { Replica }
 import ./report { stalled_line }
 import ./supply { Haul }
 
-// `obtained` has an item for each of the file's ranges.
+// `obtained` has an item for each of the file's ranges. If it wasn't read, the settled ones count.
 pub type Outcome =
   | rebuilt
   | kept

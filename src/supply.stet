@@ -20,7 +20,7 @@ pub data Haul {
 
 // `window_size` is how much is read at a time.
 pub type Supply {
-  replicas: List<Replica>,
+  pub readonly replicas: List<Replica>,
   stalls: List<Stalls>,
   block_size: BlockSize,
   window_size: BlockSize = 1 << 20,

@@ -1,0 +1,190 @@
+// These tests run the real main on a simulated machine.
+import file_details
+import system
+import server/scenarios { CommandResult, main_host, read_file, run_command, write_file }
+import ./main as tool
+import ./sample_recipes { disputed, file, gap, recipe_of, settled, unchecked }
+
+const rebuild_new = "rebuild recipe new"
+
+fn with_files(files: [(Str, Str)], scene: fn()) {
+  scenarios.run(tool.main, autostart: false, () => {
+    for (path, text) in files { write_file(path, text) }
+    scene()
+  })
+}
+
+// Every file on the machine whose path starts with `prefix`, including any draft.
+fn files_in(prefix: Str) -> List<(Text, Text)> {
+  var found = List<(Text, Text)>()
+  main_host().edit_disk(
+    disk => for path, bytes in disk.files {
+      if path.strip_prefix(prefix) is some(rest) { found.push((copy rest, bytes.utf8_lossy())) }
+    }
+  )
+
+  found.sorted()
+}
+
+fn printed(exit_code: Int, lines: [Str]) -> CommandResult {
+  CommandResult { exit_code, stdout: lines.join("\n") + "\n" }
+}
+
+fn make_link(name: Str, target: Str) {
+  main_host().edit_disk(disk => with Fs, Disk, FileInfo, FileControl = edit disk {
+    file_details.make_symlink(system.any_path(target), system.any_path(name))
+  })
+}
+
+test "a survey's recipe rebuilds a file that has no intact copy, and then keeps it" with scenarios {
+  with_files(
+    [
+      ("a/night/m31.fits", "M31 Xn Andromeda"),
+      ("b/night/m31.fits", "M31 in AndrXmeda"),
+      ("c/night/m31.fits", "M31 in AndromedX"),
+      ("x/night/m31.fits", "M31 in Andromeda"),
+      ("y/night/m31.fits", "M31 in Andromeda"),
+    ],
+    () => {
+      for replica in "a b c x y".words() { write_file("{replica}/done", "") }
+      expect run_command("a b c --recipe recipe --block-size 4").exit_code == 1
+      expect run_command(rebuild_new)
+        == printed(0, ["2 files: 2 rebuilt, 0 kept, 0 salvaged, 0 incomplete, 0 blocked"])
+      expect files_in("new/") == [("done", ""), ("night/m31.fits", "M31 in Andromeda")]
+      expect run_command("new x y --recipe check").exit_code == 0
+
+      write_file("a/night/m31.fits", "it would fail if it were read")
+      expect run_command(rebuild_new)
+        == printed(0, ["2 files: 0 rebuilt, 2 kept, 0 salvaged, 0 incomplete, 0 blocked"])
+    },
+  )
+}
+
+test "the rest of a group stands in for a source that's gone or has decayed" with scenarios {
+  recipe = recipe_of([
+    file("m31.fits", [settled("aaaabbbb")]),
+    file("m33.fits", [settled("ccccdddd")]),
+    file("m42.fits", [settled("eeeeffff")]),
+  ])
+
+  with_files(
+    [
+      ("recipe", recipe),
+      ("b/m31.fits", "aaaabbbb"),
+      ("c/m31.fits", "aaaabbbb"),
+      ("b/m33.fits", "ccccdXdd"),
+      ("c/m33.fits", "ccccdddd"),
+      ("b/m42.fits", "eeeeffff"),
+      ("c/m42.fits", "eeeeffff"),
+      ("new/m42.fits", "eeeeffff"),
+    ],
+    () => {
+      expect run_command(rebuild_new) == printed(1, [
+        "failed       a: 2 files",
+        "failed       b: 1 file",
+        "3 files: 2 rebuilt, 1 kept, 0 salvaged, 0 incomplete, 0 blocked",
+      ])
+      expect files_in("new/") == files_in("c/")
+    },
+  )
+}
+
+fn with_troubled_archive(scene: fn()) {
+  outvotes_c = `[["a","b"],["c"]]`
+  recipe = recipe_of([
+    file("flat.fits", []).replace("true", "false"),
+    file("lone.fits", [unchecked(4, "b")]),
+    file("m31.fits", [settled("aaaabbbb")]),
+    file("m33.fits", [
+      settled("aaaa"),
+      disputed(4),
+      settled("cccc", "a", outvotes_c),
+      settled("ddddeeeeffffgggg"),
+      unchecked(1, "c"),
+    ]),
+    file("m42.fits", [settled("aaaa"), settled("bbbb", "a", outvotes_c), settled("cccc")]),
+    file("m51.fits", [settled("whirlpool")]),
+    gap("pipe", "special_file"),
+  ])
+
+  with_files(
+    [
+      ("recipe", recipe),
+      ("a/flat.fits", ""),
+      ("b/lone.fits", "only"),
+      ("a/m33.fits", "aaaa1bbbYcccddddeeeeffffgggg"),
+      ("b/m33.fits", "aaaa2bbb"),
+      ("c/m33.fits", "aaaa3bbbcccXddddeeeeffffggggh"),
+      ("a/m42.fits", "aaaabbYbcccc"),
+      ("c/m42.fits", "aaaabXbbcccc"),
+      ("new/m51.fits", "whirlpool, with my notes"),
+    ],
+    () => {
+      for replica in "a b c".words() {
+        write_file("{replica}/m31.fits", "aaaabbbb")
+        write_file("{replica}/m51.fits", "whirlpool")
+      }
+
+      scene()
+    },
+  )
+}
+
+test "incomplete and blocked files are reported, and stay out of the folder" with scenarios {
+  with_troubled_archive(() => {
+    expect run_command(rebuild_new) == printed(3, [
+      "incomplete   flat.fits: too few copies",
+      "incomplete   lone.fits: lacks bytes 0-3",
+      "incomplete   m33.fits: lacks bytes 4-7, 28-28",
+      "incomplete   m42.fits: lacks bytes 4-7",
+      "blocked      m51.fits: something else is there",
+      "gap          pipe: special_file",
+      "failed       a: 1 file",
+      "failed       b: 1 file",
+      "6 files: 1 rebuilt, 0 kept, 0 salvaged, 4 incomplete, 1 blocked",
+    ])
+    expect files_in("new/") == [("m31.fits", "aaaabbbb"), ("m51.fits", "whirlpool, with my notes")]
+  })
+}
+
+fn expect_refusal(command: Str, message: Str) {
+  var changes = 0
+  main_host().edit_disk(disk => { changes = disk.changes_tried })
+  expect run_command(command) == CommandResult { exit_code: 2, stderr: "three-copies: {message}\n" }
+  main_host().edit_disk(disk => { expect disk.changes_tried == changes })
+}
+
+test "a bad recipe is refused before anything is written" with scenarios {
+  outvoted = settled("bbbb", "a", `[["a"],["b","c"]]`)
+  recipe = recipe_of([file("m31.fits", [settled("aaaa")]), file("m33.fits", [outvoted])])
+  with_files([("recipe", recipe), ("a/m31.fits", "aaaa"), ("a/m33.fits", "bbbb")], () => {
+    expect_refusal(rebuild_new, "recipe: line 3: a source's group isn't a majority of at least two")
+    write_file("recipe", recipe_of([gap("night", "unlisted")]))
+    expect_refusal(rebuild_new, "recipe has no file")
+    expect_refusal("rebuild other new", "other: no such file or folder")
+  })
+}
+
+test "a folder that overlaps a replica is refused before anything is written" with scenarios {
+  with_troubled_archive(() => {
+    expect_refusal("rebuild recipe c/new", "c/new overlaps c")
+    expect_refusal("rebuild recipe .", ". overlaps a")
+    make_link("b/moved", "../other/night")
+    expect_refusal("rebuild recipe other", "other overlaps b/moved")
+
+    write_file("other/night/f", "x")
+    main_host().edit_disk(disk => with Fs, Disk, FileInfo, FileControl = edit disk {
+      file_details.chmod("b", 0o100)
+    })
+
+    expect_refusal("rebuild recipe b/moved/new", "b/moved/new overlaps b")
+    expect_refusal("rebuild recipe b/moved", "b/moved overlaps b")
+  })
+}
+
+test "a replica may be named rebuild" with scenarios {
+  with_files([("rebuild/f", "x"), ("b/f", "x"), ("help/f", "x")], () => {
+    expect run_command("{each("./rebuild b help", "help rebuild b")} -o out").exit_code == 0
+    expect run_command("rebuild b help -o out").exit_code == 2
+  })
+}
