@@ -5,4 +5,4 @@ limits src/main.stet
   // A replica may link to a copy on any disk.
   may read anything
   // $2 is a rebuild's FOLDER. In a survey it's a replica, which the claims of `run_survey` protect.
-  may edit $--recipe, $2
+  may edit $--recipe, $2, $--salvage

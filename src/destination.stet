@@ -16,6 +16,14 @@ pub type Destination { top: io.Folder, turn: io.Lock, folders: List<Text>, draft
 
 pub type Draft { pub readonly file: io.File, path: Text }
 
+pub fn Draft.copy_range(self, from: Draft, range: Range) {
+  var at = range.start
+  from.file.read_with(range.start, range.end - range.start, piece => {
+    @file.write_at(at, piece)
+    at += piece.size
+  })
+}
+
 // Makes the folder if it's missing, and clears away any draft that a killed run left.
 pub fn Destination.open(path: Path, plan: Plan) -> Destination {
   top = io.Folder.open_or_create(path)

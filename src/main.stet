@@ -1,5 +1,5 @@
 // three-copies REPLICA REPLICA REPLICA... --recipe FILE
-// three-copies rebuild RECIPE FOLDER
+// three-copies rebuild RECIPE FOLDER [--salvage FOLDER2]
 import cli
 import file_details
 import io
@@ -34,7 +34,13 @@ Options is cli.Cli {
 }
 
 type Command =
-  | rebuild(recipe: cli.File, folder: cli.File)  // write a recipe's settled files below FOLDER
+  | rebuild(recipe: cli.File, folder: cli.File, Rescue)  // write the settled files below FOLDER
+
+data Rescue {
+  salvage: cli.File?,  // where to write incomplete files, with zeros for what they lack
+}
+
+Rescue is cli.Cli { salvage as "--salvage FOLDER2" }
 
 type Refusal { message: Text }
 
@@ -167,27 +173,38 @@ fn check_folder(replicas: [Replica], folder: cli.File) {
     is_below =
       folders_above(folder).any(above => Area.at(above).lies_in(Area.roughly_at(replica.root)))
     way = if is_below { some(copy replica.name) } else { find_overlap(area, replica) }
-    if way is some(shown) { fail Refusal { message: "{folder.text()} overlaps {shown}" } }
+    if way is some(shown) { fail overlap(folder, shown) }
   }
 }
 
-fn run_rebuild(recipe: cli.File, folder: cli.File) -> u8 {
+fn overlap(folder: cli.File, other: Str) -> Refusal {
+  Refusal { message: "{folder.text()} overlaps {other}" }
+}
+
+fn run_rebuild(recipe: cli.File, folder: cli.File, salvage: cli.File?) -> u8 {
   plan = read_plan(recipe.path())
   replicas = plan.replicas.map(replica => Replica.recorded(replica.name, replica.path))
   check_folder(replicas, folder)
+  if salvage is some(second) {
+    if Area.at(second.path()).overlaps(Area.at(folder.path())) {
+      fail overlap(second, folder.text())
+    }
 
-  report = rebuild_all(plan, replicas, folder.path())
+    check_folder(replicas, second)
+  }
+
+  report = rebuild_all(plan, replicas, folder.path(), salvage?.path())
   io.write_stdout(report.text(replicas))
   report.exit_code()
 }
 
 fn run(options: Options) -> u8 {
-  if options.command is some(:rebuild(recipe, folder)) {
+  if options.command is some(:rebuild(recipe, folder, rescue)) {
     if options.recipe is not none or options.block_size is not none {
       fail misuse("--recipe and --block-size are only for a survey")
     }
 
-    return run_rebuild(recipe, folder)
+    return run_rebuild(recipe, folder, rescue.salvage)
   }
 
   recipe = options.recipe else fail misuse("--recipe is needed")

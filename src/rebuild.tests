@@ -6,6 +6,7 @@ import ./main as tool
 import ./sample_recipes { disputed, file, gap, recipe_of, settled, unchecked }
 
 const rebuild_new = "rebuild recipe new"
+const rebuild_and_salvage = "rebuild recipe new --salvage parts"
 
 fn with_files(files: [(Str, Str)], scene: fn()) {
   scenarios.run(tool.main, autostart: false, () => {
@@ -147,6 +148,47 @@ test "incomplete and blocked files are reported, and stay out of the folder" wit
   })
 }
 
+test "what can be had of an incomplete file is salvaged, and counts again later" with scenarios {
+  with_troubled_archive(() => {
+    _ = run_command(rebuild_new)
+    report = printed(3, [
+      "incomplete   flat.fits: too few copies",
+      "incomplete   lone.fits: lacks bytes 0-3",
+      "salvaged     m33.fits: lacks bytes 4-11, 28-28",
+      "salvaged     m42.fits: lacks bytes 4-7",
+      "blocked      m51.fits: something else is there",
+      "gap          pipe: special_file",
+      "failed       a: 2 files",
+      "failed       b: 2 files",
+      "6 files: 0 rebuilt, 1 kept, 2 salvaged, 2 incomplete, 1 blocked",
+    ])
+
+    // /tmp is another disk.
+    parts = each("parts", "/tmp/parts")
+    for _ in 0..2 {
+      expect run_command("{rebuild_new} --salvage {parts}") == report
+      expect files_in("new/").map(found => copy found.0) == ["m31.fits", "m51.fits"]
+      expect files_in("{parts}/") == [
+        ("m33.fits", "aaaa\0\0\0\0\0\0\0\0ddddeeeeffffgggg\0"),
+        ("m42.fits", "aaaa\0\0\0\0cccc"),
+      ]
+    }
+  })
+}
+
+test "an earlier salvage that's better or worse blocks a new one" with scenarios {
+  with_troubled_archive(() => {
+    _ = run_command(rebuild_and_salvage)
+    before = files_in("parts/")
+    write_file("b/m33.fits", "aaaa2bbbcccc")
+    write_file("a/m42.fits", "aaaa")
+    write_file("c/m42.fits", "aaaa")
+    report = run_command(rebuild_and_salvage).stdout
+    expect report.contains("blocked      m33.fits") and report.contains("blocked      m42.fits")
+    expect files_in("parts/") == before
+  })
+}
+
 fn expect_refusal(command: Str, message: Str) {
   var changes = 0
   main_host().edit_disk(disk => { changes = disk.changes_tried })
@@ -179,6 +221,16 @@ test "a folder that overlaps a replica is refused before anything is written" wi
 
     expect_refusal("rebuild recipe b/moved/new", "b/moved/new overlaps b")
     expect_refusal("rebuild recipe b/moved", "b/moved overlaps b")
+  })
+}
+
+test "the folder for salvage can't overlap a replica or the other folder" with scenarios {
+  with_troubled_archive(() => {
+    make_link("link", "fresh")
+    expect_refusal("rebuild recipe fresh --salvage b/parts", "b/parts overlaps b")
+    for parts in ["fresh/er", "fresh", "./fresh/er/parts", "link/er"] {
+      expect_refusal("rebuild recipe fresh/er --salvage {parts}", "{parts} overlaps fresh/er")
+    }
   })
 }
 

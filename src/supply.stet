@@ -18,6 +18,8 @@ pub data Haul {
   given_up: List<GivenUp?> = [],
 }
 
+pub fn Haul.is_empty(self) -> Bool { not @obtained.has(true) }
+
 // `window_size` is how much is read at a time.
 pub type Supply {
   pub readonly replicas: List<Replica>,
