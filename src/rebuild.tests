@@ -1,7 +1,11 @@
 // These tests run the real main on a simulated machine.
 import file_details
+import sim
 import system
-import server/scenarios { CommandResult, main_host, read_file, run_command, write_file }
+import server/scenarios {
+  CommandResult, check_concurrent, main_host, power_loss, read_file, remove_file, run_command,
+  write_file,
+}
 import ./main as tool
 import ./sample_recipes { disputed, file, gap, recipe_of, settled, unchecked }
 
@@ -239,4 +243,118 @@ test "a replica may be named rebuild" with scenarios {
     expect run_command("{each("./rebuild b help", "help rebuild b")} -o out").exit_code == 0
     expect run_command("rebuild b help -o out").exit_code == 2
   })
+}
+
+// The source of f has decayed, g is unsettled, and no copy has the end of h any more.
+fn with_three_files(scene: fn()) {
+  recipe = recipe_of([
+    file("night/f", [settled("aa"), settled("bb")]),
+    file("night/g", [disputed(1), settled("cc")]),
+    file("night/h", [settled("dd"), settled("e")]),
+  ])
+
+  with_files(
+    [
+      ("recipe", recipe),
+      ("a/night/f", "aabX"),
+      ("b/night/f", "aabb"),
+      ("a/night/g", "?cc"),
+      ("a/night/h", "ddX"),
+    ],
+    scene,
+  )
+}
+
+const whole: List<(Text, Text)> = [("night/f", "aabb")]
+const salvages: List<(Text, Text)> = [("night/g", "\0cc"), ("night/h", "dd\0")]
+
+fn named_files_in(prefix: Str) -> List<(Text, Text)> {
+  files_in(prefix).filter(found => not found.0.contains(".three-copies-"))
+}
+
+test "a kill or a power cut leaves only whole files, and the same command finishes the job"
+    with scenarios {
+  with_three_files(() => {
+    _ = simulate(only: [:crash, :power_loss], () => run_command(rebuild_and_salvage))
+    expect named_files_in("new/").all(found => whole.has(found))
+    expect named_files_in("parts/").all(found => salvages.has(found))
+
+    expect run_command(rebuild_and_salvage).stdout
+      .ends_with("2 salvaged, 0 incomplete, 0 blocked\n")
+    power_loss()
+    expect files_in("new/") == whole and files_in("parts/") == salvages
+  })
+}
+
+test "a killed run's drafts are removed even if their files can no longer be had" with scenarios {
+  with_three_files(() => {
+    _ = simulate(only: [:crash], () => run_command(rebuild_and_salvage))
+    for path in ["a/night/f", "b/night/f", "a/night/g", "a/night/h"] { remove_file(path) }
+    expect run_command(rebuild_and_salvage).exit_code == 3 and files_in("") == named_files_in("")
+  })
+}
+
+test "whichever call fails, a file is whole or reported, and no copy changes" with scenarios {
+  failing_call = each(0..500)
+  with_three_files(() => {
+    before = files_in("")
+    main_host().edit_disk(disk => { disk.failing_calls = [failing_call] })
+    result = run_command(rebuild_and_salvage)
+    main_host().edit_disk(disk => {
+      if failing_call == 499 { expect not disk.failing_calls.is_empty() }  // Every call was tried.
+      disk.failing_calls = []
+    })
+
+    power_loss()
+    expect files_in("").filter(found => found.0.cut('/').0 is not "new" | "parts") == before
+    if result.exit_code == 2 {
+      expect result.stdout == "" and named_files_in("new/").all(found => whole.has(found))
+    } else {
+      is_reported = result.stdout.contains(" night/f: ")
+      expect result.exit_code == 3 and files_in("new/") == if is_reported { [] } else { whole }
+    }
+  })
+}
+
+test "a full disk stops the rebuild, and leaves no draft" with scenarios {
+  with_three_files(() => {
+    main_host().edit_disk(disk => { disk.free_bytes = 1 })
+    result = run_command(rebuild_new)
+    expect result.exit_code == 2 and result.stdout == "" and result.stderr.contains("full")
+    expect files_in("new/").is_empty()
+  })
+}
+
+// Runs a rebuild, with `meddle` before one of its file operations. Each is tried in turn.
+fn rebuild_despite(meddle: concurrent fn()) -> CommandResult {
+  operation = each(1..=300)
+  (result, meddled) =
+    sim.pause_at_file_operation(operation, 1s, () => run_command(rebuild_new), _ => meddle())
+  if operation == 300 { expect meddled is none }  // Every operation was tried.
+  result
+}
+
+test "a copy that changes during the rebuild never gets into the folder" with scenarios {
+  with_three_files(() => {
+    text = each("aaXb", "aab")
+    result = rebuild_despite(() => write_file("b/night/f", text))
+    is_reported = result.stdout.starts_with("incomplete   night/f: lacks bytes 2-3\n")
+    expect files_in("new/") == if is_reported { [] } else { whole }
+  })
+}
+
+test "a file of mine that arrives during the rebuild isn't replaced" with scenarios {
+  with_three_files(() => {
+    result = rebuild_despite(() => if read_file("new/night/f") is none {
+      for path in ["new/night/f", "witness"] { write_file(path, "mine") }
+    })
+
+    is_blocked = result.stdout.starts_with("blocked      night/f")
+    expect is_blocked == (read_file("witness") is not none)
+    expect files_in("new/") == if is_blocked { [("night/f", "mine")] } else { whole }
+  })
+}
+
+test "two rebuilds at once take turns" with scenarios {
+  with_three_files(() => check_concurrent(rebuild_and_salvage, rebuild_and_salvage))
 }
