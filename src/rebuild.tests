@@ -7,6 +7,7 @@ import server/scenarios {
   write_file,
 }
 import ./main as tool
+import ./rebuild_model { Case, Ending }
 import ./sample_recipes { disputed, file, gap, recipe_of, settled, unchecked }
 
 const rebuild_new = "rebuild recipe new"
@@ -190,6 +191,34 @@ test "an earlier salvage that's better or worse blocks a new one" with scenarios
     report = run_command(rebuild_and_salvage).stdout
     expect report.contains("blocked      m33.fits") and report.contains("blocked      m42.fits")
     expect files_in("parts/") == before
+  })
+}
+
+test "what's written and reported matches a model" (case: Case) with scenarios {
+  with_files([("recipe", case.recipe())], () => {
+    for replica in "a b c".words() { write_file("{replica}/f", case.copy_in(replica)) }
+    if case.folder_before() is some(text) { write_file("new/f", text) }
+    if case.parts_before() is some(text) { write_file("parts/f", text) }
+
+    result = run_command(if case.salvages { rebuild_and_salvage } else { rebuild_new })
+    expect case.ending() == Ending {
+      exit_code: result.exit_code,
+      report: result.stdout,
+      in_folder: read_file("new/f"),
+      in_parts: read_file("parts/f"),
+    }
+
+    expect files_in("") == named_files_in("")
+  })
+}
+
+test "of a file and a folder that have one name, the first blocks the other" with scenarios {
+  (first, second) = each(("f", "f/g"), ("f/g", "f"))
+  with_files([("recipe", recipe_of([file(first, []), file(second, [])]))], () => {
+    expect run_command(rebuild_new) == printed(3, [
+      "blocked      {second}: something else is there",
+      "2 files: 1 rebuilt, 0 kept, 0 salvaged, 0 incomplete, 1 blocked",
+    ])
   })
 }
 
