@@ -59,7 +59,10 @@ pub fn Case.folder_before(self) -> Text? { @in_folder.text(original) }
 pub fn Case.parts_before(self) -> Text? { @in_parts.text(with_gaps(@obtainable(), "\0")) }
 
 fn Case.is_settled(self) -> Bool { not @rulings.has(:unsettled) }
-fn Case.is_read(self) -> Bool { if @is_settled() { @in_folder is :nothing } else { @salvages } }
+
+fn Case.is_read(self) -> Bool {
+  if @is_settled() { @in_folder is :nothing } else { @salvages }
+}
 
 fn Case.fate(self) -> Str {
   if @is_settled() and @in_folder is :the_same { return "kept" }
@@ -96,7 +99,8 @@ pub fn Case.ending(self) -> Ending {
     if @is_read() and has_failed { report += "failed       {Char(name)}: 1 file\n" }
   }
 
-  counts = "rebuilt kept salvaged incomplete blocked".words().map(word => "{Int(word == fate)} {word}")
+  counts =
+    "rebuilt kept salvaged incomplete blocked".words().map(word => "{Int(word == fate)} {word}")
   Ending {
     exit_code: if fate is "rebuilt" | "kept" { Int(report != "") } else { 3 },
     report: "{report}1 file: {counts.join(", ")}\n",

@@ -1,10 +1,12 @@
 #!/usr/bin/env python3
-"""Damages an archive on a real disk, surveys it with $PROGRAM, and follows the recipe."""
+"""Damages an archive on a real disk, surveys it with $PROGRAM, and follows the recipe, first by
+hand and then with $PROGRAM."""
 import hashlib
 import json
 import os
 import random
 import subprocess
+import time
 
 BLOCK = 4096
 REPLICAS = ["a", "b", "c"]
@@ -113,6 +115,8 @@ with open("recipe", encoding="utf-8") as recipe:
 gaps = [line for line in lines if line["type"] == "gap"]
 assert gaps == [{"type": "gap", "path": "pipe", "reason": "special_file"}], gaps
 
+settled = {path: image for path, image in originals.items() if path not in expected_unsettled}
+huge_start = originals["huge.fits"]
 for entry in (line for line in lines if line["type"] == "file"):
     path = os.fsdecode(bytes.fromhex(entry["path_hex"])) if "path_hex" in entry else entry["path"]
     rebuilt, unsettled = rebuild(entry, path)
@@ -124,3 +128,30 @@ assert not originals, f"not in the recipe: {list(originals)}"
 
 [row] = [line for line in run.stdout.decode().splitlines() if line.startswith("outvoted bytes")]
 assert row.split()[2:] == [f"{count:,}" for count in expected_outvoted.values()], row
+
+# The rebuild is killed while it drafts the largest file.
+command = [os.environ["PROGRAM"], "rebuild", "recipe", "rescue/new"]
+with subprocess.Popen(command, stdout=subprocess.DEVNULL) as first_run:
+    while first_run.poll() is None and not os.path.exists("rescue/new/night/3.fits"):
+        time.sleep(0.01)
+    time.sleep(0.02)
+    first_run.kill()
+
+run = subprocess.run([*command, "--salvage", "parts"], capture_output=True)
+assert run.returncode == 3 and not run.stderr, run
+assert run.stdout.decode().splitlines()[:-1] == [
+    f"salvaged     huge.fits: lacks bytes {BLOCK}-{(1 << 40) - 1}",
+    "incomplete   links.fits: lacks bytes 0-99",
+    "gap          pipe: special_file",
+], run
+
+for path, image in settled.items():
+    with open(os.path.join("rescue/new", path), "rb") as file:
+        assert file.read() == image, path
+        assert not image or os.stat(file.fileno()).st_mtime == 1_000_000_000, path
+found = subprocess.check_output(["find", "rescue", "parts", "-type", "f", "-print0"])
+assert found.count(0) == len(settled) + 1, "there's a draft, or some other stray file"
+
+with open("parts/huge.fits", "rb") as file:
+    assert file.read(2 * BLOCK) == huge_start + bytes(BLOCK)
+    assert os.stat(file.fileno()).st_size == 1 << 40
