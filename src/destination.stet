@@ -62,6 +62,11 @@ fn Destination.draft_in(self, folder: Str) -> Text {
 }
 
 fn Destination.remove_draft(self, folder: Str) {
+  claim never uses files except [files.read, io.Folder.remove]
+  claim before io.Folder.remove(_, removed, _) {
+    removed == @draft_name or removed == "{folder}/{@draft_name}"
+  }
+
   path = @draft_in(folder)
 
   // No draft can have been made in such a place.
@@ -134,6 +139,11 @@ pub fn Destination.with_draft<T: Owned>(self, path: Str, work: fn(Draft) -> T fa
 
 // Gives the draft the file's size and name. Returns false if something has got in the way.
 pub fn Destination.publish(self, draft: Draft, file: Wanted, modified: FileTime?) -> Bool {
+  // A power cut can't leave the name on a part of the file.
+  claim before io.Folder.rename_new(_, _, to, _, _) { to == file.path and io.File.sync returned _ }
+  claim before io.File.resize(_, size) { size == file.size and not io.File.sync called }
+  claim if succeeds and result { io.Folder.rename_new returned _ }
+
   {
     if file.size > max_file_size { fail @top.error(file.path, :too_large) }
     draft.file.resize(file.size)

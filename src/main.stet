@@ -120,6 +120,7 @@ fn run_survey(folders: [cli.File], recipe: cli.File, block_size: BlockSize) -> V
   claim never uses files except [files.read, io.save_with]
   claim io.save_with.calls.size <= 1
   claim before io.save_with(_, _, _) { check_recipe_path returned _ }
+  claim before io.save_with(path, _, _) { identical(path, recipe.path()) }
 
   replicas = find_replicas(folders)
   check_recipe_path(replicas, recipe)
@@ -167,6 +168,12 @@ fn read_plan(recipe: Path) -> Plan {
 }
 
 fn check_folder(replicas: [Replica], folder: cli.File) {
+  claim if succeeds {
+    every replica in replicas {
+      any find_overlap(_, searched) returned way { searched.name == replica.name and way is none }
+    }
+  }
+
   area = Area.at(folder.path())
   for replica in replicas {
     // The search would miss a link that the path goes through, in a folder that can't be listed.
@@ -181,7 +188,17 @@ fn overlap(folder: cli.File, other: Str) -> Refusal {
   Refusal { message: "{folder.text()} overlaps {other}" }
 }
 
+spec fn was_checked(path: Path) -> Bool {
+  any check_folder(_, checked) returned _ { identical(checked.path(), path) }
+}
+
 fn run_rebuild(recipe: cli.File, folder: cli.File, salvage: cli.File?) -> u8 {
+  // A refusal comes before any write.
+  claim never uses files except [files.read, rebuild_all]
+  claim before rebuild_all(_, _, first, second) {
+    was_checked(first) and if second is some(path) { was_checked(path) }
+  }
+
   plan = read_plan(recipe.path())
   replicas = plan.replicas.map(replica => Replica.recorded(replica.name, replica.path))
   check_folder(replicas, folder)

@@ -1,10 +1,12 @@
 // Follows a recipe, one file at a time.
+import file_changes
+import file_details
 import io
 import ./destination { Destination, Draft }
 import ./plan { Plan, Wanted }
 import ./rebuild_report { Outcome, RebuildReport }
 import ./replicas { Replica }
-import ./supply { Haul, Supply }
+import ./supply { Haul, Supply, was_given }
 
 type Rebuild { supply: Supply, report: RebuildReport }
 
@@ -14,6 +16,26 @@ pub fn rebuild_all(
   folder_path: Path,
   salvage_path: Path?,
 ) -> RebuildReport {
+  // None of these can replace a file, or open one that exists for writing.
+  claim never uses files except [
+    files.read,
+    io.Folder.open_or_create,
+    io.Folder.lock,
+    io.Folder.make_folders,
+    io.Folder.create_new,
+    io.Folder.rename_new,
+    io.File.write_at,
+    io.File.resize,
+    io.File.sync,
+    file_details.set_metadata,
+    file_changes.sync_reachable,
+    Destination.remove_draft,
+  ]
+
+  claim if succeeds {
+    result.file_count() == plan.entries.count(entry => entry is :file(_))
+  }
+
   folder = Destination.open(folder_path, plan)
   parts = if salvage_path is some(path) { Destination.open(path, plan) } else { none }
   var rebuild = Rebuild {
@@ -43,6 +65,13 @@ fn Rebuild.restore(
   folder: Destination,
   parts: read Destination?,
 ) -> Outcome {
+  // Only a salvage may lack a range.
+  claim before Destination.publish(to, _, _, _) {
+    (parts is some(second) and identical(to, second)) or is_whole(file)
+  }
+
+  claim if succeeds and result is :rebuilt { is_whole(file) and Destination.publish returned true }
+
   if not file.is_settled { return @salvage_unsettled(file, parts) }
   if not folder.is_vacant(file.path) {
     return if folder.has(file, file.ranges.map(_ => true)) { :kept } else { :blocked }
@@ -53,6 +82,10 @@ fn Rebuild.restore(
     if haul.obtained.has(false) { return salvage_draft(draft, file, haul, parts) }
     if folder.publish(draft, file, haul.modified) { :rebuilt } else { :blocked }
   })
+}
+
+spec fn is_whole(file: Wanted) -> Bool {
+  file.is_settled and every range in file.ranges { was_given(range, is_drafted: true) }
 }
 
 fn Rebuild.salvage_unsettled(edit self, file: Wanted, parts: read Destination?) -> Outcome {

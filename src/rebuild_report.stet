@@ -24,6 +24,11 @@ pub type RebuildReport {
   incomplete: Size = 0,
   blocked: Size = 0,
 }
+  // Each file that isn't rebuilt or kept has a line.
+  claim @lines.size >= @left_out()
+  claim every method { @left_out() >= (old self).left_out() }
+
+spec fn RebuildReport.left_out(self) -> Int { @salvaged + @incomplete + @blocked }
 
 pub fn RebuildReport.new(replica_count: Size) -> RebuildReport {
   RebuildReport { failed_files: List.filled(replica_count, 0) }
@@ -37,6 +42,9 @@ pub fn RebuildReport.add_haul(edit self, replicas: [Replica], path: Str, haul: H
 }
 
 pub fn RebuildReport.add_file(edit self, file: Wanted, outcome: Outcome) {
+  claim @file_count() == (old self).file_count() + 1
+  claim outcome is :rebuilt | :kept or @left_out() == (old self).left_out() + 1
+
   match outcome {
     :rebuilt => @rebuilt += 1
     :kept => @kept += 1
@@ -103,6 +111,11 @@ pub fn RebuildReport.file_count(self) -> Int {
 }
 
 pub fn RebuildReport.exit_code(self) -> u8 {
+  claim (result == 3) == (@left_out() > 0 or @has_unlisted)
+
+  // The operator is never told that all is well while there's something to read about.
+  claim if result == 0 { @lines.is_empty() and @rebuilt + @kept == @file_count() }
+
   if @salvaged + @incomplete + @blocked > 0 or @has_unlisted { return 3 }
   if not @lines.is_empty() or @failed_files.any(count => count > 0) { 1 } else { 0 }
 }

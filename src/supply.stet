@@ -1,7 +1,7 @@
 // Reads a file's ranges from the replicas, each from the first copy that still has it.
 import file_details
 import io
-import sha256 { Sha256 }
+import sha256 { Sha256, sha256_of }
 import system { FileTime }
 import ./plan { Range, Wanted }
 import ./replicas { Replica, stop_unless_disk_fault }
@@ -20,6 +20,18 @@ pub data Haul {
 
 pub fn Haul.is_empty(self) -> Bool { not @obtained.has(true) }
 
+pub spec fn Haul.is_true_of(self, ranges: [Range], is_drafted: Bool) -> Bool {
+  @obtained.size == ranges.size and every index, range in ranges {
+    if @obtained[index] { was_given(range, is_drafted) }
+  }
+}
+
+pub spec fn was_given(range: Range, is_drafted: Bool) -> Bool {
+  any Supply.transfer(_, wanted, _, draft) returned is_given {
+    is_given and wanted == range and (draft is not none) == is_drafted
+  }
+}
+
 // `window_size` is how much is read at a time.
 pub type Supply {
   pub readonly replicas: List<Replica>,
@@ -35,10 +47,14 @@ pub fn Supply.new(replicas: [Replica], block_size: BlockSize) -> Supply {
 // Writes each range that's obtained to its place in `draft`, if there is one, and leaves nothing in
 // the others. A copy isn't opened until it's needed.
 pub fn Supply.fetch(edit self, file: Wanted, draft: read io.File?) -> Haul {
+  claim if succeeds { result.is_true_of(file.ranges, draft is not none) }
+
   for edit row in @stalls { row.start_copy() }
 
   var haul = Haul { failed: List.filled(@replicas.size, false) }, copies = Map<Size, Voter?>()
-  for range in file.ranges {
+  for index, range in file.ranges {
+    invariant haul.is_true_of(file.ranges[..index], draft is not none)
+
     is_obtained = @obtain(file.path, range, draft, edit copies, edit haul)
     haul.obtained.push(is_obtained)
   }
@@ -55,6 +71,16 @@ fn Supply.obtain(
   edit copies: Map<Size, Voter?>,
   edit haul: Haul,
 ) -> Bool {
+  claim haul.obtained == old haul.obtained
+  claim if succeeds and result { was_given(range, draft is not none) }
+
+  // Nothing spoils a range once a copy has given it.
+  claim before Supply.transfer(_, wanted, _, _) {
+    wanted == range and not Supply.transfer returned true
+  }
+
+  claim before io.File.resize(_, size) { size == range.start and not Supply.transfer returned true }
+
   for replica in range.suppliers {
     if not copies.has(replica) { copies[replica] = @open(replica, path) }
     if copies.get(replica) is some(some(held)) and @transfer(range, held, draft) {
@@ -83,10 +109,33 @@ fn Supply.open(self, replica: Size, path: Str) -> Voter? {
 // Returns whether the copy gave the range. It's read just once, so the bytes that are hashed are
 // the ones that are written, however it changes.
 fn Supply.transfer(edit self, range: Range, from: Voter, draft: read io.File?) -> Bool {
+  claim never uses files except [Stalls.read, io.File.write_at]
+  claim before io.File.write_at(_, offset, bytes) {
+    range.start <= offset <= range.end - bytes.size
+  }
+
+  claim every contents: List<u8> {
+    if succeeds
+        and result
+        and draft is not none
+        and 0 <= range.start < range.end
+        and has_every_write(contents) {
+      range.end <= contents.size and sha256_of(contents[range.start..range.end]) == range.sha256
+    }
+  }
+
   if from.metadata.size < range.end or @stalls[from.replica].has_given_up() { return false }
 
   var window = Window.new(@stalls[from.replica]), hash = Sha256.new(), at = range.start
   while at < range.end {
+    invariant at >= range.start and (at == range.start or at <= range.end)
+    invariant if at == range.start { hash.has_input([]) }
+    invariant every contents: List<u8> {
+      if draft is not none and 0 <= range.start < at and has_every_write(contents) {
+        at <= contents.size and hash.has_input(contents[range.start..at])
+      }
+    }
+
     end = at + min(range.end - at, @window_size)
     window.load(from, at, end, @block_size)
     @stalls[from.replica] = window.stalls
@@ -99,4 +148,10 @@ fn Supply.transfer(edit self, range: Range, from: Voter, draft: read io.File?) -
   }
 
   hash.digest()[..] == range.sha256
+}
+
+spec fn has_every_write(contents: [u8]) -> Bool {
+  every io.File.write_at(_, at, bytes) returned _ {
+    0 <= at <= contents.size - bytes.size and contents[at..at + bytes.size] == bytes
+  }
 }
