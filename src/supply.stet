@@ -97,6 +97,9 @@ fn Supply.obtain(
 }
 
 fn Supply.open(self, replica: Size, path: Str) -> Voter? {
+  // An open has no time limit.
+  if @stalls[replica].has_given_up() { return none }
+
   {
     file = file_details.open_regular_file(@replicas[replica].locate(path))
     some(Voter { replica, metadata: file_details.metadata_of(file), file })

@@ -81,4 +81,5 @@ test "a copy is given up on after three timeouts, and a replica after ten" {
   }
 
   expect (Clock.now() - started).seconds() == 10 * 30
+  expect supply.open(0, "f") is none and supply.open(1, "f") is not none
 }
