@@ -10,8 +10,15 @@ for name in 1 2 3 4 5; do
   set -- "$@" -P "$PWD/b/$name"
 done
 
-code=0
 reads=read,pread64,preadv,preadv2
+
+# A rebuild whose source is b runs beside the survey.
+"$PROGRAM" b a c --recipe from_b > /dev/null
+timeout 360 strace -f -o rebuild_reads "$@" -e trace=$reads -e inject=$reads:delay_enter=40s \
+  "$PROGRAM" rebuild from_b new > rebuilt &
+rebuild=$!
+
+code=0
 timeout 360 strace -f -o reads "$@" -e trace=$reads -e inject=$reads:delay_enter=40s \
   "$PROGRAM" a b c --recipe recipe > report || code=$?
 
@@ -24,3 +31,10 @@ stalled      2: gave up on the copy in b
 stalled      3: gave up on the copy in b
 stalled      4: gave up on the replica b
 END
+
+code=0
+wait "$rebuild" || code=$?
+[ "$code" = 1 ]
+grep '^stalled' rebuilt | diff stalled -
+grep -q '^failed       b: 5 files$' rebuilt
+diff -r a new
