@@ -216,6 +216,10 @@ fn run_rebuild(recipe: cli.File, folder: cli.File, salvage: cli.File?) -> u8 {
 }
 
 fn run(options: Options) -> u8 {
+  claim never uses files except [run_survey, run_rebuild]
+  claim if options.command is none { run_rebuild never called }
+  claim before run_survey(folders, _, _) { folders.size >= 3 }
+
   if options.command is some(:rebuild(recipe, folder, rescue)) {
     if options.recipe is not none or options.block_size is not none {
       fail misuse("--recipe and --block-size are only for a survey")
