@@ -38,13 +38,14 @@
 - A recipe is about files' bytes. It leaves out empty folders, owners, modes and times.
 - The recipe can't be in a replica, where one of its links leads, or below a folder that it links to, even by a chain of links or to a name that has no file yet. The only file that it replaces is an earlier recipe or an empty one. If that turns out to be one of the copies, even by a hard link, the survey stops there and saves nothing.
 - For rule 7, a replica has all that its links lead to, except by a link to `/`, which would leave nowhere for the recipe. The survey goes on where the search for links can't, so a link that the search missed may come to lead to a new recipe. If the survey can't reach it either, the empty file or old recipe that it leads to may be replaced.
+- The recipe's path can't go through a link in the second replica, even to `/`, nor FOLDER2's through one in FOLDER. The runtime denies those.
 - A survey that's killed leaves a hidden draft beside the recipe, which the next one replaces.
 - The report warns of replicas that share a file system.
 - Reading goes through the kernel's cache, and may update access times unless the disks are mounted `ro` or `noatime`.
 
 ### Rebuilding
 - A recipe's line is also malformed if it's blank, names a replica twice or one that the header doesn't have, has a `settled` that its ranges contradict, or has a path with an empty or `.` part.
-- A replica counts as `failed` for a file if it was a range's turn to be read from it, even if it's gone or had been given up on.
+- A replica counts as `failed` for a file if it was a range's turn to be read from it, even if it's gone or had been given up on. One that's been given up on isn't opened again.
 - A settled file that's blocked in FOLDER isn't read or salvaged. A file that's there but can't be read blocks it too.
 - What's in FOLDER under an unsettled file's name is ignored, as is an earlier salvage of a file that can now be rebuilt.
 - A kept file and an identical salvage keep their times. New files and folders get the usual mode, less the umask.

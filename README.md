@@ -1,6 +1,6 @@
 # Three Copies, One Truth
 
-`three-copies` surveys three or more damaged replicas of an archive, on Linux. It compares each file block by block, writes a recipe that names a source for every byte range, and prints a tally of disagreements by disk. It repairs nothing itself.
+`three-copies` surveys three or more damaged replicas of an archive, on Linux. It compares each file block by block, writes a recipe that names a source for every byte range, and prints a tally of disagreements by disk. `three-copies rebuild` then follows the recipe into a new folder. Neither changes the replicas.
 
 A range is trusted only when at least two independent copies agree on it, and they're a majority of those readable. A read error or a missing tail is an absent vote, and links to one file cast one vote.
 
@@ -31,11 +31,42 @@ The recipe has to be outside the replicas and all that they link to. To check th
 
 With the files cached, three copies of 2 GiB take about 3 seconds and 14 MB, and three of 100,000 small files take about 5 seconds. A file needs about 1 KB of memory for each range in its recipe.
 
+## Rebuilding
+
+The command is `three-copies rebuild RECIPE FOLDER [--salvage FOLDER2]`. So a survey's first replica, if it's named `rebuild`, is written `./rebuild`. To go on from the example above:
+
+    ../three-copies rebuild recipe.jsonl new
+
+Each settled file is written at its path below FOLDER. The replicas are at the recipe's paths, and relative ones start at the working folder. A range is read from its `source`, and then from the rest of its group in `versions`, until one gives bytes with its `sha256`. A file gets the oldest modification time of the copies that supplied it.
+
+| A file is | If |
+|-|-|
+| rebuilt | It's settled, and every range was obtained. |
+| kept | It's settled, and FOLDER has a plain file there with its size and hashes. No copy is read. |
+| incomplete | It's unsettled, or no copy gave one of its ranges. It never goes in FOLDER. Without `--salvage`, an unsettled file isn't read. |
+| salvaged | It would be incomplete, but there's a FOLDER2 and some range was obtained. It's written there at full size, with zeros for what it lacks, unless the same is there already. |
+| blocked | Anything else is where it's to go, or a link or a file is where it needs a subfolder. |
+
+The report has a line for each gap, and for each file that isn't rebuilt or kept. Then it has a `failed` line for each replica that was tried for a range and didn't give it, and the totals.
+
+| Exit code | Meaning |
+|-|-|
+| 0 | Every file is rebuilt or kept, and the report has only the totals. |
+| 1 | Every file is rebuilt or kept, but a replica failed, or the survey skipped a name. |
+| 2 | The command was refused, or a write failed. |
+| 3 | Something is salvaged, incomplete, blocked or `unlisted`. |
+
+Nothing is written if the recipe has a bad line or no file, or if FOLDER or FOLDER2 is, holds or lies in the other, a replica, or anything that a replica links to. After a kill or a power cut, the same command finishes the job and removes its hidden drafts.
+
+With the copies cached, a file of 2 GiB takes about 5 seconds and 13 MB. 100,000 small files take about 20 seconds, since each is synced, and 63 MB, since the recipe is held in memory. A salvage's zeros take no room on a disk that has holes, but a later run reads them all to compare it.
+
 ## Stalled disks
 
 A read has 30 seconds. After three reads of a copy in a row have run out of time, no more of that copy is read. After ten in one replica, across files, no more of its copies are. Only a read that gives bytes ends a row. The votes so far stand, what would have been read is `unreadable`, and the report has a `stalled` line each time.
 
 Opens, lookups and listings have no limit, and nor does closing a file, so a disk that stalls in one of those still holds up the survey.
+
+A rebuild reads by the same rules, and turns to a range's next copy when one fails or has been given up on.
 
 ## The recipe
 
@@ -88,16 +119,24 @@ Proved, for any number of copies and any contents:
 - A replica is only called damaged, or has bytes counted as outvoted, where its own copy voted and the source voted otherwise. Its findings go under its own name in the recipe, and to its own totals in the tally.
 - Once a file with an unsettled range is tallied, the verdict stays "unsettled". It's never "all agree" while the tally has a finding, a skipped name or an unlisted folder.
 - Every read of a copy goes through a count of timeouts, and none is made once that's three for the copy or ten for the replica. A read only adds to those by running out of time, and only clears them by giving bytes.
-- The survey's only write is one save, which isn't made until the search for links has passed every replica. What that search finds is only tested.
+- The survey's only write is one save, to the `--recipe` path, which isn't made until the search for links has passed every replica. What that search finds is only tested.
 
 Also proved, provided that each copy has the length that the system gave (up to 256 TiB), and that each one which still votes gave the same bytes whenever they were read:
 - Two copies that vote on a range vote together exactly when their files hold the same bytes in that range.
 - A copy has no vote on a range only if it ends before it, no other copy reaches it, the copy couldn't be used at all or had already been given up on, the system failed some read of it, or the runtime said that one's 30 seconds were up.
 - The replica that a range names as its source holds bytes there whose SHA-256 is the range's `sha256`, and another independent copy holds the same bytes.
 
+Proved of a rebuild:
+- Each file that it acts on has a relative path with no `..`, and ranges that run end to end from 0 to its size. The check of a range only gives it replicas to try if its source's group has at least two names, and most of those in `versions`.
+- A draft isn't published in FOLDER unless the file is settled and a copy gave each of its ranges. A copy only gives a range if the bytes that were written from it fill that range and have its hash, whatever the copy does meanwhile. Those writes stay within the range.
+- A draft is given the file's size, and then synced, before it gets the file's name.
+- It makes no call that replaces a file or opens an existing one for writing, and only removes files that have its draft's name.
+- Nothing is written until the search for links has passed every replica, for FOLDER and for FOLDER2.
+- The totals add up to the number of files that were read from the recipe. The exit code is 3 once a file is counted as salvaged, incomplete or blocked.
+
 The proofs say nothing about a run that panics. They stop at the values that are handed to the JSON encoder and to the report.
 
-Checked at run time: that save can only go to the `--recipe` path.
+Checked at run time: a write can only go to the `--recipe` path, or below `--salvage` or the second operand. That's a rebuild's FOLDER. In a survey it's a replica, which only the proof above protects.
 
 Only tested, with disk errors, slow reads and power cuts simulated:
 - Walking the replicas, finding each copy's length and identity, and passing every file and gap on to the recipe, the tally and the report.
@@ -110,3 +149,8 @@ Only tested, with disk errors, slow reads and power cuts simulated:
 - That a file which was surveyed as a copy is never replaced, even if that search missed it.
 - Refusing a survey that found no file, and keeping the old recipe then.
 - Leaving the old recipe or the whole new one after a kill or a power cut.
+- A rebuild's choice among the copies, which files are kept, salvaged or blocked, a salvage's bytes, and the report's lines. They're checked against a model.
+- Reading a recipe's JSON, its other refusals, modification times, and a rebuild's stalls.
+- That a rebuilt file is whole on the disk after a kill, a power cut or a failed call, that no draft outlasts the next run, and that two rebuilds take turns.
+- That a rebuild follows no link below its folders, and doesn't replace a file that arrives at the last moment. On a disk that has neither hard links nor a rename that refuses to replace, it could.
+- Finding that two folders overlap. That's the same search for links, and it also misses a replica's folder that's mounted a second time below FOLDER or FOLDER2.
