@@ -1,7 +1,7 @@
 # Notes
 
 ## Open questions
-- **May a better salvage replace an earlier one?** It may not, since a rebuild replaces nothing. So if a disk comes back, or decays further, the file is `blocked` until the old salvage is moved away.
+- **May FOLDER or FOLDER2 overlap the recorded path of a replica that `--at` reads elsewhere?** It may not, by rule 12: after cloning, the original is still there, and a rebuild can't tell it from a new disk at the same mount point. So the recorded path's folders are still listed, in the search for links, and a disk that stalls there is best unmounted.
 
 ## Rules that must always hold
 1. I'm never told to trust a range unless at least two independent copies agree on it, and they're a majority of those that could be read.
@@ -17,6 +17,7 @@
 11. A file that a rebuild puts under its name in FOLDER is whole and has the recipe's hashes, even if a copy changes meanwhile or the power fails.
 12. A rebuild never changes my replicas, replaces a file of mine, or writes files outside the folders that I named.
 13. Every file in the recipe is rebuilt, kept, or named in the report.
+14. Bytes from a PLACE are held to the recipe's hashes like any others.
 
 ## Other rules
 ### Surveying
@@ -48,9 +49,13 @@
 - A replica counts as `failed` for a file if it was a range's turn to be read from it, even if it's gone or had been given up on. One that's been given up on isn't opened again.
 - A settled file that's blocked in FOLDER isn't read or salvaged. A file that's there but can't be read blocks it too.
 - What's in FOLDER under an unsettled file's name is ignored, as is an earlier salvage of a file that can now be rebuilt.
+- A better salvage doesn't replace an earlier one. The file is `blocked` until the old one is moved away.
 - A kept file and an identical salvage keep their times. New files and folders get the usual mode, less the umask.
 - FOLDER and FOLDER2 are made even if nothing goes in them, and may themselves be links. A subfolder is only made for a file that's ready to go in it.
 - "Overlaps" covers the place of a replica that's gone, and where a dangling link would lead.
+- For rule 12, each PLACE is a replica, with all that it links to, and so is each recorded path. A PLACE from an earlier run isn't remembered.
+- Two replicas that are given one PLACE are still tried separately, and each has its own count of timeouts.
+- A PLACE that can't be looked up "isn't a folder". One that's empty or can't be read is accepted, and its replica fails.
 - A draft is named `.three-copies-` and its recipe's SHA-256. So only a rebuild from the same recipe removes one that a kill left.
 - A rebuild waits for any other that's writing to the same FOLDER or FOLDER2.
 - A rebuild that stops with 2 prints no report. The files that it had finished stay.
