@@ -1,0 +1,28 @@
+// Reads a rebuild's `--at NAME=PLACE` options, which say where replicas have moved to.
+
+pub table Mistake | message: Str {
+  malformed       | "it has to be NAME=PLACE"
+  unknown_name    | "the recipe has no replica of that name"
+  repeated_name   | "that name is given twice"
+}
+
+pub data BadMove { option: Text, mistake: Mistake }
+
+// Returns the place that's given for each of `names`, if any.
+pub fn read_moves(options: [Text], names: [Text]) -> List<Text?> {
+  var places: List<Text?> = names.map(_ => none)
+  for option in options {
+    (name, place) = split(option) else fail BadMove { option, mistake: :malformed }
+    replica = names.find(name) else fail BadMove { option, mistake: :unknown_name }
+    if places[replica] is not none { fail BadMove { option, mistake: :repeated_name } }
+    places[replica] = place
+  }
+
+  places
+}
+
+fn split(option: Str) -> (Str, Str)? {
+  (name, some(place)) = option.cut_last('=') else return none
+  if name.is_empty() or place.is_empty() { return none }
+  (name, place)
+}
