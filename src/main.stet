@@ -1,16 +1,17 @@
 // three-copies REPLICA REPLICA REPLICA... --recipe FILE
-// three-copies rebuild RECIPE FOLDER [--salvage FOLDER2]
+// three-copies rebuild RECIPE FOLDER [--salvage FOLDER2] [--at NAME=PLACE]...
 import cli
 import file_details
 import io
 import system
 import unix { Metadata }
 import ./compare { Sizes }
+import ./moves { read_moves }
 import ./plan { Plan }
 import ./reach { Area, Place, find_overlap, find_way_to }
 import ./rebuild { rebuild_all }
 import ./recipe_file
-import ./replicas { Replica }
+import ./replicas { Replica, root_from, stop_unless_disk_fault }
 import ./report { Report }
 import ./stalls { Stalls }
 import ./survey { Survey, survey_file }
@@ -37,10 +38,11 @@ type Command =
   | rebuild(recipe: cli.File, folder: cli.File, Rescue)  // write the settled files below FOLDER
 
 data Rescue {
-  salvage: cli.File?,  // where to write incomplete files, with zeros for what they lack
+  salvage: cli.File?,     // where to write incomplete files, with zeros for what they lack
+  at: List<cli.AnyText>,  // read the replica NAME below PLACE, instead of its path in the recipe
 }
 
-Rescue is cli.Cli { salvage as "--salvage FOLDER2" }
+Rescue is cli.Cli { salvage as "--salvage FOLDER2", at as "--at NAME=PLACE" }
 
 type Refusal { message: Text }
 
@@ -167,6 +169,23 @@ fn read_plan(recipe: Path) -> Plan {
   found else fail Refusal { message: "{recipe.display()} has no file" }
 }
 
+// Returns the folder that `--at` gives for each replica, if any, named as it was typed.
+fn find_places(moves: [Text], recorded: [Replica]) -> List<Replica?> {
+  paths = read_moves(moves, recorded.map(replica => copy replica.name)) catch bad {
+    fail Refusal { message: "--at {bad.option}: {bad.mistake.message}" }
+  }
+
+  paths.map(path => if path is some(typed) { find_place(typed) } else { none })
+}
+
+fn find_place(path: Str) -> Replica {
+  Replica.at(root_from(path)) catch e {
+    stop_unless_disk_fault(e)
+    why = if e.reason is :missing | :not_folder { "" } else { " ({e.unquoted()})" }
+    fail Refusal { message: "{path} isn't a folder{why}" }
+  }
+}
+
 fn check_folder(replicas: [Replica], folder: cli.File) {
   claim if succeeds {
     every replica in replicas {
@@ -192,7 +211,7 @@ spec fn was_checked(path: Path) -> Bool {
   any check_folder(_, checked) returned _ { identical(checked.path(), path) }
 }
 
-fn run_rebuild(recipe: cli.File, folder: cli.File, salvage: cli.File?) -> u8 {
+fn run_rebuild(recipe: cli.File, folder: cli.File, salvage: cli.File?, moves: [Text]) -> u8 {
   // A refusal comes before any write.
   claim never uses files except [files.read, rebuild_all]
   claim before rebuild_all(_, _, first, second) {
@@ -200,15 +219,23 @@ fn run_rebuild(recipe: cli.File, folder: cli.File, salvage: cli.File?) -> u8 {
   }
 
   plan = read_plan(recipe.path())
-  replicas = plan.replicas.map(replica => Replica.recorded(replica.name, replica.path))
-  check_folder(replicas, folder)
+  recorded = plan.replicas.map(replica => Replica.recorded(replica.name, replica.path))
+  places = find_places(moves, recorded)
+
+  // A disk that's been cloned is still a replica, though its copies aren't read.
+  protected = recorded + places.filter_map(place => place)
+  check_folder(protected, folder)
   if salvage is some(second) {
     if Area.at(second.path()).overlaps(Area.at(folder.path())) {
       fail overlap(second, folder.text())
     }
 
-    check_folder(replicas, second)
+    check_folder(protected, second)
   }
+
+  replicas = List.filled_by(recorded.size, index => {
+    Replica { ..(places[index] else recorded[index]), name: recorded[index].name }
+  })
 
   report = rebuild_all(plan, replicas, folder.path(), salvage?.path())
   io.write_stdout(report.text(replicas))
@@ -225,7 +252,7 @@ fn run(options: Options) -> u8 {
       fail misuse("--recipe and --block-size are only for a survey")
     }
 
-    return run_rebuild(recipe, folder, rescue.salvage)
+    return run_rebuild(recipe, folder, rescue.salvage, rescue.at.map(move => move.text()))
   }
 
   recipe = options.recipe else fail misuse("--recipe is needed")

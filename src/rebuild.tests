@@ -267,6 +267,139 @@ test "the folder for salvage can't overlap a replica or the other folder" with s
   })
 }
 
+const one_rebuilt = "1 file: 1 rebuilt, 0 kept, 0 salvaged, 0 incomplete, 0 blocked"
+
+// Each of a, b and c was outvoted on one range.
+const patchwork = recipe_of([
+  file("night/m31.fits", [
+    settled("M31 "),
+    settled("in A", "b", `[["a"],["b","c"]]`),
+    settled("ndro", "a", `[["a","c"],["b"]]`),
+    settled("meda", "a", `[["a","b"],["c"]]`),
+  ]),
+])
+
+test "replicas are read where --at says, and may swap places" with scenarios {
+  with_files(
+    [
+      ("recipe", patchwork),
+      ("b/night/m31.fits", "M31 Xn Andromeda"),
+      ("a/night/m31.fits", "M31 in AndrXmeda"),
+      ("mnt/3/night/m31.fits", "M31 in AndromedX"),
+    ],
+    () => {
+      expect run_command("{rebuild_new} --at c=mnt/3 --at a=b --at b=a")
+        == printed(0, [one_rebuilt])
+      expect files_in("new/") == [("night/m31.fits", "M31 in Andromeda")]
+      expect read_file("recipe") == patchwork
+    },
+  )
+}
+
+test "two replicas may share a place, and neither is tried at its recorded path" with scenarios {
+  with_files(
+    [
+      ("recipe", patchwork),
+      ("clone/night/m31.fits", "M31 Xn Andromeda"),
+      ("b/night/m31.fits", "M31 in AndrXmeda"),
+    ],
+    () => {
+      expect run_command("{rebuild_and_salvage} --at a=clone --at b=clone") == printed(3, [
+        "salvaged     night/m31.fits: lacks bytes 4-7",
+        "failed       b: 1 file",
+        "failed       c: 1 file",
+        "1 file: 0 rebuilt, 0 kept, 1 salvaged, 0 incomplete, 0 blocked",
+      ])
+      expect files_in("parts/") == [("night/m31.fits", "M31 \0\0\0\0ndromeda")]
+    },
+  )
+}
+
+fn with_clone(scene: fn()) {
+  with_files([("recipe", recipe_of([file("m31.fits", [settled("M31 in Andromeda")])]))], () => {
+    for folder in "a b c clone".words() { write_file("{folder}/m31.fits", "M31 in Andromeda") }
+    scene()
+  })
+}
+
+test "the rest of a group stands in for a copy that's wrong or missing at its place"
+    with scenarios {
+  with_clone(() => {
+    remove_file("clone/m31.fits")
+    if each(true, false) { write_file("clone/m31.fits", "M31 Xn Andromeda") }
+    expect run_command("{rebuild_new} --at a=clone")
+      == printed(1, ["failed       a: 1 file", one_rebuilt])
+    expect files_in("new/") == files_in("b/")
+  })
+}
+
+test "a name may have an = or a dash, and a place may be a link" with scenarios {
+  with_clone(() => {
+    name = each("disk=1", "-a", "/mnt/1/")
+    place = each("clone", "link", "/here/link/", "./b/../clone/.")
+    recipe = read_file("recipe") else panic("it was just written")
+    write_file("recipe", recipe.replace(`"a"`, "\"{name}\""))
+    remove_file("a/m31.fits")
+    make_link("link", "clone")
+    expect run_command("rebuild --at {name}={place} recipe new") == printed(0, [one_rebuilt])
+  })
+}
+
+test "a bad --at is refused before anything is written" with scenarios {
+  with_clone(() => {
+    at = "{rebuild_and_salvage} --at"
+    expect_refusal("{at} a", "--at a: it has to be NAME=PLACE")
+    expect_refusal("{at} ''", "--at : it has to be NAME=PLACE")
+    expect_refusal("{at} ./a=clone", "--at ./a=clone: the recipe has no replica of that name")
+    expect_refusal("{at} a=clone --at a=clone", "--at a=clone: that name is given twice")
+  })
+}
+
+test "a place that isn't a folder is refused, even if it wouldn't be read" with scenarios {
+  with_clone(() => {
+    make_link("dangling", "gone")
+    for place in ["clnoe", "dangling", "recipe", "recipe/below"] {
+      expect_refusal("{rebuild_new} --at c={place}", "{place} isn't a folder")
+    }
+
+    main_host().edit_disk(disk => with Fs, Disk, FileInfo, FileControl = edit disk {
+      file_details.chmod("clone", 0)
+    })
+
+    expect_refusal(
+      "{rebuild_new} --at c=clone/c",
+      "clone/c isn't a folder (clone/c: access is denied)",
+    )
+  })
+}
+
+test "neither folder may overlap a place, the path that it replaces, or what they link to"
+    with scenarios {
+  with_clone(() => {
+    command = "rebuild recipe --at a=clone" + each("", " new --salvage")
+    replica = each("clone", "a")
+    make_link("{replica}/night", "../other/night")
+    expect_refusal("{command} {replica}", "{replica} overlaps {replica}")
+    expect_refusal("{command} {replica}/new", "{replica}/new overlaps {replica}")
+    expect_refusal("{command} other", "other overlaps {replica}/night")
+
+    write_file("mnt/2/m31.fits", "")
+    expect_refusal("{command} mnt --at b=mnt/2", "mnt overlaps mnt/2")
+  })
+}
+
+test "a replica that has moved away still has its recorded path" with scenarios {
+  with_files([("recipe", patchwork), ("moved/f", "")], () => {
+    expect_refusal("rebuild recipe a/new --at a=moved", "a/new overlaps a")
+  })
+}
+
+test "a survey doesn't take --at" with scenarios {
+  with_clone(() => {
+    expect_refusal("a b c --recipe out --at a=clone", "unknown option --at (see --help)")
+  })
+}
+
 test "a replica may be named rebuild" with scenarios {
   with_files([("rebuild/f", "x"), ("b/f", "x"), ("help/f", "x")], () => {
     expect run_command("{each("./rebuild b help", "help rebuild b")} -o out").exit_code == 0

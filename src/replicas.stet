@@ -13,9 +13,12 @@ pub fn Replica.at(root: Path) -> Replica {
   Replica { name: root.display(), root, real_path: io.real_path(root), device: stat.device }
 }
 
-// A replica that a recipe names, which may have gone since. It's only ever read.
+// A recipe or `--at` may put a replica anywhere. It's only ever read.
+pub fn root_from(path: Str) -> Path { system.any_path(path) }
+
+// A replica that a recipe names, which may have gone since.
 pub fn Replica.recorded(name: Str, path: Str) -> Replica {
-  root = system.any_path(path)
+  root = root_from(path)
   found = Replica.at(root) catch e {
     stop_unless_disk_fault(e)
     return Replica { name, root, real_path: path, device: none }
