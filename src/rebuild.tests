@@ -7,7 +7,7 @@ import server/scenarios {
   write_file,
 }
 import ./main as tool
-import ./rebuild_model { Case, Ending }
+import ./rebuild_model { Case, Ending, Folder }
 import ./sample_recipes { disputed, file, gap, recipe_of, settled, unchecked }
 
 const rebuild_new = "rebuild recipe new"
@@ -194,13 +194,15 @@ test "an earlier salvage that's better or worse blocks a new one" with scenarios
   })
 }
 
-test "what's written and reported matches a model" (case: Case) with scenarios {
+test "what's written and reported matches a model" (drawn: Case) with scenarios {
+  case = Case { ..drawn, places: each([none, none, none], drawn.places) }
   with_files([("recipe", case.recipe())], () => {
-    for replica in "a b c".words() { write_file("{replica}/f", case.copy_in(replica)) }
+    for folder in Folder.all { write_file("{folder.name}/f", case.copy_in(folder)) }
     if case.folder_before() is some(text) { write_file("new/f", text) }
     if case.parts_before() is some(text) { write_file("parts/f", text) }
 
-    result = run_command(if case.salvages { rebuild_and_salvage } else { rebuild_new })
+    command = if case.salvages { rebuild_and_salvage } else { rebuild_new }
+    result = run_command(command + case.at_options())
     expect case.ending() == Ending {
       exit_code: result.exit_code,
       report: result.stdout,
@@ -453,6 +455,15 @@ test "a killed run's drafts are removed even if their files can no longer be had
     _ = simulate(only: [:crash], () => run_command(rebuild_and_salvage))
     for path in ["a/night/f", "b/night/f", "a/night/g", "a/night/h"] { remove_file(path) }
     expect run_command(rebuild_and_salvage).exit_code == 3 and files_in("") == named_files_in("")
+  })
+}
+
+test "a killed run may be finished with other --at options, or none" with scenarios {
+  with_three_files(() => {
+    for (path, text) in files_in("a/") { write_file("clone/{path}", text) }
+    _ = simulate(only: [:crash], () => run_command("{rebuild_and_salvage} --at a=clone"))
+    expect run_command(rebuild_and_salvage + each("", " --at a=b --at b=a")).exit_code == 3
+    expect files_in("new/") == whole and files_in("parts/") == salvages
   })
 }
 

@@ -13,10 +13,13 @@ pub table Ruling | order: Str | versions: Str {
 // What's at the file's path beforehand. `the_same` is what would be written there.
 pub type Earlier = nothing | the_same | something_else
 
-// `is_sound` says which bytes each replica still has.
+pub type Folder = a | b | c | clone
+
+// `is_sound` says which bytes each folder still has. `places` has each replica's `--at`, if any.
 pub data Case {
   rulings: [Ruling; 3],
-  is_sound: [[Bool; 3]; 3],
+  is_sound: [[Bool; 3]; 4],
+  places: [Folder?; 3],
   salvages: Bool,
   in_folder: Earlier,
   in_parts: Earlier,
@@ -39,10 +42,21 @@ pub fn Case.recipe(self) -> Text {
   recipe_of([file("f", parts)])
 }
 
-pub fn Case.copy_in(self, replica: Str) -> Text { with_gaps(@is_sound[replica[0] - 'a'], "X") }
+pub fn Case.at_options(self) -> Text {
+  var options = ""
+  for replica, place in @places {
+    if place is some(folder) { options += " --at {Folder.all[replica].name}={folder.name}" }
+  }
+
+  options
+}
+
+pub fn Case.copy_in(self, folder: Folder) -> Text { with_gaps(@is_sound[Int(folder)], "X") }
+
+fn Case.folder_of(self, replica: Int) -> Folder { @places[replica] else Folder.all[replica] }
 
 fn Case.winning_turn(self, at: Int) -> Int? {
-  @rulings[at].order.bytes.find_where(name => @is_sound[name - 'a'][at])
+  @rulings[at].order.bytes.find_where(name => @is_sound[Int(@folder_of(name - 'a'))][at])
 }
 
 fn Case.obtainable(self) -> List<Bool> { List.filled_by(3, at => @winning_turn(at) is not none) }

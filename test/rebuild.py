@@ -155,3 +155,18 @@ assert found.count(0) == len(settled) + 1, "there's a draft, or some other stray
 with open("parts/huge.fits", "rb") as file:
     assert file.read(2 * BLOCK) == huge_start + bytes(BLOCK)
     assert os.stat(file.fileno()).st_size == 1 << 40
+
+# Replica a is mounted elsewhere, and b has been cloned by a tool that didn't keep the times.
+moved = os.fsdecode(b"mnt\xe9")
+os.rename("a", moved)
+write("clone", "solved.fits", settled["solved.fits"])
+os.utime("clone/solved.fits", (1_500_000_000, 1_500_000_000))
+places = ["--at", f"a={moved}", "--at=b=clone"]
+run = subprocess.run([os.environ["PROGRAM"], "rebuild", *places, "recipe", "again"], capture_output=True)
+assert run.returncode == 3 and not run.stderr, run
+failed = [line for line in run.stdout.decode().splitlines() if line.startswith("failed")]
+assert failed == ["failed       b: 5 files"], run
+for path, image in settled.items():
+    with open(os.path.join("again", path), "rb") as file:
+        assert file.read() == image, path
+assert os.stat("again/solved.fits").st_mtime == 1_500_000_000
