@@ -189,7 +189,7 @@ fn find_place(path: Str) -> Replica {
 fn check_folder(replicas: [Replica], folder: cli.File) {
   claim if succeeds {
     every replica in replicas {
-      any find_overlap(_, searched) returned way { searched.name == replica.name and way is none }
+      any find_overlap(_, searched) returned way { identical(searched, replica) and way is none }
     }
   }
 
@@ -211,11 +211,29 @@ spec fn was_checked(path: Path) -> Bool {
   any check_folder(_, checked) returned _ { identical(checked.path(), path) }
 }
 
+spec fn is_clear_of(path: Path, root: Path) -> Bool {
+  any check_folder(searched, checked) returned _ {
+    identical(checked.path(), path) and any replica in searched { identical(replica.root, root) }
+  }
+}
+
+spec fn is_protected(root: Path, first: Path, second: Path?) -> Bool {
+  is_clear_of(first, root) and if second is some(path) { is_clear_of(path, root) }
+}
+
 fn run_rebuild(recipe: cli.File, folder: cli.File, salvage: cli.File?, moves: [Text]) -> u8 {
   // A refusal comes before any write.
   claim never uses files except [files.read, rebuild_all]
   claim before rebuild_all(_, _, first, second) {
     was_checked(first) and if second is some(path) { was_checked(path) }
+  }
+
+  // The checks cover wherever a replica is read, and wherever the recipe says that it was.
+  claim before rebuild_all(followed, sources, first, second) {
+    (every source in sources { is_protected(source.root, first, second) })
+      and every replica in followed.replicas {
+        is_protected(root_from(replica.path), first, second)
+      }
   }
 
   plan = read_plan(recipe.path())
@@ -236,6 +254,14 @@ fn run_rebuild(recipe: cli.File, folder: cli.File, salvage: cli.File?, moves: [T
   replicas = List.filled_by(recorded.size, index => {
     Replica { ..(places[index] else recorded[index]), name: recorded[index].name }
   })
+
+  prove every source in replicas {
+    any other in protected { identical(other.root, source.root) }
+  }
+
+  prove every index, replica in plan.replicas {
+    identical(protected[index].root, root_from(replica.path))
+  }
 
   report = rebuild_all(plan, replicas, folder.path(), salvage?.path())
   io.write_stdout(report.text(replicas))

@@ -10,6 +10,23 @@ pub data BadMove { option: Text, mistake: Mistake }
 
 // Returns the place that's given for each of `names`, if any.
 pub fn read_moves(options: [Text], names: [Text]) -> List<Text?> {
+  claim if succeeds { result.size == names.size }
+
+  // A replica only moves where an option sends it, and no option is passed over.
+  claim if succeeds {
+    every replica, place in result {
+      if place is some(path) {
+        any option in options { says(option, names[replica], path) }
+      }
+    }
+  }
+
+  claim if succeeds {
+    every option in options {
+      any replica, place in result { place is some(path) and says(option, names[replica], path) }
+    }
+  }
+
   var places: List<Text?> = names.map(_ => none)
   for option in options {
     (name, place) = split(option) else fail BadMove { option, mistake: :malformed }
@@ -19,6 +36,10 @@ pub fn read_moves(options: [Text], names: [Text]) -> List<Text?> {
   }
 
   places
+}
+
+spec fn says(option: [u8], name: [u8], place: [u8]) -> Bool {
+  option == name + ['='] + place and not place.has('=')
 }
 
 fn split(option: Str) -> (Str, Str)? {

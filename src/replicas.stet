@@ -18,6 +18,8 @@ pub fn root_from(path: Str) -> Path { system.any_path(path) }
 
 // A replica that a recipe names, which may have gone since.
 pub fn Replica.recorded(name: Str, path: Str) -> Replica {
+  claim if succeeds { identical(result.root, root_from(path)) }
+
   root = root_from(path)
   found = Replica.at(root) catch e {
     stop_unless_disk_fault(e)
