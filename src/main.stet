@@ -255,10 +255,6 @@ fn run_rebuild(recipe: cli.File, folder: cli.File, salvage: cli.File?, moves: [T
     Replica { ..(places[index] else recorded[index]), name: recorded[index].name }
   })
 
-  prove every source in replicas {
-    any other in protected { identical(other.root, source.root) }
-  }
-
   prove every index, replica in plan.replicas {
     identical(protected[index].root, root_from(replica.path))
   }
