@@ -54,6 +54,7 @@
 - FOLDER and FOLDER2 are made even if nothing goes in them, and may themselves be links. A subfolder is only made for a file that's ready to go in it.
 - "Overlaps" covers the place of a replica that's gone, and where a dangling link would lead.
 - For rule 12, each PLACE is a replica, with all that it links to, and so is each recorded path. A PLACE from an earlier run isn't remembered.
+- A recorded path that has become a loop of links stops a rebuild with 2, even if `--at` gives that replica a PLACE.
 - Two replicas that are given one PLACE are still tried separately, and each has its own count of timeouts.
 - A PLACE that can't be looked up "isn't a folder". One that's empty or can't be read is accepted, and its replica fails.
 - A draft is named `.three-copies-` and its recipe's SHA-256. So only a rebuild from the same recipe removes one that a kill left.

@@ -33,11 +33,11 @@ With the files cached, three copies of 2 GiB take about 3 seconds and 14 MB, and
 
 ## Rebuilding
 
-The command is `three-copies rebuild RECIPE FOLDER [--salvage FOLDER2]`. So a survey's first replica, if it's named `rebuild`, is written `./rebuild`. To go on from the example above:
+The command is `three-copies rebuild RECIPE FOLDER [--salvage FOLDER2] [--at NAME=PLACE]...`. So a survey's first replica, if it's named `rebuild`, is written `./rebuild`. To go on from the example above:
 
     ../three-copies rebuild recipe.jsonl new
 
-Each settled file is written at its path below FOLDER. The replicas are at the recipe's paths, and relative ones start at the working folder. A range is read from its `source`, and then from the rest of its group in `versions`, until one gives bytes with its `sha256`. A file gets the oldest modification time of the copies that supplied it.
+Each settled file is written at its path below FOLDER. The replicas are at the recipe's paths, unless `--at` gives others, and relative ones start at the working folder. A range is read from its `source`, and then from the rest of its group in `versions`, until one gives bytes with its `sha256`. A file gets the oldest modification time of the copies that supplied it.
 
 | A file is | If |
 |-|-|
@@ -59,6 +59,17 @@ The report has a line for each gap, and for each file that isn't rebuilt or kept
 Nothing is written if the recipe has a bad line or no file, or if FOLDER or FOLDER2 is, holds or lies in the other, a replica, or anything that a replica links to. After a kill or a power cut, the same command finishes the job and removes its hidden drafts.
 
 With the copies cached, a file of 2 GiB takes about 5 seconds and 13 MB. 100,000 small files take about 20 seconds, since each is synced, and 63 MB, since the recipe is held in memory. A salvage's zeros take no room on a disk that has holes, but a later run reads them all to compare it.
+
+### A replica that has moved
+
+If a disk is now mounted elsewhere, or you'd rather read its clone, say so with `--at NAME=PLACE`, once for each such replica:
+
+    mv a moved
+    ../three-copies rebuild recipe.jsonl newer --at a=moved
+
+NAME is all that comes before the last `=`, and is exactly a replica's `name` in the recipe. PLACE is a folder or a link to one. That replica's copies and their times are then read below PLACE, and never at its recorded path. They're held to the same hashes, and the report still uses the recipe's names. Two replicas may swap places or share one, and a killed rebuild may be finished with other `--at` options, or none.
+
+Nothing is written if an option isn't NAME=PLACE, a name isn't in the recipe or is given twice, or a PLACE isn't a folder. Nor may FOLDER or FOLDER2 overlap a PLACE, or the recorded path that it stands in for. To check that, the folders at the recorded path are still listed. So if the old disk hangs, unmount it first.
 
 ## Stalled disks
 
@@ -131,7 +142,8 @@ Proved of a rebuild:
 - A draft isn't published in FOLDER unless the file is settled and a copy gave each of its ranges. A copy only gives a range if the bytes that were written from it fill that range and have its hash, whatever the copy does meanwhile. Those writes stay within the range.
 - A draft is given the file's size, and then synced, before it gets the file's name.
 - It makes no call that replaces a file or opens an existing one for writing, and only removes files that have its draft's name.
-- Nothing is written until the search for links has passed every replica, for FOLDER and for FOLDER2.
+- Nothing is written until the search for links has passed every replica, both at its recorded path and where it's to be read, for FOLDER and for FOLDER2.
+- When the `--at` options are accepted, each was split at its last `=` and matched to the replica of exactly that name, and no other replica was given a place. That the copies are then read there is only tested.
 - The totals add up to the number of files that were read from the recipe. The exit code is 3 once a file is counted as salvaged, incomplete or blocked.
 
 The proofs say nothing about a run that panics. They stop at the values that are handed to the JSON encoder and to the report.
@@ -149,8 +161,8 @@ Only tested, with disk errors, slow reads and power cuts simulated:
 - That a file which was surveyed as a copy is never replaced, even if that search missed it.
 - Refusing a survey that found no file, and keeping the old recipe then.
 - Leaving the old recipe or the whole new one after a kill or a power cut.
-- A rebuild's choice among the copies, which files are kept, salvaged or blocked, a salvage's bytes, and the report's lines. They're checked against a model.
-- Reading a recipe's JSON, its other refusals, modification times, and a rebuild's stalls.
+- A rebuild's choice among the copies, which files are kept, salvaged or blocked, a salvage's bytes, and the report's lines. They're checked against a model, with and without `--at`.
+- Reading a recipe's JSON, its other refusals, those of `--at`, modification times, and a rebuild's stalls.
 - That a rebuilt file is whole on the disk after a kill, a power cut or a failed call, that no draft outlasts the next run, and that two rebuilds take turns.
 - That a rebuild follows no link below its folders, and doesn't replace a file that arrives at the last moment. On a disk that has neither hard links nor a rename that refuses to replace, it could.
 - Finding that two folders overlap. That's the same search for links, and it also misses a replica's folder that's mounted a second time below FOLDER or FOLDER2.
