@@ -129,31 +129,31 @@ Proved, for any number of copies and any contents:
 - A copy that's been judged reprocessed is never a source, and every source was judged to differ from it, in edition or in header. Every source voted with another copy that wasn't judged rewritten throughout. If two copies were judged different editions, the recipe never sides with one against the other in one range and the opposite way in another.
 - A replica is only called damaged, or has bytes counted as outvoted, where its own copy voted and the source voted otherwise. Its findings go under its own name in the recipe, and to its own totals in the tally.
 - Once a file with an unsettled range is tallied, the verdict stays "unsettled". It's never "all agree" while the tally has a finding, a skipped name or an unlisted folder.
-- Every read of a copy goes through a count of timeouts, and none is made once that's three for the copy or ten for the replica. A read only adds to those by running out of time, and only clears them by giving bytes.
-- The survey's only write is one save, to the `--recipe` path, which isn't made until the search for links has passed every replica. What that search finds is only tested.
+- A copy isn't read once its count of timeouts is three, or its replica's is ten. A read only adds to those counts by running out of time, and only clears them by giving bytes. Keeping the counts from one read to the next is only tested.
+- The survey's only write is one save, to the `--recipe` path. It isn't made until the check for overlaps with the replicas has passed.
 
 Also proved, provided that each copy has the length that the system gave (up to 256 TiB), and that each one which still votes gave the same bytes whenever they were read:
 - Two copies that vote on a range vote together exactly when their files hold the same bytes in that range.
-- A copy has no vote on a range only if it ends before it, no other copy reaches it, the copy couldn't be used at all or had already been given up on, the system failed some read of it, or the runtime said that one's 30 seconds were up.
+- A copy votes on every range that it and another copy reach, unless it couldn't be used at all, it had been given up on, or some read of it failed or ran out of time. That it keeps those votes when another copy changes is only tested.
 - The replica that a range names as its source holds bytes there whose SHA-256 is the range's `sha256`, and another independent copy holds the same bytes.
 
 Proved of a rebuild:
-- Each file that it acts on has a relative path with no `..`, and ranges that run end to end from 0 to its size. The check of a range only gives it replicas to try if its source's group has at least two names, and most of those in `versions`.
-- A draft isn't published in FOLDER unless the file is settled and a copy gave each of its ranges. A copy only gives a range if the bytes that were written from it fill that range and have its hash, whatever the copy does meanwhile. Those writes stay within the range.
-- A draft is given the file's size, and then synced, before it gets the file's name.
+- Each file that it acts on has a relative path with no `..`, and ranges that run end to end from 0 to its size. A range's source is only accepted if its group has at least two replicas, and is a majority of those in `versions`.
+- A file is only called rebuilt if it's settled, and each of its ranges was written to a hidden draft with the right hash, whatever the copies did meanwhile. That nothing spoils the draft afterwards, and that incomplete files stay out of FOLDER, is only tested.
+- A draft only gets the file's name after a sync. That it has the file's size is only tested.
 - It makes no call that replaces a file or opens an existing one for writing, and only removes files that have its draft's name.
-- Nothing is written until the search for links has passed every replica, both at its recorded path and where it's to be read, for FOLDER and for FOLDER2.
+- Nothing is written until the check for overlaps has passed, for FOLDER and for FOLDER2. That check is given every replica's recorded path, and every place that's to be read.
 - When the `--at` options are accepted, each was split at its last `=` and matched to the replica of exactly that name, and no other replica was given a place. That the copies are then read there is only tested.
-- The totals add up to the number of files that were read from the recipe. The exit code is 3 once a file is counted as salvaged, incomplete or blocked.
+- The totals add up to the number of files that were read from the recipe. The report chooses exit code 3 once a file is counted as salvaged, incomplete or blocked. That the command exits with that code is only tested.
 
-The proofs say nothing about a run that panics. They stop at the values that are handed to the JSON encoder and to the report.
+The proofs say nothing about a run that panics. They stop at the values that are handed to the JSON encoder and to the report. They show that both commands check for overlaps before they write, but not that the check looks in the right places or finds what's there. So keeping writes out of the replicas is only tested.
 
 Checked at run time: a write can only go to the `--recipe` path, or below `--salvage` or the second operand. That's a rebuild's FOLDER. In a survey it's a replica, which only the proof above protects.
 
 Only tested, with disk errors, slow reads and power cuts simulated:
 - Walking the replicas, finding each copy's length and identity, and passing every file and gap on to the recipe, the tally and the report.
 - That a read error costs a copy only its own block, and that a read is given up on after 30 seconds and no sooner. The comparison is checked against a model that decides each byte by itself.
-- Carrying each replica's count of timeouts from file to file, the `stalled` lines, and that a copy's earlier votes stand when it's given up on. They're checked against a model, and slow/stalled_disk.sh stalls the built program.
+- Carrying each replica's count of timeouts from read to read and from file to file, the `stalled` lines, and that a copy's earlier votes stand when it's given up on. They're checked against a model, and slow/stalled_disk.sh stalls the built program.
 - That a recipe doesn't splice two editions, beyond what's proved above, and apart from the splices that can't be detected.
 - Judging which copies were reprocessed, and noticing a copy that changes while it's read.
 - The JSON, the names in `versions`, `unreadable`, `unchecked` and `link_to`, the findings `short`, `disputed` and `unconfirmed`, the report and the exit code. They're checked against a model, on generated archives whose copies may be missing, locked or links.
