@@ -68,3 +68,65 @@ In a scratch copy, `stet prove` passed with all of these slips at once, so READM
 - Salvaged files go in FOLDER.
 - A rebuild never keeps its count of timeouts.
 - A rebuild never exits with 3.
+
+## 2027-01-08, a second review, at 7935de7
+
+Two new bugs, and each can put a wrong file in FOLDER with exit 0. The code hasn't changed, so the three above are still open. This review looked hardest at the guess about reprocessing, and whether a settled file is one real edition.
+
+### Bugs, worst first
+
+**1. With five replicas, an original and an edited copy can be spliced, with no warning and no damage on any disk.**
+
+    mkdir a b c d e; head -c 400000 /dev/urandom > old
+    { head -c 80 /dev/urandom; tail -c +81 old; head -c 28800 /dev/urandom; } > edited
+    for r in a b c; do cp old $r/f; done; for r in d e; do cp edited $r/f; done
+    three-copies a b c d e --recipe r; three-copies rebuild r new
+
+Two disks have the file with an edited header and an added extension.
+- Right: `new/f` is `old` or `edited`, or the file is unsettled, as it is once the originals are given an older time. Each range has its majority, but the whole is a file that never existed. Rule 5 in NOTES.md leaves the splices that can happen to README.md, and this is none of its three. It shows in the votes, too: `d` and `e` lose one range together, and win another alone.
+- Got: "1 settled", exit 1 and no `reprocessed` line. The originals are `short`, and the other two are `damaged`. The rebuild exits with 0, and `new/f` is the old header and image with the new extension.
+- Keeping times doesn't always help. With FITS files whose edited copies were years newer, and had a HISTORY card at byte 4,800, the result was the same.
+- Nor does it take a longer file. `d` and `e` had a new header and a new second half, `a` was intact, and `b` and `c` were cut short in the first half. The result was the old header over the new half, and `a`, the only whole original, was called `damaged`.
+
+**2. Two rebuilds, one into a subfolder of the other's FOLDER, can put one file's bytes under another's name.**
+
+    mkdir -p a/night new/night; echo dark > a/dark; echo m31 > a/night/m31; cp -r a b; cp -r a c
+    three-copies a b c --recipe r
+    strace -f -o log1 -e inject=renameat2:delay_enter=2s:when=2 three-copies rebuild r new &
+    sleep 1; strace -f -o log2 -e inject=renameat2:delay_enter=2s three-copies rebuild r new/night
+
+strace only holds up the renames, to fix the timing.
+- Right: they take turns, both finish, or one is refused. By rule 11, a file that gets its name has the recipe's hashes.
+- Got, 3 times of 3: the first says "2 rebuilt" and exits with 0, and `new/night/m31` holds `dark`. The second stops with 2, and a later run calls the file `blocked`.
+- It's an unlikely pair of commands, and the wrong bytes need close timing. Without strace, on files of 300 MB, I saw none. But in 4 of 7 tries both runs stopped with 2, saying that a hidden draft was missing or already existed.
+
+### For the owner to decide
+
+I saw each of these happen. They follow the rules in README.md and NOTES.md, but could hurt.
+
+Wrong or missing data, with little warning:
+- **An image can be rebuilt as an empty file, with exit 0.** Two copies had been emptied, and the whole one gave an injected error when it was looked up. Its length was unknown, so the survey settled on size 0, called the empty copies intact and exited with 1.
+- **A recipe that's cut short at the end of a line is accepted.** The rebuild leaves out the later files and exits with 0. Should a recipe end with a count?
+- **Two reprocessed copies beat an older original.** You've settled that. But the report names the original as the reprocessed one, and the rebuild says nothing.
+- **A real subfolder below a followed link is skipped.** `b/n` and `c/n` were links to other folders, each with a sound `e/g`, and `a/n` had lost `e`. The file isn't surveyed, both commands exit with 1, and the line says that a replica links to a folder at `n/e`, which none does.
+
+A file is withheld though most of its copies are intact:
+- **Ordinary damage can pass for two editions.** Of five copies of 4 MB, three were intact, one had 12 KiB of junk near its start, and one was cut to 16 KiB. Those 12 KiB are `may_be_reprocessed`, though four copies agree on them and none is called reprocessed. It also happens with three replicas. NOTES.md warns of junk that fills two thirds of a file, and this is 0.3%.
+- **So can one flipped bit.** Three copies were intact, one had the bit, and one was reprocessed in all but its last tenth. If the bit is in that tenth, its block is withheld, at four votes to one.
+- In both cases the three intact disks are tallied as `disputed`. A survey without the short or the reprocessed replica settles the file, but the report doesn't suggest one.
+- **A reprocessed copy that's one FITS record longer keeps two intact originals out of FOLDER.** You've settled the lone tail, but with three replicas none can be left out. `--salvage` gives the original with 2,880 zeros added.
+
+Smaller:
+- **An edit to a header past its first block is called damage,** and is tallied against the disk. A FITS header of over 51 cards goes past the default block, and HISTORY usually comes last.
+- **A rebuild fills in holes.** A sparse file that took no room was rebuilt as 2 GiB.
+- **A rebuild stops with 2 at its first file if it may not set times** (injected EPERM), and can't start in a FOLDER that has no locks.
+
+### What else was tried, and held
+- 60,000 generated files in 3 to 7 replicas, with six kinds of reprocessing and four of damage, judged by whether the settled bytes were one real edition. There were no splices with three or four replicas, and 179 like bug 1 with five to seven. Reversing the replicas changed no range's hash or finding, and the tally always matched the recipe.
+- 500,000 files in one folder (23 s to survey, and 13 s and 271 MB to rebuild, on tmpfs), 40 replicas, damage on both sides of 4 GiB, and 2,030 nested folders with 1,024 descriptors.
+- 300 runs that were sent SIGINT, SIGTERM or SIGHUP at a random moment, each command suspended for 35 s, and four surveys at once into one recipe.
+- A recipe path that's a pipe, a device or a folder, a recipe with CRLF or inside FOLDER, and a full or closed standard output.
+- Names with backslashes, U+FFFD or the runtime's own escape characters, a name that's a file in some replicas and a folder in others, one replica under three spellings, and a copy that another program has a lease on.
+- FOLDER and FOLDER2 under one missing or linked parent, a pipe or a link where a file is to go, and a working folder that's inside a replica or has been removed.
+
+README.md's list of what's proved wasn't checked again, as the issue asked.
