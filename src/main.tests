@@ -351,11 +351,16 @@ test "a reprocessed copy is named rightly after one that's missing" with scenari
   })
 }
 
-// Surveys a replica for each of these copies of m31.fits, named from a on.
+// The replicas are named from a on.
+fn write_copies(path: Str, copies: [Str]) {
+  for index, text in copies { write_file("{"abcde"[index..index + 1]}/{path}", text) }
+}
+
+// Surveys a replica for each of these copies of m31.fits.
 fn expect_report(copies: [Str], options: Str, exit_code: u8, stdout: Str) {
   replicas = "a b c d e".words().list()[..copies.size]
   scenarios.run(main, autostart: false, () => {
-    for index, replica in replicas { write_file("{replica}/m31.fits", copies[index]) }
+    write_copies("m31.fits", copies)
     expect run_command("{replicas.join(" ")} --recipe recipe.jsonl {options}")
       == CommandResult { exit_code, stdout }
   })
@@ -487,6 +492,124 @@ test "two originals settle a block that a third has lost, and a rewritten copy s
 
     """
   expect_report([cut_short, same_ending, rewritten, same_ending], "--block-size 4", 1, report)
+}
+
+const survey_five = "a b c d e --recipe out --block-size 4"
+
+test "copies that lost the header together don't add their extension to it" with scenarios {
+  report = """
+    unsettled    m31.fits: 4 of 24 bytes (the majority may be reprocessed)
+
+                       a  b  c  d  e
+    intact files       0  0  0  0  0
+    damaged files      0  0  0  1  1
+    reprocessed files  0  0  0  0  0
+    disputed files     0  0  0  0  0
+    unreadable files   0  0  0  0  0
+    short files        1  1  1  0  0
+    missing files      0  0  0  0  0
+    link files         0  0  0  0  0
+    unconfirmed files  0  0  0  1  1
+    unlisted folders   0  0  0  0  0
+    outvoted bytes     0  0  0  4  4
+    disputed bytes     0  0  0  0  0
+    unreadable bytes   0  0  0  0  0
+
+    warning: b is on the same file system as a
+    warning: c is on the same file system as a
+    warning: d is on the same file system as a
+    warning: e is on the same file system as a
+
+    1 file: 0 settled, 1 unsettled
+
+    """
+  (original, edited) = ("HDR1M31 in Andromeda", "EDITM31 in Andromeda+ext")
+  scenarios.run(main, autostart: false, () => {
+    write_copies("m31.fits", [original, original, original, edited, edited])
+    expect run_command(survey_five) == CommandResult { exit_code: 3, stdout: report }
+    expect run_command("rebuild out new") == CommandResult {
+      exit_code: 3,
+      stdout: "incomplete   m31.fits: lacks bytes 20-23\n"
+        + "1 file: 0 rebuilt, 0 kept, 0 salvaged, 1 incomplete, 0 blocked\n",
+    }
+  })
+}
+
+test "copies that lost the header, each in its own way, don't outvote the last whole original"
+    with scenarios {
+  report = """
+    unsettled    m31.fits: 8 of 20 bytes (the majority may be reprocessed)
+
+                       a  b  c  d  e
+    intact files       0  0  0  0  0
+    damaged files      0  0  0  1  1
+    reprocessed files  0  0  0  0  0
+    disputed files     1  0  0  1  1
+    unreadable files   0  0  0  0  0
+    short files        0  1  1  0  0
+    missing files      0  0  0  0  0
+    link files         0  0  0  0  0
+    unconfirmed files  0  0  0  0  0
+    unlisted folders   0  0  0  0  0
+    outvoted bytes     0  0  0  4  4
+    disputed bytes     8  0  0  8  8
+    unreadable bytes   0  0  0  0  0
+
+    warning: b is on the same file system as a
+    warning: c is on the same file system as a
+    warning: d is on the same file system as a
+    warning: e is on the same file system as a
+
+    1 file: 0 settled, 1 unsettled
+
+    """
+  copies: List<Str> = [
+    "HDR1M31 in Andromeda",
+    "HDR1M31 ",
+    "HDR1M31 ",
+    "EDITM31 in ANDROMEDA",
+    "EDIXM31 in ANDROMEDA",
+  ]
+  expect_report(copies, "--block-size 4", 3, report)
+}
+
+test "outvoted copies settle a tail if they lost apart, or another copy joins them" with scenarios {
+  report = """
+                       a  b  c  d  e
+    intact files       0  0  1  0  0
+    damaged files      0  0  0  2  2
+    reprocessed files  0  0  0  0  0
+    disputed files     0  0  0  0  0
+    unreadable files   0  0  0  0  0
+    short files        2  2  1  0  0
+    missing files      0  0  0  0  0
+    link files         0  0  0  0  0
+    unconfirmed files  0  0  0  0  0
+    unlisted folders   0  0  0  0  0
+    outvoted bytes     0  0  0  8  8
+    disputed bytes     0  0  0  0  0
+    unreadable bytes   0  0  0  0  0
+
+    warning: b is on the same file system as a
+    warning: c is on the same file system as a
+    warning: d is on the same file system as a
+    warning: e is on the same file system as a
+
+    2 files: 2 settled, 0 unsettled
+
+    """
+  (short, edited) = ("HDR1M31 in A", "EDITM31 in Andromeda")
+  scenarios.run(main, autostart: false, () => {
+    write_copies("apart.fits", [
+      short,
+      short,
+      short,
+      "HDRXM31 in Andromeda",
+      "HDR1M3X in Andromeda",
+    ])
+    write_copies("seconded.fits", [short, short, "HDR1M31 in Andromeda", edited, edited])
+    expect run_command(survey_five) == CommandResult { exit_code: 1, stdout: report }
+  })
 }
 
 const one_intact_file = """
