@@ -85,16 +85,31 @@ pub fn Archive.versions(self, at: Int) -> List<List<Int>> {
   readable.group_by(replica => @text(replica).bytes[at]).values()
 }
 
-pub fn Archive.majority(self, at: Int) -> List<Int> {
+fn Archive.majority(self, at: Int) -> List<Int> {
   readable = @versions(at).sum(group => group.size)
   @versions(at).first_where(group => group.size >= 2 and 2 * group.size > readable) else []
+}
+
+// A majority is withheld if there's one byte at which all of it was outvoted.
+pub fn Archive.trusted(self, at: Int) -> List<Int> {
+  group = @majority(at)
+  for other in 0..@size() {
+    if group.all(replica => @is_outvoted(replica, other)) { return [] }
+  }
+
+  group
+}
+
+fn Archive.is_outvoted(self, replica: Int, at: Int) -> Bool {
+  not @majority(at).is_empty()
+    and @versions(at).any(group => group.has(replica) and group != @majority(at))
 }
 
 pub fn Archive.size(self) -> Int { everyone.map(replica => @text(replica).size).max() else 0 }
 
 pub fn Archive.is_settled(self) -> Bool {
   opened = everyone.count(replica => @speaker(replica) == replica and not @is_locked(replica))
-  opened >= 2 and every at in 0..@size() { not @majority(at).is_empty() }
+  opened >= 2 and every at in 0..@size() { not @trusted(at).is_empty() }
 }
 
 // Has a word for each byte at which something is the matter with the replica's own copy.
@@ -106,9 +121,9 @@ pub fn Archive.faults(self, replica: Int) -> List<Str> {
   for at in 0..@size() {
     if at >= @text(replica).size {
       faults.push("short")
-    } else if @majority(at).is_empty() {
+    } else if @trusted(at).is_empty() {
       faults.push(if @versions(at).size > 1 { "disputed" } else { "unconfirmed" })
-    } else if not @majority(at).has(replica) {
+    } else if not @trusted(at).has(replica) {
       faults.push("damaged")
     }
   }

@@ -126,8 +126,11 @@ table Cell  | text: Str {
 
 type Small = Int where 1 <= it <= 5
 
-// Decides one byte from the spec's words, by looking at the block around it in each copy.
-fn model_byte(copies: [Text], block_size: Int, at: Int) -> Text {
+// Both lists are empty if there's no majority.
+data ModelVote { winners: List<Size> = [], losers: List<Size> = [] }
+
+// Votes on one byte by the spec's words, by looking at the block around it in each copy.
+fn model_vote(copies: [Text], block_size: Int, at: Int) -> ModelVote {
   block_start = at - at % block_size
   block_end = block_start + block_size
   ends = copies.map(text => Int(text.size))
@@ -137,16 +140,37 @@ fn model_byte(copies: [Text], block_size: Int, at: Int) -> Text {
   // Nothing is read beyond the point where just one copy is left.
   var read_to = block_end
   while read_to > at and ends.count(length => length >= read_to) < 2 { read_to -= 1 }
-  readable = copies.filter(text => {
+  everyone: List<Size> = List.filled_by(copies.size, voter => voter)
+  readable = everyone.filter(voter => {
+    text = copies[voter]
     text.size > at and not text[block_start..min(text.size, read_to)].contains("!")
   })
 
-  for text in readable {
-    agreeing = readable.count(other => other[start..end] == text[start..end])
-    if agreeing >= 2 and agreeing > readable.size - agreeing { return text[at..at + 1] }
+  for voter in readable {
+    winners = readable.filter(other => copies[other][start..end] == copies[voter][start..end])
+    losers = readable.filter(other => not winners.has(other))
+    if winners.size >= 2 and winners.size > losers.size { return ModelVote { winners, losers } }
   }
 
-  "?"
+  ModelVote {}
+}
+
+fn expect_model_file(copies: [Text], sizes: Sizes) {
+  size = copies.map(text => text.size).max() else 0
+  outcomes = List.filled_by(size, at => model_vote(copies, sizes.block_size, at))
+  var expected = ""
+  for at, outcome in outcomes {
+    is_withheld = outcomes.any(other => outcome.winners.all(voter => other.losers.has(voter)))
+    expected += if outcome.winners is [first, ..] and not is_withheld {
+      copies[first][at..at + 1]
+    } else {
+      "?"
+    }
+  }
+
+  ledger = compare_texts(copies, sizes).poll.ledger
+  nothing_reprocessed = Diagnosis.new(List.filled(copies.size, none))
+  expect follow(Recipe.new(ledger, nothing_reprocessed), copies) == expected
 }
 
 test "matches a model that decides each byte by itself" (
@@ -155,11 +179,14 @@ test "matches a model that decides each byte by itself" (
   window_size: Small,
 ) {
   copies = cells.map(row => row.map(cell => cell.text).join(""))
-  size = copies.map(text => text.size).max() else 0
-  expected = List.filled_by(size, at => model_byte(copies, block_size, at)).join("")
-  ledger = compare_texts(copies, Sizes { block_size, window_size }).poll.ledger
-  nothing_reprocessed = Diagnosis.new(List.filled(copies.size, none))
-  expect follow(Recipe.new(ledger, nothing_reprocessed), copies) == expected
+  expect_model_file(copies, Sizes { block_size, window_size })
+}
+
+// Few drawn files have a range that only outvoted copies can read.
+test "matches the model where most copies can't read one block" (cells: [[Cell; 4]; 3], lost: u8) {
+  worn = List.filled_by(4, at => if at == lost % 4 { "!" } else { "a" }).join("")
+  copies = cells.map(row => row.map(cell => cell.text).join("")) + List.filled(3, worn)
+  expect_model_file(copies, Sizes { block_size: 1 })
 }
 
 test "a range with a source has the checksum of just its own bytes" (

@@ -268,7 +268,7 @@ fn named(replicas: [Int]) -> List<Text> { replicas.map(replica => copy names[rep
 fn expect_range(range: SeenRange, archive: Archive) {
   end = range.offset + range.length
   for at in range.offset..end {
-    majority = named(archive.majority(at))
+    majority = named(archive.trusted(at))
     expect if range.source is some(name) { majority.has(name) } else { majority.is_empty() }
     expect range.versions.map(group => group.sorted()).sorted()
       == archive.versions(at).map(group => named(group)).sorted()

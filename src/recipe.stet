@@ -24,6 +24,23 @@ pub type Recipe {
     if step.ruling is :source(voter) { is_fit_source(voter, step.span.votes, @diagnosis) }
   }
 
+  // Copies that were outvoted together never settle another range by themselves.
+  claim every step in @steps, other in @steps {
+    if step.ruling is :source(voter) { not lost_together(voter, step.span.votes, other.span.votes) }
+  }
+
+// Whether the voter, and all that agree with it in `cast`, voted `elsewhere` and lost to a
+// majority.
+spec fn lost_together(voter: Size, cast: [Vote], elsewhere: [Vote]) -> Bool {
+  any winner in elsewhere {
+    is_trusted(elsewhere, winner) and every ally, vote in cast {
+      if cast.get(voter) == vote {
+        elsewhere.get(ally) is some(:version(_)) and elsewhere[ally] != winner
+      }
+    }
+  }
+}
+
 spec fn is_fit_source(voter: Size, cast: [Vote], diagnosis: Diagnosis) -> Bool {
   voter < cast.size
     and is_trusted(cast, cast[voter])
