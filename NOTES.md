@@ -8,7 +8,7 @@
 2. Links to one file cast one vote.
 3. A recipe covers every byte of a file exactly once, with a source or as a range that it can't settle.
 4. A read error or a missing tail is an absent vote. It never counts for or against any bytes.
-5. A rebuilt file is never a splice of the original and a copy that seems reprocessed. README.md gives the splices that no survey can detect.
+5. A rebuilt file is never a splice of the original and a copy that seems reprocessed. README.md gives the splices that remain.
 6. Whatever couldn't be read or settled is reported, and never passed over in silence.
 7. A survey never changes my replicas.
 8. A copy that was rewritten throughout is never the only witness for a range that I'm told to trust.
@@ -18,6 +18,7 @@
 12. A rebuild never changes my replicas, replaces a file of mine, or writes files outside the folders that I named.
 13. Every file in the recipe is rebuilt, kept, or named in the report.
 14. Bytes from a PLACE are held to the recipe's hashes like any others.
+15. Copies that were outvoted together never settle another range by themselves.
 
 ## Other rules
 ### Surveying

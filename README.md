@@ -115,16 +115,21 @@ This is a guess. Two versions of a block differ by *decay* if at most one byte i
 
 Such a copy still votes, but is never a source. Nor is any copy that can't be told from it by the same sign, as when damage hides the difference. At least two of the copies that agree on a range have to be without the sign `rewritten_throughout`, or the range is unsettled, as `may_be_reprocessed`. The guess can leave a range unsettled, but it can never settle one that has no majority. [NOTES.md](NOTES.md) has the open questions and the smaller rules.
 
-No survey can detect these splices, since the same bytes could have come about without one:
+A majority is also withheld, as `may_be_reprocessed`, if there's one other range of the file where all its copies voted and lost to a majority. They needn't agree there, any difference counts, and that range may be earlier, later or itself withheld. This gives no copy a sign, and it takes at least five copies.
+
+These splices remain, since the same bytes could have come about without one:
 - Two copies had the same blocks overwritten from the reprocessed one, and no original can be read there. That looks like blocks that reprocessing left alone.
 - One copy did, where no original can be read, and the reprocessed copy isn't `rewritten_throughout`. It may be only `header_edited`, or have no sign, because too little of it was changed or too little of the originals is left to show it.
 - Most copies hold the same splice, as when it was made before they were copied.
+- Edited copies that show no sign win a range where most originals are short or unreadable, and there's no one range that they all lost. They may have been edited in different blocks, or one can't be read where the others were outvoted. This can happen with three or four replicas too.
+- Such copies were outvoted together, but win another range with the help of a copy that wasn't, such as one with the old header and the new extension.
 
 ## What's proved, and what's only tested
 
 Proved, for any number of copies and any contents:
 - A recipe covers every byte of the longest copy exactly once, with a source or as unsettled.
-- A range's source is one of at least two copies that voted together, and they're a majority of the votes cast. An absent vote counts for and against nothing. Every such majority gets a source, unless the guess about reprocessing withholds it.
+- A range's source is one of at least two copies that voted together, and they're a majority of the votes cast. An absent vote counts for and against nothing. Every such majority gets a source, unless the guess about reprocessing or the next rule withholds it.
+- A range has no source if all the copies in its majority voted on one other range, and lost to a majority there. That never happens with fewer than five copies.
 - No two of a file's voters have the same device and inode. A replica votes at most once, with the file that was opened at its own path, and one that's reported as a link or as missing has no vote.
 - A copy that's been judged reprocessed is never a source, and every source was judged to differ from it, in edition or in header. Every source voted with another copy that wasn't judged rewritten throughout. If two copies were judged different editions, the recipe never sides with one against the other in one range and the opposite way in another.
 - A replica is only called damaged, or has bytes counted as outvoted, where its own copy voted and the source voted otherwise. Its findings go under its own name in the recipe, and to its own totals in the tally.
@@ -154,7 +159,7 @@ Only tested, with disk errors, slow reads and power cuts simulated:
 - Walking the replicas, finding each copy's length and identity, and passing every file and gap on to the recipe, the tally and the report.
 - That a read error costs a copy only its own block, and that a read is given up on after 30 seconds and no sooner. The comparison is checked against a model that decides each byte by itself.
 - Carrying each replica's count of timeouts from read to read and from file to file, the `stalled` lines, and that a copy's earlier votes stand when it's given up on. They're checked against a model, and slow/stalled_disk.sh stalls the built program.
-- That a recipe doesn't splice two editions, beyond what's proved above, and apart from the splices that can't be detected.
+- That a recipe doesn't splice two editions, beyond what's proved above, and apart from the splices that remain.
 - Judging which copies were reprocessed, and noticing a copy that changes while it's read.
 - The JSON, the names in `versions`, `unreadable`, `unchecked` and `link_to`, the findings `short`, `disputed` and `unconfirmed`, the report and the exit code. They're checked against a model, on generated archives whose copies may be missing, locked or links.
 - Finding that a replica holds or links to the recipe's path. The search misses a link that can't be read, is in a folder that can't be listed, or has a full path of over 4,095 bytes.

@@ -1,4 +1,5 @@
 // Turns a file's votes into a recipe, which names a source for each range or says why there's none.
+import ./defeats { Defeats, lost_together }
 import ./diagnosis { Diagnosis }
 import ./ledger { Ledger, Span, are_end_to_end }
 import ./votes { Vote, is_trusted, majority }
@@ -28,18 +29,6 @@ pub type Recipe {
   claim every step in @steps, other in @steps {
     if step.ruling is :source(voter) { not lost_together(voter, step.span.votes, other.span.votes) }
   }
-
-// Whether the voter, and all that agree with it in `cast`, voted `elsewhere` and lost to a
-// majority.
-spec fn lost_together(voter: Size, cast: [Vote], elsewhere: [Vote]) -> Bool {
-  any winner in elsewhere {
-    is_trusted(elsewhere, winner) and every ally, vote in cast {
-      if cast.get(voter) == vote {
-        elsewhere.get(ally) is some(:version(_)) and elsewhere[ally] != winner
-      }
-    }
-  }
-}
 
 spec fn is_fit_source(voter: Size, cast: [Vote], diagnosis: Diagnosis) -> Bool {
   voter < cast.size
@@ -74,11 +63,19 @@ pub fn Recipe.new(ledger: Ledger, diagnosis: Diagnosis) -> Recipe {
 
   // A range is only unsettled if no copy will do.
   claim every step in result.steps, voter in 0..diagnosis.signs.size {
-    if is_fit_source(voter, step.span.votes, diagnosis) { step.ruling is :source(_) }
+    if is_fit_source(voter, step.span.votes, diagnosis)
+        and not ledger.spans.any(other => lost_together(voter, step.span.votes, other.votes)) {
+      step.ruling is :source(_)
+    }
   }
 
   sources = best_sources_first(ledger, diagnosis.signs.size)
-  steps = ledger.spans.map(span => Step { span, ruling: rule_on(span.votes, sources, diagnosis) })
+  defeats = Defeats.new(ledger.spans)
+  steps = ledger.spans.map(span => Step {
+    span,
+    ruling: rule_on(span.votes, sources, diagnosis, defeats),
+  })
+
   Recipe { size: ledger.size, steps, diagnosis }
 }
 
@@ -100,11 +97,16 @@ fn best_sources_first(ledger: Ledger, copy_count: Size) -> List<Size> {
 }
 
 // Picks the first of `sources` that's in the majority, and seems to be an original.
-fn rule_on(cast: [Vote], sources: [Size], diagnosis: Diagnosis) -> Ruling {
+fn rule_on(cast: [Vote], sources: [Size], diagnosis: Diagnosis, defeats: Defeats) -> Ruling {
   require every voter in sources { voter < cast.size }
-  claim if result is :source(voter) { is_fit_source(voter, cast, diagnosis) }
+  claim if result is :source(voter) {
+    is_fit_source(voter, cast, diagnosis) and not defeats.has_side_of(voter, cast)
+  }
+
   claim every voter in sources {
-    if is_fit_source(voter, cast, diagnosis) { result is :source(_) }
+    if is_fit_source(voter, cast, diagnosis) and not defeats.has_side_of(voter, cast) {
+      result is :source(_)
+    }
   }
 
   if cast.count(vote => vote.is_cast()) < 2 { return :unsettled(:too_few_copies) }
@@ -121,7 +123,8 @@ fn rule_on(cast: [Vote], sources: [Size], diagnosis: Diagnosis) -> Ruling {
     cast[voter] == winner and diagnosis.seems_original(voter) and has_second(voter, cast, diagnosis)
   })
 
-  :source(source else return :unsettled(:may_be_reprocessed))
+  if source is some(voter) and not defeats.has_side_of(voter, cast) { return :source(voter) }
+  :unsettled(:may_be_reprocessed)
 }
 
 // A copy that was rewritten throughout is no second, since the bytes may have come from it.

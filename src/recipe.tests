@@ -57,3 +57,13 @@ test "of two editions, neither outvotes the other unless only the loser seems re
   expect rulings(["010", "011"], Diagnosis.new([none, :header_edited, none], rivals))
     == [:source(2), withheld]
 }
+
+test "a defeat counts whether it's earlier, later or itself withheld, but only by a majority" {
+  unsigned = Diagnosis.new([none, none, none, none, none])
+  withheld = Ruling.unsettled(:may_be_reprocessed)
+  expect rulings(["!!!33", "00034", "0!!33"], unsigned) == [withheld, :source(0), withheld]
+  expect rulings([each("00233", "0003!"), "!!!33"], unsigned)[1] == :source(3)
+
+  edited = Diagnosis.new([:header_edited, :header_edited, :header_edited, none, none])
+  expect rulings(["00033", "!!!33"], edited) == [withheld, withheld]
+}
