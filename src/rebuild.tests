@@ -2,6 +2,7 @@
 import file_details
 import sim
 import system
+import tasks
 import server/scenarios {
   CommandResult, check_concurrent, main_host, power_loss, read_file, remove_file, run_command,
   write_file,
@@ -530,4 +531,61 @@ test "a file of mine that arrives during the rebuild isn't replaced" with scenar
 
 test "two rebuilds at once take turns" with scenarios {
   with_three_files(() => check_concurrent(rebuild_and_salvage, rebuild_and_salvage))
+}
+
+// Picks the FOLDER and FOLDER2 of a rebuild that runs beside one into x, with salvage in y/night.
+fn each_pair_of_folders() -> (Str, Str) {
+  each(
+    ("x", "z"),
+    ("y/night", "x"),
+    ("x/night", "z"),
+    ("z", "x/night"),
+    ("y", "x/night"),
+    ("x/night", "y"),
+    ("y/night/night", "z"),
+  )
+}
+
+// Either command may be paused before any of its file operations.
+fn run_together(first: Str, second: Str) -> (CommandResult, CommandResult) {
+  simulate(only: [], () => tasks.all(() => run_command(first), () => run_command(second)))
+}
+
+fn expect_job_done(result: CommandResult, folder: Str, parts: Str) {
+  expect result.stdout.ends_with("2 salvaged, 0 incomplete, 0 blocked\n")
+  for (path, text) in whole { expect read_file("{folder}/{path}") == text }
+  for (path, text) in salvages { expect read_file("{parts}/{path}") == text }
+}
+
+test "two rebuilds both finish with their own files, however their folders overlap" with scenarios {
+  (folder, parts) = each_pair_of_folders()
+  with_three_files(() => {
+    (first, second) = run_together(
+      "rebuild recipe x --salvage y/night",
+      "rebuild recipe {folder} --salvage {parts}",
+    )
+    expect_job_done(first, "x", "y/night")
+    expect_job_done(second, folder, parts)
+    expect files_in("") == named_files_in("")
+  })
+}
+
+test "a rebuild into a subfolder may start at any point of another" with scenarios {
+  with_three_files(() => {
+    write_file("new/night/mine", "")
+    check_concurrent(rebuild_new, "rebuild recipe new/night")
+  })
+}
+
+test "two rebuilds that have the same files to write don't block each other" with scenarios {
+  with_three_files(() => {
+    recipe = read_file("recipe") else panic("it was just written")
+    write_file("one_night", recipe.replace("night/", ""))
+    places = "--at a=a/night --at b=b/night"
+    (first, second) = run_together(
+      rebuild_and_salvage,
+      "rebuild one_night new/night --salvage parts/night {places}",
+    )
+    for result in [first, second] { expect_job_done(result, "new", "parts") }
+  })
 }
