@@ -19,6 +19,7 @@
 13. Every file in the recipe is rebuilt, kept, or named in the report.
 14. Bytes from a PLACE are held to the recipe's hashes like any others.
 15. Copies that were outvoted together never settle another range by themselves.
+16. A rebuilt file has its own bytes, whatever other rebuilds are running.
 
 ## Other rules
 ### Surveying
@@ -58,7 +59,8 @@
 - A recorded path that has become a loop of links stops a rebuild with 2, even if `--at` gives that replica a PLACE.
 - Two replicas that are given one PLACE are still tried separately, and each has its own count of timeouts.
 - A PLACE that can't be looked up "isn't a folder". One that's empty or can't be read is accepted, and its replica fails.
-- A draft is named `.three-copies-` and its recipe's SHA-256. So only a rebuild from the same recipe removes one that a kill left.
-- A rebuild waits for any other that's writing to the same FOLDER or FOLDER2.
+- A draft is named `.three-copies-`, its recipe's SHA-256 and 32 random hex digits, which an earlier version's lacks. Only a rebuild from the same recipe removes one that a kill left, and only if it may list that folder and read the draft.
+- A rebuild waits for any other that was given one of its folders, as FOLDER or as FOLDER2. If one's folder only lies in the other's, both run at once.
+- If two rebuilds have a file for the same path, the first to finish it gets the name. The other's is kept or salvaged if it's the same, and is otherwise blocked.
 - A rebuild that stops with 2 prints no report. The files that it had finished stay.
 - A gap at a replica's top has an empty path, so its line is `gap          : unlisted`.

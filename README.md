@@ -146,7 +146,7 @@ Proved of a rebuild:
 - Each file that it acts on has a relative path with no `..`, and ranges that run end to end from 0 to its size. A range's source is only accepted if its group has at least two replicas, and is a majority of those in `versions`.
 - A file is only called rebuilt if it's settled, and each of its ranges was written to a hidden draft with the right hash, whatever the copies did meanwhile. That nothing spoils the draft afterwards, and that incomplete files stay out of FOLDER, is only tested.
 - A draft only gets the file's name after a sync. That it has the file's size is only tested.
-- It makes no call that replaces a file or opens an existing one for writing, and only removes files that have its draft's name.
+- It makes no call that replaces a file or opens an existing one for writing, and only removes files whose names begin as its drafts' do.
 - Nothing is written until the check for overlaps has passed, for FOLDER and for FOLDER2. That check is given every replica's recorded path, and every place that's to be read.
 - When the `--at` options are accepted, each was split at its last `=` and matched to the replica of exactly that name, and no other replica was given a place. That the copies are then read there is only tested.
 - The totals add up to the number of files that were read from the recipe. The report chooses exit code 3 once a file is counted as salvaged, incomplete or blocked. That the command exits with that code is only tested.
@@ -168,6 +168,7 @@ Only tested, with disk errors, slow reads and power cuts simulated:
 - Leaving the old recipe or the whole new one after a kill or a power cut.
 - A rebuild's choice among the copies, which files are kept, salvaged or blocked, a salvage's bytes, and the report's lines. They're checked against a model, with and without `--at`.
 - Reading a recipe's JSON, its other refusals, those of `--at`, modification times, and a rebuild's stalls.
-- That a rebuilt file is whole on the disk after a kill, a power cut or a failed call, that no draft outlasts the next run, and that two rebuilds take turns.
+- That a rebuilt file is whole on the disk after a kill, a power cut or a failed call, and that no draft outlasts the next run.
+- That two rebuilds at once both finish with their own files, whether their folders are the same, swapped or one inside the other.
 - That a rebuild follows no link below its folders, and doesn't replace a file that arrives at the last moment. On a disk that has neither hard links nor a rename that refuses to replace, it could.
 - Finding that two folders overlap. That's the same search for links, and it also misses a replica's folder that's mounted a second time below FOLDER or FOLDER2.

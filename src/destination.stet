@@ -9,11 +9,13 @@ import ./plan { Plan, Range, Wanted }
 import ./replicas { stop_unless_disk_fault }
 
 const max_file_size = 1 << 62  // `resize` takes no more, and a corrupt inode can claim any length.
+const tag_size = 16            // This many random bytes end a draft's name.
 
-// `folders` has all that the recipe's files may go in, with "" for the top. Two rebuilds would take
-// each other's drafts for leftovers, so each holds `turn`.
-pub type Destination { top: io.Folder, turn: io.Lock, folders: List<Text>, draft_name: Text }
+// `folders` has all that the recipe's files may go in, with "" for the top. `turn` only keeps out
+// rebuilds that have the same top, so others may have drafts in those folders too.
+pub type Destination { top: io.Folder, turn: io.Lock, folders: List<Text>, draft_prefix: Text }
 
+// No other draft ever has its path, and its file is locked to show that it's no leftover.
 pub type Draft { pub readonly file: io.File, path: Text }
 
 pub fn Draft.copy_range(self, from: Draft, range: Range) {
@@ -24,16 +26,39 @@ pub fn Draft.copy_range(self, from: Draft, range: Range) {
   })
 }
 
-// Makes the folder if it's missing, and clears away any draft that a killed run left.
-pub fn Destination.open(path: Path, plan: Plan) -> Destination {
+// Opens FOLDER and any FOLDER2, and makes them if they're missing.
+pub fn open_destinations(
+  path: Path,
+  second_path: Path?,
+  plan: Plan,
+) -> (Destination, Destination?) {
   top = io.Folder.open_or_create(path)
+  second_top = io.Folder.open_or_create(second_path else return (Destination.new(top, plan), none))
+
+  // Every run takes its turns in the same order, so that no two can wait for each other.
+  if rank_of(top) < rank_of(second_top) {
+    first = Destination.new(top, plan)
+    (first, Destination.new(second_top, plan))
+  } else {
+    second = Destination.new(second_top, plan)
+    (Destination.new(top, plan), second)
+  }
+}
+
+fn rank_of(folder: io.Folder) -> (Int, Int) {
+  metadata = file_details.metadata_of(folder)
+  (metadata.device, metadata.inode)
+}
+
+// Waits for its turn, and clears away any draft that a killed run left.
+fn Destination.new(take top: io.Folder, plan: Plan) -> Destination {
   turn = top.lock()
 
   // No file in a recipe can be named after that recipe's hash. It could have the name of one of
   // `io.save`'s drafts, and a save would then remove it.
-  draft_name = ".three-copies-{codec.hex(plan.sha256)}"
-  destination = Destination { top, turn, folders: folders_in(plan), draft_name }
-  for folder in destination.folders { destination.remove_draft(folder) }
+  draft_prefix = ".three-copies-{codec.hex(plan.sha256)}"
+  destination = Destination { top, turn, folders: folders_in(plan), draft_prefix }
+  for folder in destination.folders { destination.remove_leftovers(folder) }
   destination
 }
 
@@ -57,21 +82,41 @@ fn folders_above(path: Str) -> List<Text> {
 
 expect folders_above("a/bc/d") == ["", "a", "a/bc"]
 
-fn Destination.draft_in(self, folder: Str) -> Text {
-  if folder.is_empty() { @draft_name } else { "{folder}/{@draft_name}" }
+fn Destination.draft_in(self, folder: Str, tag: Str) -> Text {
+  if folder.is_empty() { "{@draft_prefix}{tag}" } else { "{folder}/{@draft_prefix}{tag}" }
 }
 
-fn Destination.remove_draft(self, folder: Str) {
-  claim never uses files except [files.read, io.Folder.remove]
+fn Destination.remove_draft(self, folder: Str, tag: Str) {
+  claim never uses files except [io.Folder.remove]
   claim before io.Folder.remove(_, removed, _) {
-    removed == @draft_name or removed == "{folder}/{@draft_name}"
+    removed == "{@draft_prefix}{tag}" or removed == "{folder}/{@draft_prefix}{tag}"
   }
 
-  path = @draft_in(folder)
+  @top.remove(@draft_in(folder, tag), durable: false)
+}
 
-  // No draft can have been made in such a place.
-  found = @top.stat(path) catch io.Error { reason: :link | :denied | :invalid, .. } { none }
-  if found?.kind == :file { @top.remove(path, durable: false) }
+fn Destination.remove_leftovers(self, folder: Str) {
+  names = @top.list_names(folder) catch e {
+    if e.reason is :missing | :not_folder | :link | :denied | :invalid { return }
+    fail e
+  }
+
+  for name in names {
+    // Earlier versions gave a draft no tag.
+    tag = name.strip_prefix(@draft_prefix) else continue
+    if tag.is_empty() or codec.from_hex(tag)?.size == tag_size { @remove_if_unused(folder, tag) }
+  }
+}
+
+fn Destination.remove_if_unused(self, folder: Str, tag: Str) {
+  {
+    found = @top.open(@draft_in(folder, tag))
+    found.lock(0s, shared: true) catch io.Error { reason: :unsupported, .. } {}
+    @remove_draft(folder, tag)
+  } catch e {
+    // It's in use, has just been finished with, is another user's, or is no draft.
+    if e.reason is not :busy | :missing | :denied | :link | :is_folder | :not_file { fail e }
+  }
 }
 
 // Whether nothing is at `path`, or in place of a folder on the way to it.
@@ -127,14 +172,24 @@ pub fn Destination.with_draft<T: Owned>(self, path: Str, work: fn(Draft) -> T fa
     home = folder
   }
 
-  draft_path = @draft_in(home)
-  outcome = work(Draft { file: @top.create_new(draft_path, none), path: draft_path }) catch e {
-    @remove_draft(home) catch _ {}  // The first failure is the one to report.
-    fail e
-  }
+  loop {
+    tag = codec.hex(Random.bytes(tag_size))
+    outcome = work(@start_draft(home, tag) else continue) catch e {
+      @remove_draft(home, tag) catch _ {}  // The first failure is the one to report.
+      fail e
+    }
 
-  @remove_draft(home)
-  outcome
+    @remove_draft(home, tag)
+    return outcome
+  }
+}
+
+// Returns none if another run took it for a leftover, before it could be locked.
+fn Destination.start_draft(self, folder: Str, tag: Str) -> Draft? {
+  path = @draft_in(folder, tag)
+  file = @top.create_new(path, none)
+  file.lock() catch io.Error { reason: :unsupported, .. } {}
+  if @top.exists(path) { Draft { file, path } } else { none }
 }
 
 // Gives the draft the file's size and name. Returns false if something has got in the way.

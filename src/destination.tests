@@ -3,12 +3,12 @@ import ./sample_recipes { disputed, recipe_of, settled }
 
 with Fs, Disk, FileInfo, FileControl = FakeDisk.new()
 
-// Opens the folder new, for a recipe whose only file is night/deep/f.
-fn open_new() -> (Destination, Wanted) {
+// Opens the folder, for a recipe whose only file is night/deep/f.
+fn open_new(path: Path = "new") -> (Destination, Wanted) {
   line = sample_recipes.file("night/deep/f", [settled("aa"), disputed(2)])
   plan = Plan.read(recipe_of([line])) else panic("it has a file")
   [:file(wanted)] = plan.entries else panic("it has nothing else")
-  (Destination.open("new", plan), wanted)
+  (open_destinations(path, none, plan).0, wanted)
 }
 
 fn Destination.put(self, wanted: Wanted, meanwhile: fn() fails io.Error) -> Bool {
@@ -72,4 +72,26 @@ test "a file is the same only with the right size, hashes and zeros" {
   Fs.write_file("new/night/deep/f", text)
   (new, wanted) = open_new()
   expect new.has(wanted, [true, false]) == (text == "aa\0\0")
+}
+
+test "a run removes its recipe's leftovers, even an earlier version's, and nothing else" {
+  prefix = copy open_new().0.draft_prefix
+  tag = "0f".repeat(16)
+  others: List<Text> = [
+    "{prefix}.bak",
+    "{prefix}0f",
+    "{prefix}{"1f".repeat(16)}/f",
+    ".three-copies-{tag}",
+  ]
+  for name in others + [prefix, prefix + tag] { Fs.write_file("new/night/{name}", "aa") }
+  _ = open_new()
+  expect Fs.files.keys().sorted() == others.map(name => "new/night/{name}").sorted()
+}
+
+test "a draft that's in use is no leftover to a run that starts in its folder" {
+  io.make_folders("new/night")
+  (new, wanted) = open_new()
+  expect new.put(wanted, () => {
+    _ = open_new("new/night") catch e { panic("{e}") }
+  })
 }

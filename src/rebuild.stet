@@ -2,7 +2,7 @@
 import file_changes
 import file_details
 import io
-import ./destination { Destination, Draft }
+import ./destination { Destination, Draft, open_destinations }
 import ./plan { Plan, Wanted }
 import ./rebuild_report { Outcome, RebuildReport }
 import ./replicas { Replica }
@@ -24,6 +24,7 @@ pub fn rebuild_all(
     io.Folder.make_folders,
     io.Folder.create_new,
     io.Folder.rename_new,
+    io.File.lock,
     io.File.write_at,
     io.File.resize,
     io.File.sync,
@@ -36,8 +37,7 @@ pub fn rebuild_all(
     result.file_count() == plan.entries.count(entry => entry is :file(_))
   }
 
-  folder = Destination.open(folder_path, plan)
-  parts = if salvage_path is some(path) { Destination.open(path, plan) } else { none }
+  (folder, parts) = open_destinations(folder_path, salvage_path, plan)
   var rebuild = Rebuild {
     supply: Supply.new(replicas, plan.block_size),
     report: RebuildReport.new(replicas.size),
@@ -73,15 +73,22 @@ fn Rebuild.restore(
   claim if succeeds and result is :rebuilt { is_whole(file) and Destination.publish returned true }
 
   if not file.is_settled { return @salvage_unsettled(file, parts) }
-  if not folder.is_vacant(file.path) {
-    return if folder.has(file, file.ranges.map(_ => true)) { :kept } else { :blocked }
-  }
+  if not folder.is_vacant(file.path) { return kept_or_blocked(file, folder) }
 
   folder.with_draft(file.path, draft => {
     haul = @fetch(file, draft.file)
     if haul.obtained.has(false) { return salvage_draft(draft, file, haul, parts) }
-    if folder.publish(draft, file, haul.modified) { :rebuilt } else { :blocked }
+    if folder.publish(draft, file, haul.modified) {
+      :rebuilt
+    } else {
+      kept_or_blocked(file, folder)
+    }
   })
+}
+
+// What's in the file's place may be the same, even if another rebuild has only just put it there.
+fn kept_or_blocked(file: Wanted, folder: Destination) -> Outcome {
+  if folder.has(file, file.ranges.map(_ => true)) { :kept } else { :blocked }
 }
 
 spec fn is_whole(file: Wanted) -> Bool {
@@ -99,7 +106,7 @@ fn Rebuild.salvage_unsettled(edit self, file: Wanted, parts: read Destination?) 
   folder.with_draft(file.path, draft => {
     haul = @fetch(file, draft.file)
     if haul.is_empty() { return Outcome.incomplete(haul.obtained) }
-    salvaged_if(folder.publish(draft, file, haul.modified), haul)
+    publish_salvage(draft, file, haul, folder)
   })
 }
 
@@ -115,8 +122,12 @@ fn salvage_draft(draft: Draft, file: Wanted, haul: Haul, parts: read Destination
       if haul.obtained[index] { second.copy_range(draft, range) }
     }
 
-    salvaged_if(folder.publish(second, file, haul.modified), haul)
+    publish_salvage(second, file, haul, folder)
   })
+}
+
+fn publish_salvage(draft: Draft, file: Wanted, haul: Haul, folder: Destination) -> Outcome {
+  salvaged_if(folder.publish(draft, file, haul.modified) or folder.has(file, haul.obtained), haul)
 }
 
 fn salvaged_if(is_there: Bool, haul: Haul) -> Outcome {

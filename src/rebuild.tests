@@ -533,11 +533,17 @@ test "two rebuilds at once take turns" with scenarios {
   with_three_files(() => check_concurrent(rebuild_and_salvage, rebuild_and_salvage))
 }
 
+// The first one's salvage of h is in the second one's FOLDER, so the order shows.
+test "two rebuilds take turns if each one's FOLDER is the other's FOLDER2" with scenarios {
+  with_three_files(
+    () => check_concurrent(rebuild_and_salvage, "rebuild recipe parts --salvage new")
+  )
+}
+
 // Picks the FOLDER and FOLDER2 of a rebuild that runs beside one into x, with salvage in y/night.
 fn each_pair_of_folders() -> (Str, Str) {
   each(
     ("x", "z"),
-    ("y/night", "x"),
     ("x/night", "z"),
     ("z", "x/night"),
     ("y", "x/night"),
