@@ -25,7 +25,8 @@
 ### Surveying
 - Two files on one disk vote separately. So do reflinks, and the files of one export that's mounted twice, which can't be told from real copies.
 - A file is as long as its longest copy, and a tail that only one copy has is unsettled, even if that copy seems reprocessed.
-- Two copies that are zeroed in the same place outvote a third.
+- Two copies that are zeroed in the same place outvote a third. Only the survey's report has the `blank` line, so a rebuild doesn't repeat it.
+- Where a copy ends inside a block, each part is a vote of its own for the `blank` line, with its own allowance of bytes. An unsettled range never gives that line.
 - If most copies were reprocessed alike, they win, even if they're newer. The original is then reported as reprocessed, or as damaged if only its header differs. An edited header is withheld if two originals share a time.
 - A doubtful majority is withheld, as `may_be_reprocessed`: if all its copies seem reprocessed or can't be told from one that does, or if it sets one edition against another and it isn't clear that the loser is the reprocessed one. Two copies whose junk together fills over two thirds of a file look like that too. So do a reprocessed copy and two originals, if one of those is a third blank.
 - One of just two editions may second the other. So where only two copies can be read, and they differ throughout, the blocks that they share are settled, though the file isn't.

@@ -25,6 +25,12 @@ The report lists what needs your decision, and then has a column for each disk.
 | 2 | The command was refused, or couldn't finish. |
 | 3 | Something is unsettled, or a folder couldn't be listed. |
 
+Copies that have gone blank in the same place can outvote a good one. The vote stands, but the report warns you, so look at that copy before you discard its disk:
+
+    blank        m31.fits: the majority is blank where a has data
+
+A copy gets this line if it's called `damaged`, and in some block's vote it differs from the trusted bytes in more than one byte per 512, rounded up, and only where they're 0x00, or only where they're 0xFF. The lines come in the replicas' order, after the file's `reprocessed` lines and before its `unsettled` line.
+
 A survey that finds no file is refused, since disks that aren't mounted look like that. It names its gaps on standard error, and any earlier recipe stays as it was.
 
 The recipe has to be outside the replicas and all that they link to. To check that, every folder is listed once before the survey starts.
@@ -160,6 +166,7 @@ Only tested, with disk errors, slow reads and power cuts simulated:
 - That a read error costs a copy only its own block, and that a read is given up on after 30 seconds and no sooner. The comparison is checked against a model that decides each byte by itself.
 - Carrying each replica's count of timeouts from read to read and from file to file, the `stalled` lines, and that a copy's earlier votes stand when it's given up on. They're checked against a model, and slow/stalled_disk.sh stalls the built program.
 - That a recipe doesn't splice two editions, beyond what's proved above, and apart from the splices that remain.
+- The `blank` lines, which are checked against a model.
 - Judging which copies were reprocessed, and noticing a copy that changes while it's read.
 - The JSON, the names in `versions`, `unreadable`, `unchecked` and `link_to`, the findings `short`, `disputed` and `unconfirmed`, the report and the exit code. They're checked against a model, on generated archives whose copies may be missing, locked or links.
 - Finding that a replica holds or links to the recipe's path. The search misses a link that can't be read, is in a folder that can't be listed, or has a full path of over 4,095 bytes.

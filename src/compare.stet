@@ -1,5 +1,6 @@
 // Reads the copies of one file side by side, and takes a vote on each block.
 import tasks
+import ./blanks { Blanks }
 import ./diagnosis { Evidence }
 import ./poll { Poll }
 import ./stalls { Stalls }
@@ -10,7 +11,7 @@ import ./window { BlockSize, Window }
 // `window_size` is roughly how much of each copy is read at a time.
 pub data Sizes { block_size: BlockSize, window_size: BlockSize = 1 << 20 }
 
-pub data Comparison { poll: Poll, evidence: Evidence }
+pub data Comparison { poll: Poll, evidence: Evidence, blanks: Blanks }
 
 // It reaches the end of the longest copy, and has evidence on every copy.
 pub spec fn Comparison.fits(self, voters: [Voter]) -> Bool {
@@ -34,7 +35,7 @@ pub fn compare(voters: [Voter], sizes: Sizes, edit stalls: [Stalls]) -> Comparis
   block_size = sizes.block_size
   window_size = Int(sizes.window_size).round_up(block_size)
   shared_length = second_longest(lengths)
-  var poll = Poll.new(), evidence = Evidence.new(lengths.size)
+  var poll = Poll.new(), evidence = Evidence.new(lengths.size), blanks = Blanks.new()
   var windows = voters.map(voter => Window.new(stalls[voter.replica]))
   while poll.ledger.size < shared_length {
     invariant windows.size == voters.size and 0 <= poll.ledger.size <= shared_length
@@ -51,7 +52,7 @@ pub fn compare(voters: [Voter], sizes: Sizes, edit stalls: [Stalls]) -> Comparis
     start = poll.ledger.size
     end = start + min(window_size, shared_length - start)
     load_all(edit windows, voters, start, end, block_size)
-    vote_on_blocks(edit poll, edit evidence, windows, end, block_size, lengths)
+    vote_on_blocks(edit poll, edit evidence, edit blanks, windows, end, block_size, lengths)
   }
 
   for index, voter in voters { stalls[voter.replica] = windows[index].stalls }
@@ -63,7 +64,7 @@ pub fn compare(voters: [Voter], sizes: Sizes, edit stalls: [Stalls]) -> Comparis
     poll.add(longest, tail, votes.cast(tail))
   }
 
-  Comparison { poll, evidence }
+  Comparison { poll, evidence, blanks }
 }
 
 // The votes and checksums are true to the copies, and none is called unreadable without cause.
@@ -146,6 +147,7 @@ spec fn all_show(
 fn vote_on_blocks(
   edit poll: Poll,
   edit evidence: Evidence,
+  edit blanks: Blanks,
   windows: [Window],
   end: Int,
   block_size: BlockSize,
@@ -176,6 +178,7 @@ fn vote_on_blocks(
     cast = votes.cast(readings)
     evidence.add(at / block_size, readings, cast)
     poll.add(stop, readings, cast)
+    blanks.add(poll.ledger.spans.last() else panic("one was just recorded"), readings)
   }
 }
 

@@ -118,7 +118,7 @@ fn looks_like_decay(ours: [u8], theirs: [u8]) -> Bool {
 }
 
 // A disk blanks a sector with zeros, and flash memory with ones.
-fn is_blanked(suspect: [u8], other: [u8]) -> Bool {
+pub fn is_blanked(suspect: [u8], other: [u8]) -> Bool {
   require suspect.size == other.size
 
   differs_only_by(0x00, suspect, other) or differs_only_by(0xff, suspect, other)
@@ -134,7 +134,7 @@ fn differs_only_by(filler: u8, suspect: [u8], other: [u8]) -> Bool {
   true
 }
 
-fn has_only_specks(ours: [u8], theirs: [u8]) -> Bool {
+pub fn has_only_specks(ours: [u8], theirs: [u8]) -> Bool {
   require ours.size == theirs.size
 
   var allowed = ours.size.ceil_div(bytes_per_speck)

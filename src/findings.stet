@@ -51,6 +51,14 @@ pub fn health_of(survey: Survey, replica: Size) -> Health {
   }
 }
 
+// Whether the replica's copy is called damaged, though it has data where the trusted bytes are
+// blank.
+pub fn has_lost_to_blanks(survey: Survey, replica: Size) -> Bool {
+  voter = survey.voters.find(replica) else return false
+  survey.recipe.steps.any(step => survey.blanks.outvote(voter, step))
+    and health_of(survey, replica).findings.has(:damaged)
+}
+
 spec fn is_account_of(health: Health, recipe: Recipe, voter: Int) -> Bool {
   health.outvoted_bytes == outvoted_bytes(recipe.steps, voter)
     and health.unreadable_bytes == unreadable_bytes(recipe.steps, voter)

@@ -3,7 +3,7 @@ import io
 import system
 import unicode { Align, format_table }
 import ./diagnosis { Sign }
-import ./findings { Finding }
+import ./findings { Finding, has_lost_to_blanks }
 import ./recipe { Doubt }
 import ./replicas { Replica }
 import ./stalls { GivenUp }
@@ -27,6 +27,12 @@ pub fn Report.add_file(edit self, replicas: [Replica], survey: Survey) {
   for index, replica in replicas {
     if survey.sign_of(index) is some(sign) {
       @note("reprocessed  {survey.path}: the copy in {replica.name} {describe_sign(sign)}")
+    }
+  }
+
+  for index, replica in replicas {
+    if has_lost_to_blanks(survey, index) {
+      @note("blank        {survey.path}: the majority is blank where {replica.name} has data")
     }
   }
 

@@ -2,6 +2,7 @@
 import io
 import sha256 { sha256_of }
 import unix { Metadata }
+import ./blanks { Blanks }
 import ./compare { Comparison, Sizes, compare }
 import ./diagnosis { Sign }
 import ./poll { Checksums, are_votes_on, has_checksums }
@@ -21,6 +22,7 @@ pub type Survey {
   pub readonly voters: List<Size>,
   pub readonly metadata: List<Metadata>,
   pub readonly recipe: Recipe,
+  pub readonly blanks: Blanks,
   checksums: Checksums,
 }
   claim are_voters_of(@voters, @holdings)
@@ -182,6 +184,7 @@ fn Survey.new(path: Str, roll: Roll, take comparison: Comparison, stalls: [Stall
     voters: voters.map(voter => voter.replica),
     metadata: voters.map(voter => voter.metadata),
     recipe: Recipe.new(comparison.poll.ledger, diagnosis),
+    blanks: comparison.blanks,
     checksums: comparison.poll.checksums,
   }
 }
