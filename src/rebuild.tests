@@ -397,6 +397,24 @@ test "a replica that has moved away still has its recorded path" with scenarios 
   })
 }
 
+test "a recorded path that has become a loop of links only costs that replica" with scenarios {
+  with_clone(() => {
+    recipe = read_file("recipe") else panic("it was just written")
+    write_file("recipe", recipe.replace(`"path":"a"`, `"path":"mnt/a"`))
+    for folder in ["mnt", "other"] { write_file("{folder}/notes", "") }
+    make_link("mnt/a", each("a", "gone/../a", "../other/loop"))
+    make_link("other/loop", "loop")
+
+    expect run_command("{rebuild_new} --at a=clone") == printed(0, [one_rebuilt])
+    expect run_command("rebuild recipe newer")
+      == printed(1, ["failed       a: 1 file", one_rebuilt])
+    expect files_in("new/") == files_in("b/") and files_in("newer/") == files_in("b/")
+    for folder in ["mnt", "mnt/a", "mnt/a/new"] {
+      expect_refusal("rebuild recipe {folder} --at a=clone", "{folder} overlaps a")
+    }
+  })
+}
+
 test "a survey doesn't take --at" with scenarios {
   with_clone(() => {
     expect_refusal("a b c --recipe out --at a=clone", "unknown option --at (see --help)")
