@@ -487,16 +487,9 @@ test "a killed run may be finished with other --at options, or none" with scenar
 }
 
 test "whichever call fails, a file is whole or reported, and no copy changes" with scenarios {
-  failing_call = each(0..500)
   with_three_files(() => {
     before = files_in("")
-    main_host().edit_disk(disk => { disk.failing_calls = [failing_call] })
-    result = run_command(rebuild_and_salvage)
-    main_host().edit_disk(disk => {
-      if failing_call == 499 { expect not disk.failing_calls.is_empty() }  // Every call was tried.
-      disk.failing_calls = []
-    })
-
+    result = run_with_failing_call(rebuild_and_salvage, 500)
     power_loss()
     expect files_in("").filter(found => found.0.cut('/').0 is not "new" | "parts") == before
     if result.exit_code == 2 {
@@ -505,6 +498,53 @@ test "whichever call fails, a file is whole or reported, and no copy changes" wi
       is_reported = result.stdout.contains(" night/f: ")
       expect result.exit_code == 3 and files_in("new/") == if is_reported { [] } else { whole }
     }
+  })
+}
+
+// Replica a is recorded as mnt/a, and both that and its clone are links to folders on one disk.
+fn with_old_disk(scene: fn()) {
+  recipe = recipe_of([file("f", [settled("aa")])]).replace(`"path":"a"`, `"path":"/here/mnt/a"`)
+  with_files([("recipe", recipe)], () => {
+    for folder in ["mnt/disk/a", "mnt/disk/clone", "b"] { write_file("{folder}/f", "aa") }
+    for name in ["a", "clone"] { make_link("mnt/{name}", "disk/{name}") }
+    scene()
+  })
+}
+
+// Runs a command of which one file call fails. Each is tried in turn.
+fn run_with_failing_call(command: Str, call_count: Int) -> CommandResult {
+  failing_call = each(0..call_count)
+  main_host().edit_disk(disk => { disk.failing_calls = [failing_call] })
+  result = run_command(command)
+  main_host().edit_disk(disk => {
+    // Every call was tried.
+    if failing_call == call_count - 1 { expect not disk.failing_calls.is_empty() }
+    disk.failing_calls = []
+  })
+
+  result
+}
+
+test "no failing call at a recorded path or a place stops a rebuild" with scenarios {
+  with_old_disk(() => {
+    result = run_with_failing_call(rebuild_new + each("", " --at a=mnt/clone"), 300)
+    if result.exit_code == 2 {
+      path = result.stderr.trim_prefix("three-copies: ").cut(':').0.trim_prefix("/here/")
+      expect path is "recipe" | "/" | "/here" | "" | "." or path.starts_with("new")
+    } else {
+      expect files_in("new/") == [("f", "aa")]
+      expect [printed(0, [one_rebuilt]), printed(1, ["failed       a: 1 file", one_rebuilt])].has(
+        result
+      )
+    }
+  })
+}
+
+test "no failing call lets a folder that holds or lies in a replica through" with scenarios {
+  with_old_disk(() => {
+    before = files_in("")
+    result = run_with_failing_call("rebuild recipe {each("mnt/disk", "mnt/disk/a/new")}", 150)
+    expect result.exit_code == 2 and files_in("") == before
   })
 }
 
