@@ -1,7 +1,7 @@
 # Notes
 
 ## Open questions
-- **May FOLDER or FOLDER2 overlap the recorded path of a replica that `--at` reads elsewhere?** It may not, by rule 12: after cloning, the original is still there, and a rebuild can't tell it from a new disk at the same mount point. So the recorded path's folders are still listed, in the search for links, and a disk that stalls there is best unmounted.
+- **Should a rebuild say when it couldn't search a replica for links?** It doesn't, since a sound clone has to give exit 0. But if a replica's folder can't be listed, even for a moment, a link from there to FOLDER or FOLDER2 is missed. Rule 12 then rests on a rebuild's only adding files.
 
 ## Rules that must always hold
 1. I'm never told to trust a range unless at least two independent copies agree on it, and they're a majority of those that could be read.
@@ -57,9 +57,11 @@
 - FOLDER and FOLDER2 are made even if nothing goes in them, and may themselves be links. A subfolder is only made for a file that's ready to go in it.
 - "Overlaps" covers the place of a replica that's gone, and where a dangling link would lead.
 - For rule 12, each PLACE is a replica, with all that it links to, and so is each recorded path. A PLACE from an earlier run isn't remembered.
-- A recorded path that has become a loop of links stops a rebuild with 2, even if `--at` gives that replica a PLACE.
+- In a replica's path, a name that can't be looked up counts as missing, as does a link that leads into a loop. So a folder that holds that name, or lies below it, overlaps the replica.
+- Running out of file descriptors stops a rebuild with 2, even at a replica. So does an error in finding `/`, the working folder, FOLDER or FOLDER2.
+- If a replica's top folder can't be opened at the start, it's tried again for each file, and no copy is read until it opens.
 - Two replicas that are given one PLACE are still tried separately, and each has its own count of timeouts.
-- A PLACE that can't be looked up "isn't a folder". One that's empty or can't be read is accepted, and its replica fails.
+- A PLACE that can't be looked up "isn't a folder". One that's empty, or can't be opened or read, is accepted, and its replica fails.
 - A draft is named `.three-copies-`, its recipe's SHA-256 and 32 random hex digits, which an earlier version's lacks. Only a rebuild from the same recipe removes one that a kill left, and only if it may list that folder and read the draft.
 - A rebuild waits for any other that was given one of its folders, as FOLDER or as FOLDER2. If one's folder only lies in the other's, both run at once.
 - If two rebuilds have a file for the same path, the first to finish it gets the name. The other's is kept or salvaged if it's the same, and is otherwise blocked.

@@ -77,6 +77,8 @@ NAME is all that comes before the last `=`, and is exactly a replica's `name` in
 
 Nothing is written if an option isn't NAME=PLACE, a name isn't in the recipe or is given twice, or a PLACE isn't a folder. Nor may FOLDER or FOLDER2 overlap a PLACE, or the recorded path that it stands in for. To check that, the folders at the recorded path are still listed. So if the old disk hangs, unmount it first.
 
+No error at a recorded path stops a rebuild, not even a loop of links, and nor does one in opening a PLACE that's a folder. If that's where the replica is read, its ranges come from the others, and it has a `failed` line. Any overlap that can still be seen is refused.
+
 ## Stalled disks
 
 A read has 30 seconds. After three reads of a copy in a row have run out of time, no more of that copy is read. After ten in one replica, across files, no more of its copies are. Only a read that gives bytes ends a row. The votes so far stand, what would have been read is `unreadable`, and the report has a `stalled` line each time.
@@ -178,4 +180,5 @@ Only tested, with disk errors, slow reads and power cuts simulated:
 - That a rebuilt file is whole on the disk after a kill, a power cut or a failed call, and that no draft outlasts the next run.
 - That two rebuilds at once both finish with their own files, whether their folders are the same, swapped or one inside the other.
 - That a rebuild follows no link below its folders, and doesn't replace a file that arrives at the last moment. On a disk that has neither hard links nor a rename that refuses to replace, it could.
+- That an error at a recorded path or a PLACE doesn't stop a rebuild, or hide that FOLDER holds or lies in that replica. test/failing_disk.sh also injects errors into the built program.
 - Finding that two folders overlap. That's the same search for links, and it also misses a replica's folder that's mounted a second time below FOLDER or FOLDER2.

@@ -179,10 +179,31 @@ fn find_places(moves: [Text], recorded: [Replica]) -> List<Replica?> {
 }
 
 fn find_place(path: Str) -> Replica {
-  Replica.at(root_from(path)) catch e {
+  root = root_from(path)
+  is_folder = (io.stat(root)?.kind == :folder) catch e {
     stop_unless_disk_fault(e)
-    why = if e.reason is :missing | :not_folder { "" } else { " ({e.unquoted()})" }
-    fail Refusal { message: "{path} isn't a folder{why}" }
+
+    // That opens it, but a folder on a failing disk may still be known to its parent.
+    if not Area.roughly_at(root).is_folder() {
+      fail Refusal { message: "{path} isn't a folder ({e.unquoted()})" }
+    }
+
+    true
+  }
+
+  if not is_folder { fail Refusal { message: "{path} isn't a folder" } }
+  Replica.recorded(path, path)
+}
+
+// A folder that's in a failing replica is refused for the overlap, and not for the disk's error.
+fn find_area(replicas: [Replica], folder: cli.File) -> Area {
+  Area.at(folder.path()) catch e {
+    area = Area.roughly_at(folder.path())
+    for replica in replicas {
+      if area.lies_in(Area.roughly_at(replica.root)) { fail overlap(folder, replica.name) }
+    }
+
+    fail e
   }
 }
 
@@ -193,7 +214,7 @@ fn check_folder(replicas: [Replica], folder: cli.File) {
     }
   }
 
-  area = Area.at(folder.path())
+  area = find_area(replicas, folder)
   for replica in replicas {
     // The search would miss a link that the path goes through, in a folder that can't be listed.
     is_below =
@@ -244,7 +265,7 @@ fn run_rebuild(recipe: cli.File, folder: cli.File, salvage: cli.File?, moves: [T
   protected = recorded + places.filter_map(place => place)
   check_folder(protected, folder)
   if salvage is some(second) {
-    if Area.at(second.path()).overlaps(Area.at(folder.path())) {
+    if find_area(protected, second).overlaps(Area.at(folder.path())) {
       fail overlap(second, folder.text())
     }
 

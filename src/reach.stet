@@ -36,59 +36,107 @@ fn Place.is_same(self, other: Place) -> Bool {
   @name == other.name and @folders.last() == other.folders.last()
 }
 
-// A path and all that is or may come to be below it. `folders` goes from / down to the last folder
-// on the way that exists, and `names` has the rest of the way.
-pub type Area { folders: List<FolderId>, names: List<Text> }
+// A path and all that is or may come to be below it. `folder` is the real path of the last folder
+// on the way that exists, or "" for /. `folders` goes from / down to it, and `names` has the rest.
+pub type Area { folder: Text = "", folders: List<FolderId>, names: List<Text> = [] }
 
 pub fn Area.at(path: Path) -> Area { resolve(path, failure => fail failure) }
 
-// For a path on a failing disk. A name that can't be looked up counts as missing.
+// For a path on a failing disk. A name that can't be looked up counts as missing, as does a loop.
 pub fn Area.roughly_at(path: Path) -> Area {
   resolve(path, failure => stop_unless_disk_fault(failure))
 }
 
 // Follows the links in `path`, as they'd lead if its missing folders were made.
 fn resolve(path: Path, on_failure: fn(io.Error) fails io.Error) -> Area {
-  var folder = "", names = List<Text>(), ahead = List<Text>(), link_count = 0
+  var area = Area { folders: folders_down_to("") }, link_count = 0
   start = if path.display().starts_with("/") { "" } else { io.real_path(".") }
-  go_along("{start}/{path.display()}", edit folder, edit ahead)
-  while ahead.pop() is some(name) {
-    if name == ".." {
-      if names.pop() is none { folder = folder.cut_last('/').0 }
-      continue
+  for name in "{start}/{path.display()}".split('/') {
+    before = copy area
+    if not area.go_to(name, edit link_count, on_failure) {
+      on_failure(io.error(path, :invalid))
+      area = before
+      area.names.push(name)
     }
+  }
 
-    next = "{folder}/{name}"
-    stat = (if names.is_empty() { io.stat_no_follow(path_from(next)) } else { none }) catch e {
-      on_failure(e)
-      none
+  area
+}
+
+// Takes one step along a path. Returns false if that leads through too many links.
+fn Area.go_to(
+  edit self,
+  name: Str,
+  edit link_count: Int,
+  on_failure: fn(io.Error) fails io.Error,
+) -> Bool {
+  if name == ".." and @names.pop() is none { @go_up() }
+  if name is "" | "." | ".." { return true }
+
+  next = "{@folder}/{name}"
+  found = (if @is_folder() { look_up(next) } else { none }) catch e {
+    on_failure(e)
+    none
+  }
+
+  match found {
+    none => @names.push(name)
+    some(:folder(id)) => {
+      @folder = next
+      @folders.push(id)
     }
-
-    match stat?.kind {
-      some(:folder) => folder = next
-      some(:link) => {
-        link_count += 1
-        if link_count > max_links { fail io.error(path, :invalid) }
-        target = system.decode_file_name(file_details.link_target(path_from(next)))
-        go_along(target, edit folder, edit ahead)
+    some(:link(target)) => {
+      link_count += 1
+      if link_count > max_links { return false }
+      if target.starts_with("/") {
+        @folder = ""
+        @folders.truncate(1)
       }
-      else => names.push(name)
+
+      for part in target.split('/') {
+        if not @go_to(part, edit link_count, on_failure) { return false }
+      }
     }
   }
 
-  Area { folders: folders_down_to(folder), names }
+  true
 }
 
-// `folder` is "" for /, and `ahead` has the next name last.
-fn go_along(path: Str, edit folder: Text, edit ahead: List<Text>) {
-  if path.starts_with("/") { folder = "" }
-  for name in reverse path.split('/').list() {
-    if name != "" and name != "." { ahead.push(name) }
+fn Area.go_up(edit self) {
+  if @folder.is_empty() { return }
+  @folder = @folder.cut_last('/').0
+  _ = @folders.pop()
+}
+
+type Passage = folder(FolderId) | link(target: Text)
+
+// Returns none if no path can go on from there.
+fn look_up(path: Str) -> Passage? {
+  stat = try io.stat_no_follow(path_from(path))
+  match stat.kind {
+    :link => Passage.link(system.decode_file_name(file_details.link_target(path_from(path))))
+    :folder => {
+      // Entering it may mount a disk there. One that can't be entered is still known to its parent.
+      inside = (io.stat(path_from("{path}/")) catch e {
+        stop_unless_disk_fault(e)
+        none
+      }) else stat
+
+      Passage.folder(FolderId { device: inside.device, inode: inside.inode })
+    }
+    else => none
   }
 }
+
+pub fn Area.is_folder(self) -> Bool { @names.is_empty() }
+
+// It ends in a slash.
+fn Area.path(self) -> Text { "{@folder}/" + @names.map(name => "{name}/").join("") }
 
 pub fn Area.lies_in(self, other: Area) -> Bool {
-  if other.names.is_empty() {
+  // After a passing error, just one of them may know of a folder that both go through.
+  if @path().starts_with(other.path()) { return true }
+  if other.is_folder() {
     return other.folders.last() is some(top) and @folders.has(top)
   }
 
@@ -135,22 +183,23 @@ type Search { trees: List<Tree>, seen: Set<FolderId> = Set(), found: Text? = non
 
 // Returns a path in the replica that leads to `place`, or to a folder above it. It takes one
 // listing of each folder, and doesn't look up plain files.
-pub fn find_way_to(place: Place, replica: Replica) -> Text? { search_for(:file(place), replica) }
+pub fn find_way_to(place: Place, replica: Replica) -> Text? {
+  search_for(:file(place), Tree { shown: replica.name, real_path: replica.real_path })
+}
 
 // The same for an area, which a replica may also lead into. The replica itself needn't exist.
-pub fn find_overlap(area: Area, replica: Replica) -> Text? { search_for(:folder(area), replica) }
+pub fn find_overlap(area: Area, replica: Replica) -> Text? {
+  // If it couldn't be opened, its path may still have links.
+  top = Area.roughly_at(path_from(replica.real_path))
+  search_for(:folder(area), Tree { shown: replica.name, real_path: top.path() })
+}
 
-fn search_for(goal: Goal, replica: Replica) -> Text? {
-  var search = Search { trees: [Tree { shown: replica.name, real_path: replica.real_path }] }
-
-  // A part that can't be read mustn't stop the survey of a failing disk.
+fn search_for(goal: Goal, take top: Tree) -> Text? {
+  var search = Search { trees: [top] }
   while search.found is none and search.trees.pop() is some(tree) {
-    is_met = (goal is :folder(_) and goal.is_met_at(path_from(tree.real_path))) catch e {
-      stop_unless_disk_fault(e)
-      false
-    }
+    if goal is :folder(_) and goal.is_met_at(path_from(tree.real_path)) { return tree.shown }
 
-    if is_met { return tree.shown }
+    // A part that can't be read mustn't stop the survey of a failing disk.
     file_trees.walk(path_from(tree.real_path), entry => {
       search.visit(goal, tree, entry) catch e {
         stop_unless_disk_fault(e)
@@ -172,7 +221,7 @@ fn Search.visit(edit self, goal: Goal, tree: Tree, entry: WalkEntry) -> WalkActi
   below = if relative.is_empty() { "" } else { "/{relative}" }
   shown = tree.shown.trim_suffix("/") + below
   if entry.event is :found(:link) {
-    @follow(goal, path_from(tree.real_path + below), shown)
+    @follow(goal, path_from(tree.real_path.trim_suffix("/") + below), shown)
   } else {
     metadata = file_trees.metadata_of(entry) else return :skip
     folder = FolderId { device: metadata.device, inode: metadata.inode }

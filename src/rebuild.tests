@@ -527,7 +527,7 @@ fn run_with_failing_call(command: Str, call_count: Int) -> CommandResult {
 
 test "no failing call at a recorded path or a place stops a rebuild" with scenarios {
   with_old_disk(() => {
-    result = run_with_failing_call(rebuild_new + each("", " --at a=mnt/clone"), 300)
+    result = run_with_failing_call(rebuild_new + each("", " --at a=mnt/clone"), 400)
     if result.exit_code == 2 {
       path = result.stderr.trim_prefix("three-copies: ").cut(':').0.trim_prefix("/here/")
       expect path is "recipe" | "/" | "/here" | "" | "." or path.starts_with("new")
@@ -543,7 +543,7 @@ test "no failing call at a recorded path or a place stops a rebuild" with scenar
 test "no failing call lets a folder that holds or lies in a replica through" with scenarios {
   with_old_disk(() => {
     before = files_in("")
-    result = run_with_failing_call("rebuild recipe {each("mnt/disk", "mnt/disk/a/new")}", 150)
+    result = run_with_failing_call("rebuild recipe {each("mnt/disk", "mnt/disk/a/new")}", 200)
     expect result.exit_code == 2 and files_in("") == before
   })
 }

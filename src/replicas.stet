@@ -16,7 +16,7 @@ pub fn Replica.at(root: Path) -> Replica {
 // A recipe or `--at` may put a replica anywhere. It's only ever read.
 pub fn root_from(path: Str) -> Path { system.any_path(path) }
 
-// A replica that a recipe names, which may have gone since.
+// A replica that a recipe or `--at` names, which may be failing or have gone.
 pub fn Replica.recorded(name: Str, path: Str) -> Replica {
   claim if succeeds { identical(result.root, root_from(path)) }
 
@@ -27,6 +27,11 @@ pub fn Replica.recorded(name: Str, path: Str) -> Replica {
   }
 
   Replica { ..found, name }
+}
+
+// Fails if its top folder couldn't be opened at first, and still can't.
+pub fn Replica.check_top(self) {
+  if @device is none { _ = io.stat(@root) }
 }
 
 // `path` is relative to the replica, and "" is its top. Links are followed wherever they lead,

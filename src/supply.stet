@@ -101,6 +101,7 @@ fn Supply.open(self, replica: Size, path: Str) -> Voter? {
   if @stalls[replica].has_given_up() { return none }
 
   {
+    @replicas[replica].check_top()
     file = file_details.open_regular_file(@replicas[replica].locate(path))
     some(Voter { replica, metadata: file_details.metadata_of(file), file })
   } catch e {
