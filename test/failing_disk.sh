@@ -39,5 +39,11 @@ for error in EIO ENODEV ESTALE ENOTCONN EACCES; do
 done
 
 expect_rebuild 0 a/ openat2:error=EIO:when=4 new --at a=clone
+
+# The first MiB fails, and then its first block.
+expect_rebuild 1 a/f read,pread64,preadv,preadv2:error=EIO new
+reads=$(grep -c INJECTED calls)
+[ "$reads" = 2 ] || { echo "$reads reads failed, where 2 would do"; exit 1; }
+
 diff -r a b
 diff -r clone b
