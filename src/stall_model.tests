@@ -22,6 +22,32 @@ pub fn ModelDisk.survey(edit self, text: Str) -> Outcome {
   var votes = List<Bool>()
   for at in 0..text.size { votes.push(is_whole or @read(text[at..at + 1])) }
 
+  @outcome(votes, was_given_up)
+}
+
+// Each range is read a window at a time, and has one vote, which says whether it was given.
+pub fn ModelDisk.rebuild(edit self, ranges: [Text], window_size: Int) -> Outcome {
+  was_given_up = @replica_row == 10
+  @copy_row = 0
+  var votes = List<Bool>()
+  for text in ranges { votes.push(@give(text, window_size)) }
+  @outcome(votes, was_given_up)
+}
+
+fn ModelDisk.give(edit self, text: Str, window_size: Int) -> Bool {
+  for start in 0..text.size by window_size {
+    window = text[start..].first_bytes(window_size)
+    if @read(window) { continue }
+    if window.size == 1 { return false }
+    for at in 0..window.size {
+      if not @read(window[at..at + 1]) { return false }
+    }
+  }
+
+  true
+}
+
+fn ModelDisk.outcome(self, votes: [Bool], was_given_up: Bool) -> Outcome {
   var outcome = Outcome { votes, gave_up_on: none }
   if @copy_row == 3 { outcome.gave_up_on = "the copy in" }
   if @replica_row == 10 and not was_given_up { outcome.gave_up_on = "the replica" }

@@ -2,6 +2,7 @@ import system { FakeDisk }
 import ./aging_disk { AgingDisk }
 import ./plan { Plan }
 import ./sample_recipes { Part, disputed, recipe_of, settled }
+import ./stall_model { ModelDisk, Sector }
 
 with Fs, Disk, FileInfo, FileControl = FakeDisk.new()
 
@@ -83,3 +84,22 @@ test "a copy is given up on after three timeouts, and a replica after ten" {
   expect (Clock.now() - started).seconds() == 10 * 30
   expect supply.open(0, "f") is none and supply.open(1, "f") is not none
 }
+
+test "what's read from a dying disk, and given up on, matches a model" (
+  files: [([Sector; 5], [Sector; 1], [Sector; 2]); 5],
+) {
+  var supply = small_supply(), model = ModelDisk {}
+  for (long, single, short) in files {
+    ranges: List<Text> = [text_of(long), text_of(single), text_of(short)]
+    expected = model.rebuild(ranges, supply.window_size)
+    (haul, _) = supply.fetch_from([ranges.join("")], ranges.map(text => settled(text)))
+    expect haul.obtained == expected.votes and Disk.read_at.calls.size == model.reads
+    expect expected.gave_up_on == haul.given_up[0].map(what => if what is :this_copy {
+      "the copy in"
+    } else {
+      "the replica"
+    })
+  }
+}
+
+fn text_of(sectors: [Sector]) -> Text { sectors.map(sector => sector.text).join("") }
