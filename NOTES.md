@@ -50,6 +50,7 @@
 ### Rebuilding
 - A recipe's line is also malformed if it's blank, names a replica twice or one that the header doesn't have, has a `settled` that its ranges contradict, or has a path with an empty or `.` part.
 - A replica counts as `failed` for a file if it was a range's turn to be read from it, even if it's gone or had been given up on. One that's been given up on isn't opened again.
+- A range is read a MiB at a time, and a MiB that fails is read again in blocks, counted from its start. A read of one block or less has already failed by itself, and isn't repeated.
 - A settled file that's blocked in FOLDER isn't read or salvaged. A file that's there but can't be read blocks it too.
 - What's in FOLDER under an unsettled file's name is ignored, as is an earlier salvage of a file that can now be rebuilt.
 - A better salvage doesn't replace an earlier one. The file is `blocked` until the old one is moved away.

@@ -85,7 +85,7 @@ A read has 30 seconds. After three reads of a copy in a row have run out of time
 
 Opens, lookups and listings have no limit, and nor does closing a file, so a disk that stalls in one of those still holds up the survey.
 
-A rebuild reads by the same rules, and turns to a range's next copy when one fails or has been given up on.
+A rebuild has the same limits, which count only the reads that it makes. Once a block of a copy has failed by itself, by an error or a timeout, it reads no more of that range from that copy, and turns to the next. The copy is still tried for other ranges, until it's given up on.
 
 ## The recipe
 
@@ -176,7 +176,8 @@ Only tested, with disk errors, slow reads and power cuts simulated:
 - Refusing a survey that found no file, and keeping the old recipe then.
 - Leaving the old recipe or the whole new one after a kill or a power cut.
 - A rebuild's choice among the copies, which files are kept, salvaged or blocked, a salvage's bytes, and the report's lines. They're checked against a model, with and without `--at`.
-- Reading a recipe's JSON, its other refusals, those of `--at`, modification times, and a rebuild's stalls.
+- Reading a recipe's JSON, its other refusals, those of `--at`, and modification times.
+- A rebuild's stalls, and that it reads no more of a range once a block has failed. Its reads are counted against a model.
 - That a rebuilt file is whole on the disk after a kill, a power cut or a failed call, and that no draft outlasts the next run.
 - That two rebuilds at once both finish with their own files, whether their folders are the same, swapped or one inside the other.
 - That a rebuild follows no link below its folders, and doesn't replace a file that arrives at the last moment. On a disk that has neither hard links nor a rename that refuses to replace, it could.

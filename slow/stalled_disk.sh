@@ -35,6 +35,8 @@ END
 code=0
 wait "$rebuild" || code=$?
 [ "$code" = 1 ]
-grep '^stalled' rebuilt | diff stalled -
+
+# Each file is one range, which only costs a rebuild two timeouts.
+[ "$(grep '^stalled' rebuilt)" = 'stalled      5: gave up on the replica b' ]
 grep -q '^failed       b: 5 files$' rebuilt
 diff -r a new

@@ -141,10 +141,10 @@ fn Supply.transfer(edit self, range: Range, from: Voter, draft: read io.File?) -
     }
 
     end = at + min(range.end - at, @window_size)
-    window.load(from, at, end, @block_size)
+    is_read = window.load_whole(from, at, end, @block_size)
     @stalls[from.replica] = window.stalls
     if window.failure is some(failure) { fail failure }
-    if not window.bad_blocks.is_empty() { return false }
+    if not is_read { return false }
 
     hash.add(window.bytes)
     if draft is some(file) { file.write_at(at, window.bytes) }

@@ -76,9 +76,11 @@ test "a copy is given up on after three timeouts, and a replica after ten" {
   started = Clock.now()
   outcomes: List<GivenUp?> = [:this_copy, :this_copy, :this_copy, :whole_replica, none]
   for given_up in outcomes {
-    (haul, drafted) = supply.fetch_from(["~~~~bb", "aaaabb"], [settled("aaaa"), settled("bb")])
+    // The first range costs two timeouts, and the second one more.
+    (haul, drafted) =
+      supply.fetch_from(["~~~~~~cc", "aaaabbcc"], [settled("aaaa"), settled("bb"), settled("cc")])
     expect haul.given_up == [given_up, none, none] and haul.failed == [true, false, false]
-    expect drafted == "aaaabb"
+    expect drafted == "aaaabbcc"
   }
 
   expect (Clock.now() - started).seconds() == 10 * 30

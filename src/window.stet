@@ -47,11 +47,7 @@ pub fn Window.load(edit self, voter: Voter, start: Int, end: Int, block_size: Bl
   }
 
   size = max(min(end, voter.metadata.size) - start, 0)
-  @start = start
-  @bytes.truncate(size)
-  @bytes.grow_to(size, 0)
-  @bad_blocks.clear()
-  @failure = none
+  @move_to(start, size)
   if size == 0 or @fill(voter, 0, size) { return }
 
   // One bad sector fails the whole read, but it should only cost the copy its vote on that block.
@@ -69,6 +65,36 @@ pub fn Window.load(edit self, voter: Voter, start: Int, end: Int, block_size: Bl
     at = block * block_size
     if not @fill(voter, at, min(at + block_size, size)) { @bad_blocks.add(block) }
   }
+}
+
+// For bytes that are no use unless all of them read. Returns false as soon as a block has failed by
+// itself, which spares a dying disk.
+pub fn Window.load_whole(
+  edit self,
+  voter: Voter,
+  start: Int,
+  end: Int,
+  block_size: BlockSize,
+) -> Bool {
+  require 0 <= start < end
+  claim @bytes.size == end - start
+
+  size = end - start
+  @move_to(start, size)
+  if size > block_size and @fill(voter, 0, size) { return true }
+  for at in 0..size by block_size {
+    if not @fill(voter, at, min(at + block_size, size)) { return false }
+  }
+
+  true
+}
+
+fn Window.move_to(edit self, start: Int, size: Size) {
+  @start = start
+  @bytes.truncate(size)
+  @bytes.grow_to(size, 0)
+  @bad_blocks.clear()
+  @failure = none
 }
 
 // Returns false unless all of `@bytes[from..to]` was read.
