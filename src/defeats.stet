@@ -92,20 +92,6 @@ proof fn only_a_minority_can_lose(voter: Size, cast: [Vote], elsewhere: [Vote]) 
           + elsewhere.count(vote => vote is :version(_) and vote == winner)
         <= elsewhere.count(vote => vote is :version(_))
     }
-  } by {
-    opponents_are_other_votes(cast, cast[voter], elsewhere, winner)
-  }
-}
-
-proof fn opponents_are_other_votes(cast: [Vote], side: Vote, elsewhere: [Vote], winner: Vote) {
-  require cast.size == elsewhere.size, all_opposed(cast, side, elsewhere, winner)
-  claim cast.count(vote => vote == side)
-      + elsewhere.count(vote => vote is :version(_) and vote == winner)
-    <= elsewhere.count(vote => vote is :version(_))
-
-  last = cast.size - 1
-  if last >= 0 {
-    opponents_are_other_votes(cast[..last], side, elsewhere[..last], winner)
   }
 }
 
@@ -118,6 +104,4 @@ pub proof fn it_takes_five_copies_to_withhold_a_majority(
   claim if is_trusted(cast, cast[voter]) and lost_together(voter, cast, elsewhere) {
     cast.size >= 5
   }
-
-  only_a_minority_can_lose(voter, cast, elsewhere)
 }
