@@ -19,8 +19,13 @@ spec fn all_opposed(cast: [Vote], side: Vote, elsewhere: [Vote], winner: Vote) -
   }
 }
 
-// Each of `groups` marks the copies that lost one of `spans`.
-pub type Defeats { groups: Set<List<Bool>>, pub readonly spans: ProofOnly<List<Span>> }
+// Each of `groups` marks the copies that lost one of `spans`, and none marks over `most_losers`.
+pub type Defeats {
+  groups: Set<List<Bool>>,
+  most_losers: Int,
+  pub readonly spans: ProofOnly<List<Span>>,
+}
+  claim every group in @groups { group.count(has_lost => has_lost) <= @most_losers }
   claim every span in @spans { @groups.has(losers(span.votes)) }
   claim every group in @groups {
     any span in @spans { group == losers(span.votes) }
@@ -29,9 +34,14 @@ pub type Defeats { groups: Set<List<Bool>>, pub readonly spans: ProofOnly<List<S
 pub fn Defeats.new(spans: [Span]) -> Defeats {
   claim result.spans == spans
 
-  var groups = Set<List<Bool>>()
-  for span in spans { groups.add(losers(span.votes)) }
-  Defeats { groups, spans: proof_only(spans) }
+  var groups = Set<List<Bool>>(), most_losers = 0
+  for span in spans {
+    group = losers(span.votes)
+    most_losers = max(most_losers, group.count(has_lost => has_lost))
+    groups.add(group)
+  }
+
+  Defeats { groups, most_losers, spans: proof_only(spans) }
 }
 
 fn losers(cast: [Vote]) -> List<Bool> {
@@ -54,16 +64,12 @@ fn losers(cast: [Vote]) -> List<Bool> {
 // Whether the voter, and all that agree with it in `cast`, are in one group.
 pub fn Defeats.has_side_of(self, voter: Size, cast: [Vote]) -> Bool {
   require voter < cast.size
-  claim if every span in @spans { span.votes.size == cast.size } {
-    result == @spans.any(span => lost_together(voter, cast, span.votes))
-  }
+  claim result == @spans.any(span => lost_together(voter, cast, span.votes))
 
-  // It takes more copies to outvote them, so few ranges need a search.
-  if 2 * cast.count(vote => vote == cast[voter]) >= cast.size {
-    prove every span in @spans {
-      if span.votes.size == cast.size { not lost_together(voter, cast, span.votes) }
-    } by {
-      only_a_minority_can_lose(voter, cast, span.votes)
+  // Few majorities are small enough to need a search.
+  if cast.count(vote => vote == cast[voter]) > @most_losers {
+    prove every group in @groups { not holds_side(group, cast[voter], cast) } by {
+      a_group_is_as_large_as_its_side(group, cast[voter], cast)
     }
 
     return false
@@ -80,18 +86,14 @@ fn holds_side(group: [Bool], side: Vote, cast: [Vote]) -> Bool {
   true
 }
 
-proof fn only_a_minority_can_lose(voter: Size, cast: [Vote], elsewhere: [Vote]) {
-  require voter < cast.size, cast.size == elsewhere.size
-  claim if lost_together(voter, cast, elsewhere) {
-    2 * cast.count(vote => vote == cast[voter]) < cast.size
+proof fn a_group_is_as_large_as_its_side(group: [Bool], side: Vote, cast: [Vote]) {
+  claim if every voter, vote in cast { vote != side or group.get(voter) == true } {
+    cast.count(vote => vote == side) <= group.count(has_lost => has_lost)
   }
 
-  prove every winner in elsewhere {
-    if all_opposed(cast, cast[voter], elsewhere, winner) {
-      cast.count(vote => vote == cast[voter])
-          + elsewhere.count(vote => vote is :version(_) and vote == winner)
-        <= elsewhere.count(vote => vote is :version(_))
-    }
+  last = cast.size - 1
+  if last >= 0 {
+    a_group_is_as_large_as_its_side(group[..min(last, group.size)], side, cast[..last])
   }
 }
 
@@ -103,5 +105,13 @@ pub proof fn it_takes_five_copies_to_withhold_a_majority(
   require voter < cast.size, cast.size == elsewhere.size
   claim if is_trusted(cast, cast[voter]) and lost_together(voter, cast, elsewhere) {
     cast.size >= 5
+  }
+
+  prove every winner in elsewhere {
+    if all_opposed(cast, cast[voter], elsewhere, winner) {
+      cast.count(vote => vote == cast[voter])
+          + elsewhere.count(vote => vote is :version(_) and vote == winner)
+        <= elsewhere.count(vote => vote is :version(_))
+    }
   }
 }
