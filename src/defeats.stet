@@ -106,12 +106,4 @@ pub proof fn it_takes_five_copies_to_withhold_a_majority(
   claim if is_trusted(cast, cast[voter]) and lost_together(voter, cast, elsewhere) {
     cast.size >= 5
   }
-
-  prove every winner in elsewhere {
-    if all_opposed(cast, cast[voter], elsewhere, winner) {
-      cast.count(vote => vote == cast[voter])
-          + elsewhere.count(vote => vote is :version(_) and vote == winner)
-        <= elsewhere.count(vote => vote is :version(_))
-    }
-  }
 }
