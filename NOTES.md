@@ -64,7 +64,7 @@
 - Two replicas that are given one PLACE are still tried separately, and each has its own count of timeouts.
 - A PLACE that can't be looked up "isn't a folder". One that's empty, or can't be opened or read, is accepted, and its replica fails.
 - A draft is named `.three-copies-`, its recipe's SHA-256 and 32 random hex digits, which an earlier version's lacks. Only a rebuild from the same recipe removes one that a kill left, and only if it may list that folder and read the draft.
-- A rebuild waits for any other that was given one of its folders, as FOLDER or as FOLDER2. If one's folder only lies in the other's, both run at once.
+- If one rebuild's folder lies below another's, neither waits.
 - If two rebuilds have a file for the same path, the first to finish it gets the name. The other's is kept or salvaged if it's the same, and is otherwise blocked.
 - A rebuild that stops with 2 prints no report. The files that it had finished stay.
 - A gap at a replica's top has an empty path, so its line is `gap          : unlisted`.

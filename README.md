@@ -53,6 +53,8 @@ Each settled file is written at its path below FOLDER. The replicas are at the r
 | salvaged | It would be incomplete, but there's a FOLDER2 and some range was obtained. It's written there at full size, with zeros for what it lacks, unless the same is there already. |
 | blocked | Anything else is where it's to go, or a link or a file is where it needs a subfolder. |
 
+Two rebuilds may run at once. They take turns if they were given the same folder, as FOLDER or FOLDER2.
+
 The report has a line for each gap, and for each file that isn't rebuilt or kept. Then it has a `failed` line for each replica that was tried for a range and didn't give it, and the totals.
 
 | Exit code | Meaning |

@@ -1,5 +1,7 @@
 # Reviews
 
+The five bugs that these two reviews list have since been fixed, and the survey now has a line for blanks that win.
+
 ## 2027-01-08, at d7c8004
 
 Three bugs, all in `rebuild`. None of them loses data or gives wrong bytes. Disk errors and delays were injected into the built program with strace, so no failing disk was used.
