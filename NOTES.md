@@ -1,25 +1,15 @@
 # Notes
 
-## Open questions
-- **Should a rebuild say when it couldn't search a replica for links?** It doesn't, since a sound clone has to give exit 0. But if a replica's folder can't be listed, even for a moment, a link from there to FOLDER or FOLDER2 is missed. Rule 12 then rests on a rebuild's only adding files.
-
 ## Rules that must always hold
-1. I'm never told to trust a range unless at least two independent copies agree on it, and they're a majority of those that could be read.
-2. Links to one file cast one vote.
-3. A recipe covers every byte of a file exactly once, with a source or as a range that it can't settle.
-4. A read error or a missing tail is an absent vote. It never counts for or against any bytes.
-5. A rebuilt file is never a splice of the original and a copy that seems reprocessed. README.md gives the splices that remain.
-6. Whatever couldn't be read or settled is reported, and never passed over in silence.
-7. A survey never changes my replicas.
-8. A copy that was rewritten throughout is never the only witness for a range that I'm told to trust.
-9. A survey that found no file never says that all is well, or costs me my last recipe.
-10. Bytes that were given up on are absent votes, and I'm told of them.
-11. A file that a rebuild puts under its name in FOLDER is whole and has the recipe's hashes, even if a copy changes meanwhile or the power fails.
-12. A rebuild never changes my replicas, replaces a file of mine, or writes files outside the folders that I named.
-13. Every file in the recipe is rebuilt, kept, or named in the report.
-14. Bytes from a PLACE are held to the recipe's hashes like any others.
-15. Copies that were outvoted together never settle another range by themselves.
-16. A rebuilt file has its own bytes, whatever other rebuilds are running.
+1. I'm never told to trust a range unless at least two independent copies agree on it, and they're a majority of those that could be read. Links to one file cast one vote.
+2. A recipe covers every byte of a file exactly once, with a source or as a range that it can't settle.
+3. A read error, a missing tail and bytes that were given up on are absent votes. They never count for or against any bytes.
+4. A rebuilt file is never a splice of the original and a copy that seems reprocessed. README.md gives the splices that remain.
+5. A copy that was rewritten throughout is never the only witness for a range that I'm told to trust, and copies that were outvoted together never settle another range by themselves.
+6. Nothing is passed over in silence. I'm told of whatever couldn't be read or settled or was given up on, and of every file in the recipe that isn't rebuilt or kept.
+7. A survey that found no file never says that all is well, or costs me my last recipe.
+8. Neither command ever changes my replicas. A rebuild never replaces a file of mine, or writes files outside the folders that I named.
+9. A file that a rebuild puts under its name in FOLDER is whole and has the recipe's hashes for that name. That holds wherever its bytes were read, and even if a copy changes meanwhile, another rebuild is running or the power fails.
 
 ## Other rules
 ### Surveying
@@ -41,7 +31,7 @@
 - A name that's listed but leads to no file in any replica, such as a dangling link or a path that's too long for Linux, is an unsettled file.
 - A recipe is about files' bytes. It leaves out empty folders, owners, modes and times.
 - The recipe can't be in a replica, where one of its links leads, or below a folder that it links to, even by a chain of links or to a name that has no file yet. The only file that it replaces is an earlier recipe or an empty one. If that turns out to be one of the copies, even by a hard link, the survey stops there and saves nothing.
-- For rule 7, a replica has all that its links lead to, except by a link to `/`, which would leave nowhere for the recipe. The survey goes on where the search for links can't, so a link that the search missed may come to lead to a new recipe. If the survey can't reach it either, the empty file or old recipe that it leads to may be replaced.
+- For rule 8, a replica has all that its links lead to, except by a link to `/`, which would leave nowhere for the recipe. The survey goes on where the search for links can't, so a link that the search missed may come to lead to a new recipe. If the survey can't reach it either, the empty file or old recipe that it leads to may be replaced.
 - The recipe's path can't go through a link in the second replica, even to `/`, nor FOLDER2's through one in FOLDER. The runtime denies those.
 - A survey that's killed leaves a hidden draft beside the recipe, which the next one replaces.
 - The report warns of replicas that share a file system.
@@ -57,7 +47,7 @@
 - A kept file and an identical salvage keep their times. New files and folders get the usual mode, less the umask.
 - FOLDER and FOLDER2 are made even if nothing goes in them, and may themselves be links. A subfolder is only made for a file that's ready to go in it.
 - "Overlaps" covers the place of a replica that's gone, and where a dangling link would lead.
-- For rule 12, each PLACE is a replica, with all that it links to, and so is each recorded path. A PLACE from an earlier run isn't remembered.
+- For rule 8, each PLACE is a replica, with all that it links to, and so is each recorded path. A PLACE from an earlier run isn't remembered.
 - In a replica's path, a name that can't be looked up counts as missing, as does a link that leads into a loop. So a folder that holds that name, or lies below it, overlaps the replica.
 - Running out of file descriptors stops a rebuild with 2, even at a replica. So does an error in finding `/`, the working folder, FOLDER or FOLDER2.
 - If a replica's top folder can't be opened at the start, it's tried again for each file, and no copy is read until it opens.

@@ -64,7 +64,7 @@ The report has a line for each gap, and for each file that isn't rebuilt or kept
 | 2 | The command was refused, or a write failed. |
 | 3 | Something is salvaged, incomplete, blocked or `unlisted`. |
 
-Nothing is written if the recipe has a bad line or no file, or if FOLDER or FOLDER2 is, holds or lies in the other, a replica, or anything that a replica links to. After a kill or a power cut, the same command finishes the job and removes its hidden drafts.
+Nothing is written if the recipe has a bad line or no file, or if FOLDER or FOLDER2 is, holds or lies in the other, a replica, or anything that a replica links to. A link in a folder that can't be listed is missed, and the rebuild doesn't say that its search was incomplete. After a kill or a power cut, the same command finishes the job and removes its hidden drafts.
 
 With the copies cached, a file of 2 GiB takes about 5 seconds and 13 MB. 100,000 small files take about 20 seconds, since each is synced, and 63 MB, since the recipe is held in memory. A salvage's zeros take no room on a disk that has holes, but a later run reads them all to compare it.
 
