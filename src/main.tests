@@ -9,15 +9,14 @@ import server/scenarios {
 import ./aging_disk { AgingDisk }
 import ./archive_model { Archive, names }
 import ./findings { Finding }
+import ./machine {
+  make_folder, make_link, refusal, run_with_failing_call, set_mode, with_copies, with_files,
+  write_copies,
+}
 import ./stall_model { ModelDisk, Sector }
 
 const survey_all = "a b c --recipe out --block-size 4"
 const old_recipe = `{"type":"survey","block_size":1,"replicas":[]}`
-
-// Runs a test's commands on a machine whose replicas a, b and c have these copies of a file f.
-fn with_copies(a: Str, b: Str, c: Str, scene: fn()) {
-  scenarios.run(main, autostart: false, files: [("a/f", a), ("b/f", b), ("c/f", c)], scene)
-}
 
 fn recipe_lines() -> List<Text> {
   (read_file("out") else panic("there's no recipe")).lines().map(line => copy line)
@@ -103,10 +102,7 @@ test "the exit code says whether all is well, can be rebuilt or is unsettled" wi
 test "a folder that can't be listed is in the recipe and the report" with scenarios {
   with_copies("good", "good", "good", () => {
     write_file("b/night/hidden", "x")
-    main_host().edit_disk(disk => with Fs, Disk, FileInfo, FileControl = edit disk {
-      file_details.chmod("b/night", 0)
-    })
-
+    set_mode("b/night", 0)
     result = run_command(survey_all)
     expect result.exit_code == 3 and result.stdout.starts_with("unlisted     b/night: ")
     expect recipe_lines()[2]
@@ -140,10 +136,6 @@ test "a link to nothing is an unsettled file" with scenarios {
   })
 }
 
-fn refusal(message: Str) -> CommandResult {
-  CommandResult { exit_code: 2, stderr: "three-copies: {message}\n" }
-}
-
 test "a wrong command line is refused, and nothing is written" with scenarios {
   with_copies("x", "x", "x", () => {
     expect run_command("a b x -o out") == refusal("x: no such file or folder")
@@ -160,12 +152,6 @@ test "the recipe can't overwrite a copy" with scenarios {
     expect run_command("a b c -o a/../b/f")
       == refusal("the recipe can't be written inside the replica b")
     expect read_file("b/f") == "x"
-  })
-}
-
-fn make_link(name: Str, target: Str) {
-  main_host().edit_disk(disk => with Fs, Disk, FileInfo, FileControl = edit disk {
-    file_details.make_symlink(system.any_path(target), system.any_path(name))
   })
 }
 
@@ -189,10 +175,7 @@ test "the recipe doesn't replace a copy whose link is in a folder that can't be 
   with_copies("x", "x", "x", () => {
     for path in ["out", "a/night/other", "b/night/done", "c/night/done"] { write_file(path, "") }
     make_link("a/night/done", "../../out")
-    main_host().edit_disk(disk => with Fs, Disk, FileInfo, FileControl = edit disk {
-      file_details.chmod("a/night", 0o100)
-    })
-
+    set_mode("a/night", 0o100)
     result = run_command(survey_all)
     expect read_file("out") == ""
     expect result == refusal("the recipe can't be written where a/night/done leads")
@@ -209,16 +192,9 @@ test "after a kill or a power cut, the recipe is the old one or the whole new on
 
 test "whichever call fails, the damaged copy is never a source, and no copy changes"
     with scenarios {
-  failing_call = each(0..120)
   with_copies("evil", "good", "good", () => {
     write_file("out", old_recipe)
-    main_host().edit_disk(disk => { disk.failing_calls = [failing_call] })
-    exit_code = run_command(survey_all).exit_code
-    main_host().edit_disk(disk => {
-      if failing_call == 119 { expect not disk.failing_calls.is_empty() }  // Every call was tried.
-      disk.failing_calls = []
-    })
-
+    exit_code = run_with_failing_call(survey_all, 120).exit_code
     expect read_file("a/f") == "evil" and read_file("b/f") == "good" and read_file("c/f") == "good"
     if exit_code == 2 and read_file("out") == old_recipe { return }
 
@@ -232,18 +208,11 @@ test "whichever call fails, the damaged copy is never a source, and no copy chan
 
 test "whichever call fails, the recipe doesn't replace a copy that's behind a link" with scenarios {
   (link, target) = each(("b/night/done", "../../moved/done"), ("b/night", "../moved"))
-  failing_call = each(0..100)
   with_copies("x", "x", "x", () => {
     for path in ["a/night/done", "moved/done"] { write_file(path, "") }
     if link != "b/night" { write_file("b/night/other", "") }
     make_link(link, target)
-    main_host().edit_disk(disk => { disk.failing_calls = [failing_call] })
-    exit_code = run_command("a b c -o moved/done").exit_code
-    main_host().edit_disk(disk => {
-      if failing_call == 99 { expect not disk.failing_calls.is_empty() }  // Every call was tried.
-      disk.failing_calls = []
-    })
-
+    exit_code = run_with_failing_call("a b c -o moved/done", 100).exit_code
     expect exit_code == 2 and read_file("moved/done") == ""
   })
 }
@@ -307,7 +276,7 @@ fn expect_column(report: Str, replica: Int, archive: Archive) {
 test "sources, findings and columns name the right replicas, whichever are missing or links" (
   archive: Archive,
 ) with scenarios {
-  scenarios.run(main, autostart: false, () => {
+  with_files([], () => {
     main_host().edit_disk(disk => archive.make(edit disk))
     result = run_command("{names.join(" ")} --recipe out --block-size 1")
     if every replica in 0..names.size { archive.speaker(replica) is none } {
@@ -351,15 +320,10 @@ test "a reprocessed copy is named rightly after one that's missing" with scenari
   })
 }
 
-// The replicas are named from a on.
-fn write_copies(path: Str, copies: [Str]) {
-  for index, text in copies { write_file("{"abcde"[index..index + 1]}/{path}", text) }
-}
-
 // Surveys a replica for each of these copies of m31.fits.
 fn expect_report(copies: [Str], options: Str, exit_code: u8, stdout: Str) {
   replicas = "a b c d e".words().list()[..copies.size]
-  scenarios.run(main, autostart: false, () => {
+  with_files([], () => {
     write_copies("m31.fits", copies)
     expect run_command("{replicas.join(" ")} --recipe recipe.jsonl {options}")
       == CommandResult { exit_code, stdout }
@@ -524,7 +488,7 @@ test "copies that lost the header together don't add their extension to it" with
 
     """
   (original, edited) = ("HDR1M31 in Andromeda", "EDITM31 in Andromeda+ext")
-  scenarios.run(main, autostart: false, () => {
+  with_files([], () => {
     write_copies("m31.fits", [original, original, original, edited, edited])
     expect run_command(survey_five) == CommandResult { exit_code: 3, stdout: report }
     expect run_command("rebuild out new") == CommandResult {
@@ -599,7 +563,7 @@ test "outvoted copies settle a tail if they lost apart, or another copy joins th
 
     """
   (short, edited) = ("HDR1M31 in A", "EDITM31 in Andromeda")
-  scenarios.run(main, autostart: false, () => {
+  with_files([], () => {
     write_copies("apart.fits", [
       short,
       short,
@@ -638,7 +602,7 @@ test "zeros outvote the only good copy, and the report says so" with scenarios {
 
     """
   zeroed = "M31 \0\0\0\0ndromeda"
-  scenarios.run(main, autostart: false, () => {
+  with_files([], () => {
     write_copies("m31.fits", ["M31 in Andromeda", zeroed, zeroed])
     expect run_command(survey_all) == CommandResult { exit_code: 1, stdout: report }
     expect run_command("rebuild out new") == CommandResult {
@@ -709,7 +673,7 @@ test "a speck, a blank minority and a reprocessed copy get no blank line" with s
 
     """
   (blank, whole, padded) = ("M31 \0\0\0\0", "M31 in Andromeda", "HDR1M31 in A\0\0\0\0")
-  scenarios.run(main, autostart: false, () => {
+  with_files([], () => {
     write_copies("bit.fits", ["M31 \0\0X\0", blank, blank])
     write_copies("lost.fits", [whole, "M31 \0\0\0\0ndromeda", whole])
     write_copies("redone.fits", [padded, padded, "editm42_IN_aDATA"])
@@ -749,12 +713,8 @@ test "a file of one FITS record is intact" with scenarios {
   expect_report([record, record, record], "", 0, one_intact_file)
 }
 
-fn make_folder(path: Str) {
-  main_host().edit_disk(disk => { disk.folders[path] = true })
-}
-
 test "three empty folders are refused, and the last recipe is kept" with scenarios {
-  scenarios.run(main, autostart: false, () => {
+  with_files([], () => {
     for replica in ["a", "b", "c"] { make_folder(replica) }
     write_file("out", old_recipe)
     expect run_command(survey_all) == refusal("no replica has a file")
@@ -771,19 +731,17 @@ fn make_entry(path: Str, entry: Entry) {
     :empty_file => write_file("{path}/inner", "")
     :dangling_link => make_link(path, "gone")
     :folder_link => make_link(path, "/")
-    :locked_folder => main_host().edit_disk(disk => {
-      disk.folders[path] = true
-      with Fs, Disk, FileInfo, FileControl = edit disk {
-        file_details.chmod(system.any_path(path), 0)
-      }
-    })
+    :locked_folder => {
+      make_folder(path)
+      set_mode(path, 0)
+    }
   }
 }
 
 test "a survey is refused, and leaves no trace, just when it finds no file" with scenarios {
   before: Str? = each(none, "", old_recipe)
   entries = [each(Entry.nothing, :empty_folders), each(Entry.all), :nothing]
-  scenarios.run(main, autostart: false, () => {
+  with_files([], () => {
     if before is some(text) { write_file("out", text) }
     for index, replica in ["a", "b", "c"] {
       make_folder(replica)

@@ -1,47 +1,18 @@
 // These tests run the real main on a simulated machine.
-import file_details
 import sim
-import system
 import tasks
 import server/scenarios {
   CommandResult, check_concurrent, main_host, power_loss, read_file, remove_file, run_command,
   write_file,
 }
-import ./main as tool
+import ./machine {
+  expect_refusal, files_in, make_link, printed, run_with_failing_call, set_mode, with_files,
+}
 import ./rebuild_model { Case, Ending, Folder }
 import ./sample_recipes { disputed, file, gap, recipe_of, settled, unchecked }
 
 const rebuild_new = "rebuild recipe new"
 const rebuild_and_salvage = "rebuild recipe new --salvage parts"
-
-fn with_files(files: [(Str, Str)], scene: fn()) {
-  scenarios.run(tool.main, autostart: false, () => {
-    for (path, text) in files { write_file(path, text) }
-    scene()
-  })
-}
-
-// Every file on the machine whose path starts with `prefix`, including any draft.
-fn files_in(prefix: Str) -> List<(Text, Text)> {
-  var found = List<(Text, Text)>()
-  main_host().edit_disk(
-    disk => for path, bytes in disk.files {
-      if path.strip_prefix(prefix) is some(rest) { found.push((copy rest, bytes.utf8_lossy())) }
-    }
-  )
-
-  found.sorted()
-}
-
-fn printed(exit_code: Int, lines: [Str]) -> CommandResult {
-  CommandResult { exit_code, stdout: lines.join("\n") + "\n" }
-}
-
-fn make_link(name: Str, target: Str) {
-  main_host().edit_disk(disk => with Fs, Disk, FileInfo, FileControl = edit disk {
-    file_details.make_symlink(system.any_path(target), system.any_path(name))
-  })
-}
 
 test "a survey's recipe rebuilds a file that has no intact copy, and then keeps it" with scenarios {
   with_files(
@@ -225,13 +196,6 @@ test "of a file and a folder that have one name, the first blocks the other" wit
   })
 }
 
-fn expect_refusal(command: Str, message: Str) {
-  var changes = 0
-  main_host().edit_disk(disk => { changes = disk.changes_tried })
-  expect run_command(command) == CommandResult { exit_code: 2, stderr: "three-copies: {message}\n" }
-  main_host().edit_disk(disk => { expect disk.changes_tried == changes })
-}
-
 test "a bad recipe is refused before anything is written" with scenarios {
   outvoted = settled("bbbb", "a", `[["a"],["b","c"]]`)
   recipe = recipe_of([file("m31.fits", [settled("aaaa")]), file("m33.fits", [outvoted])])
@@ -251,10 +215,7 @@ test "a folder that overlaps a replica is refused before anything is written" wi
     expect_refusal("rebuild recipe other", "other overlaps b/moved")
 
     write_file("other/night/f", "x")
-    main_host().edit_disk(disk => with Fs, Disk, FileInfo, FileControl = edit disk {
-      file_details.chmod("b", 0o100)
-    })
-
+    set_mode("b", 0o100)
     expect_refusal("rebuild recipe b/moved/new", "b/moved/new overlaps b")
     expect_refusal("rebuild recipe b/moved", "b/moved overlaps b")
   })
@@ -365,10 +326,7 @@ test "a place that isn't a folder is refused, even if it wouldn't be read" with 
       expect_refusal("{rebuild_new} --at c={place}", "{place} isn't a folder")
     }
 
-    main_host().edit_disk(disk => with Fs, Disk, FileInfo, FileControl = edit disk {
-      file_details.chmod("clone", 0)
-    })
-
+    set_mode("clone", 0)
     expect_refusal(
       "{rebuild_new} --at c=clone/c",
       "clone/c isn't a folder (clone/c: access is denied)",
@@ -509,20 +467,6 @@ fn with_old_disk(scene: fn()) {
     for name in ["a", "clone"] { make_link("mnt/{name}", "disk/{name}") }
     scene()
   })
-}
-
-// Runs a command of which one file call fails. Each is tried in turn.
-fn run_with_failing_call(command: Str, call_count: Int) -> CommandResult {
-  failing_call = each(0..call_count)
-  main_host().edit_disk(disk => { disk.failing_calls = [failing_call] })
-  result = run_command(command)
-  main_host().edit_disk(disk => {
-    // Every call was tried.
-    if failing_call == call_count - 1 { expect not disk.failing_calls.is_empty() }
-    disk.failing_calls = []
-  })
-
-  result
 }
 
 test "no failing call at a recorded path or a place stops a rebuild" with scenarios {
