@@ -8,6 +8,7 @@ import server/scenarios {
 }
 import ./aging_disk { AgingDisk }
 import ./archive_model { Archive, names }
+import ./expected_report { in_full }
 import ./findings { Finding }
 import ./machine {
   make_folder, make_link, refusal, run_with_failing_call, set_mode, with_copies, with_files,
@@ -321,12 +322,12 @@ test "a reprocessed copy is named rightly after one that's missing" with scenari
 }
 
 // Surveys a replica for each of these copies of m31.fits.
-fn expect_report(copies: [Str], options: Str, exit_code: u8, stdout: Str) {
+fn expect_report(copies: [Str], options: Str, exit_code: u8, brief: Str) {
   replicas = "a b c d e".words().list()[..copies.size]
   with_files([], () => {
     write_copies("m31.fits", copies)
     expect run_command("{replicas.join(" ")} --recipe recipe.jsonl {options}")
-      == CommandResult { exit_code, stdout }
+      == CommandResult { exit_code, stdout: in_full(brief) }
   })
 }
 
@@ -340,25 +341,12 @@ test "a block that was overwritten from a rewritten copy isn't settled by it" wi
     unsettled    m31.fits: 4 of 32 bytes (the majority may be reprocessed)
 
                        a  b   c
-    intact files       0  0   0
-    damaged files      0  0   0
     reprocessed files  0  0   1
-    disputed files     0  0   0
-    unreadable files   0  0   0
     short files        1  0   0
-    missing files      0  0   0
-    link files         0  0   0
     unconfirmed files  0  1   0
-    unlisted folders   0  0   0
     outvoted bytes     0  0  28
-    disputed bytes     0  0   0
-    unreadable bytes   0  0   0
-
-    warning: b is on the same file system as a
-    warning: c is on the same file system as a
 
     1 file: 0 settled, 1 unsettled
-
     """
   expect_report([cut_short, same_ending, rewritten], "--block-size 4", 3, report)
 }
@@ -369,24 +357,10 @@ test "a block that reprocessing left alone is settled by two originals" with sce
 
                        a  b   c
     intact files       1  1   0
-    damaged files      0  0   0
     reprocessed files  0  0   1
-    disputed files     0  0   0
-    unreadable files   0  0   0
-    short files        0  0   0
-    missing files      0  0   0
-    link files         0  0   0
-    unconfirmed files  0  0   0
-    unlisted folders   0  0   0
     outvoted bytes     0  0  28
-    disputed bytes     0  0   0
-    unreadable bytes   0  0   0
-
-    warning: b is on the same file system as a
-    warning: c is on the same file system as a
 
     1 file: 1 settled, 0 unsettled
-
     """
   expect_report([same_ending, same_ending, rewritten], "--block-size 4", 1, report)
 }
@@ -398,27 +372,12 @@ test "two rewritten copies are no better a witness than one" with scenarios {
     unsettled    m31.fits: 4 of 32 bytes (the majority may be reprocessed)
 
                        a  b   c  d   e
-    intact files       0  0   0  0   0
-    damaged files      0  0   0  0   0
     reprocessed files  0  0   1  0   1
-    disputed files     0  0   0  0   0
-    unreadable files   0  0   0  0   0
     short files        1  0   0  1   0
-    missing files      0  0   0  0   0
-    link files         0  0   0  0   0
     unconfirmed files  0  1   0  0   0
-    unlisted folders   0  0   0  0   0
     outvoted bytes     0  0  28  0  28
-    disputed bytes     0  0   0  0   0
-    unreadable bytes   0  0   0  0   0
-
-    warning: b is on the same file system as a
-    warning: c is on the same file system as a
-    warning: d is on the same file system as a
-    warning: e is on the same file system as a
 
     1 file: 0 settled, 1 unsettled
-
     """
   expect_report(
     [cut_short, same_ending, rewritten, cut_short, rewritten],
@@ -435,25 +394,11 @@ test "two originals settle a block that a third has lost, and a rewritten copy s
 
                        a  b   c  d
     intact files       0  1   0  1
-    damaged files      0  0   0  0
     reprocessed files  0  0   1  0
-    disputed files     0  0   0  0
-    unreadable files   0  0   0  0
     short files        1  0   0  0
-    missing files      0  0   0  0
-    link files         0  0   0  0
-    unconfirmed files  0  0   0  0
-    unlisted folders   0  0   0  0
     outvoted bytes     0  0  28  0
-    disputed bytes     0  0   0  0
-    unreadable bytes   0  0   0  0
-
-    warning: b is on the same file system as a
-    warning: c is on the same file system as a
-    warning: d is on the same file system as a
 
     1 file: 1 settled, 0 unsettled
-
     """
   expect_report([cut_short, same_ending, rewritten, same_ending], "--block-size 4", 1, report)
 }
@@ -465,32 +410,17 @@ test "copies that lost the header together don't add their extension to it" with
     unsettled    m31.fits: 4 of 24 bytes (the majority may be reprocessed)
 
                        a  b  c  d  e
-    intact files       0  0  0  0  0
     damaged files      0  0  0  1  1
-    reprocessed files  0  0  0  0  0
-    disputed files     0  0  0  0  0
-    unreadable files   0  0  0  0  0
     short files        1  1  1  0  0
-    missing files      0  0  0  0  0
-    link files         0  0  0  0  0
     unconfirmed files  0  0  0  1  1
-    unlisted folders   0  0  0  0  0
     outvoted bytes     0  0  0  4  4
-    disputed bytes     0  0  0  0  0
-    unreadable bytes   0  0  0  0  0
-
-    warning: b is on the same file system as a
-    warning: c is on the same file system as a
-    warning: d is on the same file system as a
-    warning: e is on the same file system as a
 
     1 file: 0 settled, 1 unsettled
-
     """
   (original, edited) = ("HDR1M31 in Andromeda", "EDITM31 in Andromeda+ext")
   with_files([], () => {
     write_copies("m31.fits", [original, original, original, edited, edited])
-    expect run_command(survey_five) == CommandResult { exit_code: 3, stdout: report }
+    expect run_command(survey_five) == CommandResult { exit_code: 3, stdout: in_full(report) }
     expect run_command("rebuild out new") == CommandResult {
       exit_code: 3,
       stdout: "incomplete   m31.fits: lacks bytes 20-23\n"
@@ -505,27 +435,13 @@ test "copies that lost the header, each in its own way, don't outvote the last w
     unsettled    m31.fits: 8 of 20 bytes (the majority may be reprocessed)
 
                        a  b  c  d  e
-    intact files       0  0  0  0  0
     damaged files      0  0  0  1  1
-    reprocessed files  0  0  0  0  0
     disputed files     1  0  0  1  1
-    unreadable files   0  0  0  0  0
     short files        0  1  1  0  0
-    missing files      0  0  0  0  0
-    link files         0  0  0  0  0
-    unconfirmed files  0  0  0  0  0
-    unlisted folders   0  0  0  0  0
     outvoted bytes     0  0  0  4  4
     disputed bytes     8  0  0  8  8
-    unreadable bytes   0  0  0  0  0
-
-    warning: b is on the same file system as a
-    warning: c is on the same file system as a
-    warning: d is on the same file system as a
-    warning: e is on the same file system as a
 
     1 file: 0 settled, 1 unsettled
-
     """
   copies: List<Str> = [
     "HDR1M31 in Andromeda",
@@ -542,25 +458,10 @@ test "outvoted copies settle a tail if they lost apart, or another copy joins th
                        a  b  c  d  e
     intact files       0  0  1  0  0
     damaged files      0  0  0  2  2
-    reprocessed files  0  0  0  0  0
-    disputed files     0  0  0  0  0
-    unreadable files   0  0  0  0  0
     short files        2  2  1  0  0
-    missing files      0  0  0  0  0
-    link files         0  0  0  0  0
-    unconfirmed files  0  0  0  0  0
-    unlisted folders   0  0  0  0  0
     outvoted bytes     0  0  0  8  8
-    disputed bytes     0  0  0  0  0
-    unreadable bytes   0  0  0  0  0
-
-    warning: b is on the same file system as a
-    warning: c is on the same file system as a
-    warning: d is on the same file system as a
-    warning: e is on the same file system as a
 
     2 files: 2 settled, 0 unsettled
-
     """
   (short, edited) = ("HDR1M31 in A", "EDITM31 in Andromeda")
   with_files([], () => {
@@ -572,7 +473,7 @@ test "outvoted copies settle a tail if they lost apart, or another copy joins th
       "HDR1M3X in Andromeda",
     ])
     write_copies("seconded.fits", [short, short, "HDR1M31 in Andromeda", edited, edited])
-    expect run_command(survey_five) == CommandResult { exit_code: 1, stdout: report }
+    expect run_command(survey_five) == CommandResult { exit_code: 1, stdout: in_full(report) }
   })
 }
 
@@ -583,28 +484,14 @@ test "zeros outvote the only good copy, and the report says so" with scenarios {
                        a  b  c
     intact files       0  1  1
     damaged files      1  0  0
-    reprocessed files  0  0  0
-    disputed files     0  0  0
-    unreadable files   0  0  0
-    short files        0  0  0
-    missing files      0  0  0
-    link files         0  0  0
-    unconfirmed files  0  0  0
-    unlisted folders   0  0  0
     outvoted bytes     4  0  0
-    disputed bytes     0  0  0
-    unreadable bytes   0  0  0
-
-    warning: b is on the same file system as a
-    warning: c is on the same file system as a
 
     1 file: 1 settled, 0 unsettled
-
     """
   zeroed = "M31 \0\0\0\0ndromeda"
   with_files([], () => {
     write_copies("m31.fits", ["M31 in Andromeda", zeroed, zeroed])
-    expect run_command(survey_all) == CommandResult { exit_code: 1, stdout: report }
+    expect run_command(survey_all) == CommandResult { exit_code: 1, stdout: in_full(report) }
     expect run_command("rebuild out new") == CommandResult {
       stdout: "1 file: 1 rebuilt, 0 kept, 0 salvaged, 0 incomplete, 0 blocked\n",
     }
@@ -620,27 +507,12 @@ test "each copy that blanks outvote has one line, before the unsettled line" wit
     unsettled    m31.fits: 1 of 17 bytes (too few copies)
 
                        a  b  c  d  e
-    intact files       0  0  0  0  0
     damaged files      1  1  0  0  0
-    reprocessed files  0  0  0  0  0
-    disputed files     0  0  0  0  0
-    unreadable files   0  0  0  0  0
     short files        0  1  1  1  1
-    missing files      0  0  0  0  0
-    link files         0  0  0  0  0
     unconfirmed files  1  0  0  0  0
-    unlisted folders   0  0  0  0  0
     outvoted bytes     8  8  0  0  0
-    disputed bytes     0  0  0  0  0
-    unreadable bytes   0  0  0  0  0
-
-    warning: b is on the same file system as a
-    warning: c is on the same file system as a
-    warning: d is on the same file system as a
-    warning: e is on the same file system as a
 
     1 file: 0 settled, 1 unsettled
-
     """
   zeroed = "M31 in\0\0ndro\0\0\0\0"
   copies: List<Str> = ["M31 in Andromeda!", "M31 in Andromeda", zeroed, zeroed, zeroed]
@@ -655,53 +527,24 @@ test "a speck, a blank minority and a reprocessed copy get no blank line" with s
     intact files       2  2   2
     damaged files      1  1   0
     reprocessed files  0  0   1
-    disputed files     0  0   0
-    unreadable files   0  0   0
-    short files        0  0   0
-    missing files      0  0   0
-    link files         0  0   0
-    unconfirmed files  0  0   0
-    unlisted folders   0  0   0
     outvoted bytes     4  4  16
-    disputed bytes     0  0   0
-    unreadable bytes   0  0   0
-
-    warning: b is on the same file system as a
-    warning: c is on the same file system as a
 
     3 files: 3 settled, 0 unsettled
-
     """
   (blank, whole, padded) = ("M31 \0\0\0\0", "M31 in Andromeda", "HDR1M31 in A\0\0\0\0")
   with_files([], () => {
     write_copies("bit.fits", ["M31 \0\0X\0", blank, blank])
     write_copies("lost.fits", [whole, "M31 \0\0\0\0ndromeda", whole])
     write_copies("redone.fits", [padded, padded, "editm42_IN_aDATA"])
-    expect run_command(survey_all) == CommandResult { exit_code: 1, stdout: report }
+    expect run_command(survey_all) == CommandResult { exit_code: 1, stdout: in_full(report) }
   })
 }
 
 const one_intact_file = """
                      a  b  c
   intact files       1  1  1
-  damaged files      0  0  0
-  reprocessed files  0  0  0
-  disputed files     0  0  0
-  unreadable files   0  0  0
-  short files        0  0  0
-  missing files      0  0  0
-  link files         0  0  0
-  unconfirmed files  0  0  0
-  unlisted folders   0  0  0
-  outvoted bytes     0  0  0
-  disputed bytes     0  0  0
-  unreadable bytes   0  0  0
-
-  warning: b is on the same file system as a
-  warning: c is on the same file system as a
 
   1 file: 1 settled, 0 unsettled
-
   """
 
 test "an empty file is still a file" with scenarios {
