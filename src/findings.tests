@@ -1,10 +1,7 @@
 import file_details
 import system { FakeDisk }
 import ./aging_disk { AgingDisk }
-import ./compare { Sizes }
-import ./replicas { Replica }
-import ./stalls { Stalls }
-import ./survey { survey_file }
+import ./sample_survey { survey_f }
 
 with Fs, Disk, FileInfo, FileControl = FakeDisk.new()
 
@@ -16,9 +13,7 @@ fn healths(a: Str, b: Str, c: Str) -> List<Health> {
 }
 
 fn healths_on_disk() -> List<Health> {
-  replicas = [Replica.at("a"), Replica.at("b"), Replica.at("c")]
-  var stalls = replicas.map(_ => Stalls.new())
-  surveyed = survey_file(replicas, "f", Sizes { block_size: 2 }, edit stalls)
+  surveyed = survey_f()
   List.filled_by(3, replica => health_of(surveyed, replica))
 }
 

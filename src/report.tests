@@ -2,20 +2,16 @@ import system { FakeDisk }
 import tasks
 import ./aging_disk { AgingDisk }
 import ./compare { Sizes }
-import ./stalls { Stalls }
-import ./survey { survey_file }
+import ./sample_survey { replicas_named, survey_in }
 
 with Fs, Disk, FileInfo, FileControl = FakeDisk.new()
 
 // Surveys these copies of a file f, in replicas named 0, 1 and so on.
 fn survey_and_notices(copies: [List<u8>], sizes: Sizes) -> (Survey, List<Text>) {
-  replicas = List.filled_by(copies.size, index => {
-    Fs.write_file("{index}/f", copies[index])
-    Replica { ..Replica.at("./{index}"), name: "{index}" }
-  })
-
-  var stalls = replicas.map(_ => Stalls.new()), report = Report.new()
-  surveyed = survey_file(replicas, "f", sizes, edit stalls)
+  for index, held in copies { Fs.write_file("{index}/f", held) }
+  replicas = replicas_named("0 1 2 3 4".words().list()[..copies.size])
+  surveyed = survey_in(replicas, sizes)
+  var report = Report.new()
   report.add_file(replicas, surveyed)
   (surveyed, report.notices.lines().map(line => copy line))
 }

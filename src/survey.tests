@@ -2,18 +2,12 @@ import file_details
 import system { FakeDisk }
 import tasks
 import ./aging_disk { AgingDisk }
+import ./sample_survey { replicas_named, survey_f, survey_in }
 import ./votes { Vote }
 
 with Fs, Disk, FileInfo, FileControl = FakeDisk.new()
 
 fn put(path: Str, text: Str) { Fs.write_file(path, text) }
-
-fn survey_f(block_size: Int = 2, folders: [Str] = ["a", "b", "c"]) -> Survey {
-  for folder in folders { io.make_folders("./{folder}") }
-  replicas = folders.map(folder => Replica.at("./{folder}"))
-  var stalls = replicas.map(_ => Stalls.new())
-  survey_file(replicas, "f", Sizes { block_size }, edit stalls)
-}
 
 test "two copies settle a file that the third replica lacks" {
   put("a/f", "good")
@@ -164,7 +158,7 @@ test "a copy that's given up on keeps its votes, and isn't read again, when anot
   put("d/f", "aaYYcc")
   started = Clock.now()
   (survey, _) = tasks.all(
-    () => with Disk = AgingDisk {} { survey_f(folders: folders) },
+    () => with Disk = AgingDisk {} { survey_in(replicas_named(folders)) },
     () => {
       _ = tasks.sleep(5s)
       io.open_to_write("a/f", durable: false).add("new")
