@@ -11,8 +11,8 @@ import ./archive_model { Archive, names }
 import ./expected_report { in_full }
 import ./findings { Finding }
 import ./machine {
-  make_folder, make_link, refusal, run_with_failing_call, set_mode, with_copies, with_files,
-  write_copies,
+  expect_refusal, make_folder, make_link, refusal, run_with_failing_call, set_mode, with_copies,
+  with_files, write_copies,
 }
 import ./stall_model { ModelDisk, Sector }
 
@@ -150,9 +150,24 @@ test "a wrong command line is refused, and nothing is written" with scenarios {
 
 test "the recipe can't overwrite a copy" with scenarios {
   with_copies("x", "x", "x", () => {
-    expect run_command("a b c -o a/../b/f")
-      == refusal("the recipe can't be written inside the replica b")
+    path = each("a/../b/f", "a/../b/recipe.jsonl")
+    expect_refusal("a b c -o {path}", "the recipe can't be written inside the replica b")
     expect read_file("b/f") == "x"
+  })
+}
+
+test "the recipe doesn't replace a file of another kind" with scenarios {
+  with_copies("x", "x", "x", () => {
+    write_file("notes.txt", "My observing notes\n")
+    expect_refusal("a b c --recipe notes.txt", "notes.txt isn't a recipe, so it won't be replaced")
+  })
+}
+
+test "the recipe's folder has to exist" with scenarios {
+  with_copies("x", "x", "x", () => {
+    expect_refusal("a b c -o gone/out", "gone/: no such file or folder")
+    make_link("link", "gone/")
+    expect_refusal("a b c -o link", "/here/gone/: no such file or folder")
   })
 }
 

@@ -19,6 +19,16 @@ test "a link leads to its target, whether or not a file is there yet" {
   expect way_to("x/other") is none and way_to("y/out") is none
 }
 
+test "a link doesn't lead to a file by way of a folder that's missing" {
+  make_links([("a/link", each("../gone/../out", "../out/", "../out/.", "../out/below"))])
+  expect way_to("out") is none
+}
+
+test "a file can't take a folder's name, so a link to that folder doesn't lead to one" {
+  make_links([("a/night", each("../x", "../x/deep", "../x/gone"))])
+  expect way_to("x") is none
+}
+
 test "a linked folder leads to all that's below it" {
   make_links([("a/night", "../x")])
   expect way_to("x/out") == "a/night" and way_to("x/deep/out") == "a/night"

@@ -5,8 +5,10 @@ import server/scenarios {
   CommandResult, check_concurrent, main_host, power_loss, read_file, remove_file, run_command,
   write_file,
 }
+import ./expected_report { in_full }
 import ./machine {
   expect_refusal, files_in, make_link, printed, run_with_failing_call, set_mode, with_files,
+  write_copies,
 }
 import ./rebuild_model { Case, Ending, Folder }
 import ./sample_recipes { disputed, file, gap, recipe_of, settled, unchecked }
@@ -166,6 +168,89 @@ test "an earlier salvage that's better or worse blocks a new one" with scenarios
   })
 }
 
+test "a survey's unsettled ranges are salvaged as zeros, and a lone empty file isn't"
+    with scenarios {
+  report = """
+    unsettled    flat.fits: too few copies
+    unsettled    m31.fits: 5 of 17 bytes (no majority, too few copies)
+
+                       a  b  c
+    intact files       1  0  1
+    disputed files     1  1  1
+    short files        0  1  1
+    missing files      0  2  1
+    unconfirmed files  2  0  0
+    disputed bytes     4  4  4
+
+    3 files: 1 settled, 2 unsettled
+    """
+  with_files(
+    [("a/dark.fits", "DARKDARK"), ("c/dark.fits", "DARKDARK"), ("a/flat.fits", "")],
+    () => {
+      write_copies("m31.fits", ["M31 Xn Andromeda!", "M31 iX Andromeda", "M31 in A"])
+      expect run_command("a b c -o recipe --block-size 4")
+        == CommandResult { exit_code: 3, stdout: in_full(report) }
+      for counts in ["1 rebuilt, 0 kept", "0 rebuilt, 1 kept"] {
+        expect run_command(rebuild_and_salvage) == printed(3, [
+          "incomplete   flat.fits: too few copies",
+          "salvaged     m31.fits: lacks bytes 4-7, 16-16",
+          "3 files: {counts}, 1 salvaged, 1 incomplete, 0 blocked",
+        ])
+        expect files_in("parts/") == [("m31.fits", "M31 \0\0\0\0ndromeda\0")]
+      }
+    },
+  )
+}
+
+test "what's in FOLDER2 only blocks a file of which some range was obtained" with scenarios {
+  decayed = [settled("aaaa"), settled("bbbb", "a", `[["a","b"],["c"]]`)]
+  unsettled = [settled("aaaa"), disputed(4)]
+  recipe = recipe_of([
+    file("decayed_lost.fits", [settled("aaaa")]),
+    file("decayed_other.fits", decayed),
+    file("decayed_same.fits", decayed),
+    file("night/m31.fits", [settled("M31 in Andromeda")]),
+    file("unsettled_lost.fits", unsettled),
+    file("unsettled_other.fits", unsettled),
+  ])
+
+  with_files([("recipe", recipe), ("new/night", "mine")], () => {
+    write_copies("decayed_lost.fits", ["aaXa"; 3])
+    write_copies("decayed_other.fits", ["aaaabXbb"; 3])
+    write_copies("decayed_same.fits", ["aaaabXbb"; 3])
+    write_copies("night/m31.fits", ["M31 in Andromeda"; 3])
+    write_copies("unsettled_lost.fits", ["aaXaaaaa", "aaXabbbb", "aaXacccc"])
+    write_copies("unsettled_other.fits", ["aaaaaaaa", "aaaabbbb", "aaaacccc"])
+    write_file("parts/decayed_same.fits", "aaaa\0\0\0\0")
+    for name in "decayed_lost decayed_other unsettled_lost unsettled_other".words() {
+      write_file("parts/{name}.fits", "mine")
+    }
+
+    before = files_in("")
+    expect run_command(rebuild_and_salvage) == printed(3, [
+      "incomplete   decayed_lost.fits: lacks bytes 0-3",
+      "blocked      decayed_other.fits: something else is there",
+      "salvaged     decayed_same.fits: lacks bytes 4-7",
+      "blocked      night/m31.fits: something else is there",
+      "incomplete   unsettled_lost.fits: lacks bytes 0-7",
+      "blocked      unsettled_other.fits: something else is there",
+      "failed       a: 4 files",
+      "failed       b: 4 files",
+      "failed       c: 2 files",
+      "6 files: 0 rebuilt, 0 kept, 1 salvaged, 2 incomplete, 3 blocked",
+    ])
+    expect files_in("") == before
+  })
+}
+
+test "a settled file of which nothing is left doesn't need FOLDER2" with scenarios {
+  recipe = recipe_of([file("night/f", [settled("aaaa")])])
+  with_files([("recipe", recipe), ("parts/night/mine", "")], () => {
+    set_mode("parts/night", 0o500)
+    expect run_command(rebuild_and_salvage).stdout.starts_with("incomplete   night/f: ")
+  })
+}
+
 test "what's written and reported matches a model" (drawn: Case) with scenarios {
   case = Case { ..drawn, places: each([none, none, none], drawn.places) }
   with_files([("recipe", case.recipe())], () => {
@@ -225,6 +310,7 @@ test "the folder for salvage can't overlap a replica or the other folder" with s
   with_troubled_archive(() => {
     make_link("link", "fresh")
     expect_refusal("rebuild recipe fresh --salvage b/parts", "b/parts overlaps b")
+    expect_refusal("rebuild recipe new --salvage new/parts", "new/parts overlaps new")
     for parts in ["fresh/er", "fresh", "./fresh/er/parts", "link/er"] {
       expect_refusal("rebuild recipe fresh/er --salvage {parts}", "{parts} overlaps fresh/er")
     }
@@ -370,6 +456,16 @@ test "a recorded path that has become a loop of links only costs that replica" w
     for folder in ["mnt", "mnt/a", "mnt/a/new"] {
       expect_refusal("rebuild recipe {folder} --at a=clone", "{folder} overlaps a")
     }
+  })
+}
+
+test "a folder that the survey couldn't list is a gap, though every file is rebuilt"
+    with scenarios {
+  with_clone(() => {
+    recipe = read_file("recipe") else panic("it was just written")
+    line = `{"type":"gap","path":"night","reason":"unlisted","replica":"b","error":"denied"}`
+    write_file("recipe", "{recipe}{line}\n")
+    expect run_command(rebuild_new) == printed(3, ["gap          night: unlisted", one_rebuilt])
   })
 }
 
