@@ -53,7 +53,7 @@ pub fn printed(exit_code: Int, lines: [Str]) -> CommandResult {
   CommandResult { exit_code, stdout: lines.join("\n") + "\n" }
 }
 
-pub fn refusal(message: Str) -> CommandResult {
+pub fn refused(message: Str) -> CommandResult {
   CommandResult { exit_code: 2, stderr: "three-copies: {message}\n" }
 }
 
@@ -61,7 +61,7 @@ pub fn refusal(message: Str) -> CommandResult {
 pub fn expect_refusal(command: Str, message: Str) {
   var changes = 0
   main_host().edit_disk(disk => { changes = disk.changes_tried })
-  expect run_command(command) == refusal(message)
+  expect run_command(command) == refused(message)
   main_host().edit_disk(disk => { expect disk.changes_tried == changes })
 }
 

@@ -6,13 +6,17 @@ import io
 import system
 import unix { Metadata }
 import ./compare { Sizes }
+import ./location { Location, locate }
 import ./moves { read_moves }
 import ./plan { Plan }
-import ./reach { Area, Place, find_overlap, find_way_to }
 import ./rebuild { rebuild_all }
 import ./recipe_file
+import ./refusal { Refusal }
 import ./replicas { Replica, root_from, stop_unless_disk_fault }
 import ./report { Report }
+import ./safety {
+  check_apart, check_folder, check_not_a_copy, check_recipe_path, is_protected, was_checked,
+}
 import ./stalls { Stalls }
 import ./survey { Survey, survey_file }
 import ./tally { Tally, Verdict }
@@ -44,8 +48,6 @@ data Rescue {
 
 Rescue is cli.Cli { salvage as "--salvage FOLDER2", at as "--at NAME=PLACE" }
 
-type Refusal { message: Text }
-
 fn find_replicas(folders: [cli.File]) -> List<Replica> {
   var replicas = List<Replica>()
   for folder in folders {
@@ -58,63 +60,6 @@ fn find_replicas(folders: [cli.File]) -> List<Replica> {
   }
 
   replicas
-}
-
-// The folders that a path goes through on the way to its file, from its last .. on.
-fn folders_above(file: cli.File) -> List<Path> {
-  var folder: system.Setting = if file.text().starts_with("/") { "/" } else { "." }
-  var folders: List<Path> = ["{folder}"]
-  for name in file.setting().parent_folder().split_settings("/") {
-    if name.is_empty() { continue }
-    if name == ".." { folders.clear() }
-    folder = folder.join_path(name)
-    folders.push("{folder}")
-  }
-
-  folders
-}
-
-fn check_recipe_path(replicas: [Replica], file: cli.File) {
-  claim if succeeds {
-    every replica in replicas {
-      any find_way_to(_, searched) returned way { searched.name == replica.name and way is none }
-    }
-  }
-
-  recipe = file.path()
-
-  // `is_within` on the path alone would miss a link to a name that doesn't exist yet, and a
-  // replica's folder that's a link to another disk.
-  places = [file_details.resolve_link(recipe)] + folders_above(file)
-  for replica in replicas {
-    if places.any(place => io.is_within(place, replica.root)) {
-      fail Refusal { message: "the recipe can't be written inside the replica {replica.name}" }
-    }
-  }
-
-  // A folder that can't be listed may hide a link to any file, so no other kind is safe to replace.
-  if io.stat(recipe) is some(stat) and stat.kind is :file and stat.size > 0 {
-    start = io.open(recipe).read_exact(0, recipe_file.first_bytes.size)
-    if start != recipe_file.first_bytes.bytes {
-      fail Refusal { message: "{recipe.display()} isn't a recipe, so it won't be replaced" }
-    }
-  }
-
-  place = Place.at(recipe)
-  for replica in replicas {
-    if find_way_to(place, replica) is some(way) { fail leads_to_recipe(way) }
-  }
-}
-
-// The search for links misses any that it can't list or look up, but the survey may still get to
-// one by its name. Failing then abandons the save.
-fn check_not_a_copy(replicas: [Replica], survey: Survey, replaced: Metadata) {
-  replica = survey.replica_with(replaced) else return
-  fail leads_to_recipe(replicas[replica].locate(survey.path).display())
-}
-
-fn leads_to_recipe(way: Str) -> Refusal {
-  Refusal { message: "the recipe can't be written where {way} leads" }
 }
 
 fn run_survey(folders: [cli.File], recipe: cli.File, block_size: BlockSize) -> Verdict {
@@ -184,7 +129,7 @@ fn find_place(path: Str) -> Replica {
     stop_unless_disk_fault(e)
 
     // That opens it, but a folder on a failing disk may still be known to its parent.
-    if not Area.roughly_at(root).is_folder() {
+    if not locate(root, :roughly).is_folder() {
       fail Refusal { message: "{path} isn't a folder ({e.unquoted()})" }
     }
 
@@ -193,53 +138,6 @@ fn find_place(path: Str) -> Replica {
 
   if not is_folder { fail Refusal { message: "{path} isn't a folder" } }
   Replica.recorded(path, path)
-}
-
-// A folder that's in a failing replica is refused for the overlap, and not for the disk's error.
-fn find_area(replicas: [Replica], folder: cli.File) -> Area {
-  Area.at(folder.path()) catch e {
-    area = Area.roughly_at(folder.path())
-    for replica in replicas {
-      if area.lies_in(Area.roughly_at(replica.root)) { fail overlap(folder, replica.name) }
-    }
-
-    fail e
-  }
-}
-
-fn check_folder(replicas: [Replica], folder: cli.File) {
-  claim if succeeds {
-    every replica in replicas {
-      any find_overlap(_, searched) returned way { identical(searched, replica) and way is none }
-    }
-  }
-
-  area = find_area(replicas, folder)
-  for replica in replicas {
-    // The search would miss a link that the path goes through, in a folder that can't be listed.
-    is_below =
-      folders_above(folder).any(above => Area.at(above).lies_in(Area.roughly_at(replica.root)))
-    way = if is_below { some(copy replica.name) } else { find_overlap(area, replica) }
-    if way is some(shown) { fail overlap(folder, shown) }
-  }
-}
-
-fn overlap(folder: cli.File, other: Str) -> Refusal {
-  Refusal { message: "{folder.text()} overlaps {other}" }
-}
-
-spec fn was_checked(path: Path) -> Bool {
-  any check_folder(_, checked) returned _ { identical(checked.path(), path) }
-}
-
-spec fn is_clear_of(path: Path, root: Path) -> Bool {
-  any check_folder(searched, checked) returned _ {
-    identical(checked.path(), path) and any replica in searched { identical(replica.root, root) }
-  }
-}
-
-spec fn is_protected(root: Path, first: Path, second: Path?) -> Bool {
-  is_clear_of(first, root) and if second is some(path) { is_clear_of(path, root) }
 }
 
 fn run_rebuild(recipe: cli.File, folder: cli.File, salvage: cli.File?, moves: [Text]) -> u8 {
@@ -265,10 +163,7 @@ fn run_rebuild(recipe: cli.File, folder: cli.File, salvage: cli.File?, moves: [T
   protected = recorded + places.filter_map(place => place)
   check_folder(protected, folder)
   if salvage is some(second) {
-    if find_area(protected, second).overlaps(Area.at(folder.path())) {
-      fail overlap(second, folder.text())
-    }
-
+    check_apart(protected, folder, second)
     check_folder(protected, second)
   }
 
@@ -309,7 +204,7 @@ pub fn main() -> u8 {
   run(cli.read<Options>("three-copies")) catch e {
     message = match e {
       cli.Error(wrong) => return cli.report(wrong)
-      Refusal(refusal) => copy refusal.message
+      Refusal(refused) => copy refused.message
       io.Error(failure) => failure.unquoted()
     }
 

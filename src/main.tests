@@ -11,7 +11,7 @@ import ./archive_model { Archive, names }
 import ./expected_report { in_full }
 import ./findings { Finding }
 import ./machine {
-  expect_refusal, make_folder, make_link, refusal, run_with_failing_call, set_mode, with_copies,
+  expect_refusal, make_folder, make_link, refused, run_with_failing_call, set_mode, with_copies,
   with_files, write_copies,
 }
 import ./stall_model { ModelDisk, Sector }
@@ -139,9 +139,9 @@ test "a link to nothing is an unsettled file" with scenarios {
 
 test "a wrong command line is refused, and nothing is written" with scenarios {
   with_copies("x", "x", "x", () => {
-    expect run_command("a b x -o out") == refusal("x: no such file or folder")
-    expect run_command("a b c/f -o out") == refusal("c/f: it isn't a folder")
-    expect run_command("a b a -o out") == refusal("a is named twice")
+    expect run_command("a b x -o out") == refused("x: no such file or folder")
+    expect run_command("a b c/f -o out") == refused("c/f: it isn't a folder")
+    expect run_command("a b a -o out") == refused("a is named twice")
     expect run_command("a b -o out").exit_code == 2
     expect run_command("a b c -o out --block-size 0").exit_code == 2
     expect read_file("out") is none
@@ -180,7 +180,7 @@ test "the recipe can't be written where a replica's link leads" with scenarios {
     if before is some(text) { write_file("other/out", text) }
     make_link("{replica}/link", target)
     expect run_command("a b c -o other/out")
-      == refusal("the recipe can't be written where {replica}/link leads")
+      == refused("the recipe can't be written where {replica}/link leads")
     expect read_file("other/out") == before
     expect run_command("a b c -o out").stderr == "" and read_file("out") is not none
   })
@@ -194,7 +194,7 @@ test "the recipe doesn't replace a copy whose link is in a folder that can't be 
     set_mode("a/night", 0o100)
     result = run_command(survey_all)
     expect read_file("out") == ""
-    expect result == refusal("the recipe can't be written where a/night/done leads")
+    expect result == refused("the recipe can't be written where a/night/done leads")
   })
 }
 
@@ -210,7 +210,7 @@ test "whichever call fails, the damaged copy is never a source, and no copy chan
     with scenarios {
   with_copies("evil", "good", "good", () => {
     write_file("out", old_recipe)
-    exit_code = run_with_failing_call(survey_all, 120).exit_code
+    exit_code = run_with_failing_call(survey_all, 130).exit_code
     expect read_file("a/f") == "evil" and read_file("b/f") == "good" and read_file("c/f") == "good"
     if exit_code == 2 and read_file("out") == old_recipe { return }
 
@@ -228,7 +228,7 @@ test "whichever call fails, the recipe doesn't replace a copy that's behind a li
     for path in ["a/night/done", "moved/done"] { write_file(path, "") }
     if link != "b/night" { write_file("b/night/other", "") }
     make_link(link, target)
-    exit_code = run_with_failing_call("a b c -o moved/done", 100).exit_code
+    exit_code = run_with_failing_call("a b c -o moved/done", 120).exit_code
     expect exit_code == 2 and read_file("moved/done") == ""
   })
 }
@@ -296,7 +296,7 @@ test "sources, findings and columns name the right replicas, whichever are missi
     main_host().edit_disk(disk => archive.make(edit disk))
     result = run_command("{names.join(" ")} --recipe out --block-size 1")
     if every replica in 0..names.size { archive.speaker(replica) is none } {
-      expect result == refusal("no replica has a file") and read_file("out") is none
+      expect result == refused("no replica has a file") and read_file("out") is none
       return
     }
 
@@ -575,7 +575,7 @@ test "three empty folders are refused, and the last recipe is kept" with scenari
   with_files([], () => {
     for replica in ["a", "b", "c"] { make_folder(replica) }
     write_file("out", old_recipe)
-    expect run_command(survey_all) == refusal("no replica has a file")
+    expect run_command(survey_all) == refused("no replica has a file")
     expect read_file("out") == old_recipe
   })
 }

@@ -10,7 +10,7 @@ fn make_links(links: [(Str, Str)]) {
   }
 }
 
-fn way_to(path: Path) -> Text? { find_way_to(Place.at(path), Replica.at("a")) }
+fn way_to(path: Path) -> Text? { find_way_to(locate(path, :as_file), Replica.at("a")) }
 
 test "a link leads to its target, whether or not a file is there yet" {
   make_links([("a/deep/link", each("../../x/out", "/here/x/out", "../../y/../x/./out"))])
@@ -121,33 +121,33 @@ test "a way is found exactly when a save would show in the replica" (
   expect way_to(path_from(saved.path)) == way
 }
 
-fn overlap(folder: Str, replica: Str = "a") -> Text? {
-  find_overlap(Area.at(path_from(folder)), Replica.recorded(replica, replica))
+fn overlap_of(folder: Str, replica: Str = "a") -> Text? {
+  find_overlap(locate(path_from(folder), :as_folder), Replica.recorded(replica, replica))
 }
 
 test "a folder overlaps a replica that it is, holds or lies in" {
   make_links([("y/to_a", "../a"), ("y/to_new", "../a/new")])
   for folder in ["a", "a/", ".", "/", "a/deep", "a/new/er", "x/../a", "y/to_a/new", "y/to_new"] {
-    expect overlap(folder) == "a"
+    expect overlap_of(folder) == "a"
   }
 
-  for folder in ["x", "ab", "new/a", "a/../new", "/tmp/a"] { expect overlap(folder) is none }
+  for folder in ["x", "ab", "new/a", "a/../new", "/tmp/a"] { expect overlap_of(folder) is none }
 }
 
 test "a replica that's gone still has its place" {
   make_links([("link", "x/gone/a")])
   replica = each("x/gone/a", "link")
   for folder in ["x", "x/gone", "x/gone/a", "x/gone/a/new"] {
-    expect overlap(folder, replica) == replica
+    expect overlap_of(folder, replica) == replica
   }
 
-  for folder in ["x/deep", "x/gone/b", "y/gone/a"] { expect overlap(folder, replica) is none }
+  for folder in ["x/deep", "x/gone/b", "y/gone/a"] { expect overlap_of(folder, replica) is none }
 }
 
 test "a folder holds a replica even if that can't be looked up" {
   make_links([])
   file_details.chmod("x/deep", 0)
-  expect overlap("x", "x/deep/a") == "x/deep/a" and overlap("y", "x/deep/a") is none
+  expect overlap_of("x", "x/deep/a") == "x/deep/a" and overlap_of("y", "x/deep/a") is none
 }
 
 test "a folder overlaps what a replica links to, whether or not that's there yet" {
@@ -158,13 +158,16 @@ test "a folder overlaps what a replica links to, whether or not that's there yet
     else => {}
   }
 
-  for folder in ["x", "x/new", "x/new/f", "x/new/f/g"] { expect overlap(folder) == "a/night/link" }
-  for folder in ["x/deep", "x/new/g", "new"] { expect overlap(folder) is none }
+  for folder in ["x", "x/new", "x/new/f", "x/new/f/g"] {
+    expect overlap_of(folder) == "a/night/link"
+  }
+
+  for folder in ["x/deep", "x/new/g", "new"] { expect overlap_of(folder) is none }
 }
 
 test "a link to / overlaps nothing" {
   make_links([("a/root", "/")])
-  expect overlap("new") is none
+  expect overlap_of("new") is none
 }
 
 test "an overlap is found whenever a rebuilt file would show in the replica" (
@@ -181,7 +184,7 @@ test "an overlap is found whenever a rebuilt file would show in the replica" (
   })
 
   make_links(paths.map(link => (link.0, link.1[..])))
-  way = overlap("{folder.path}/new") catch io.Error { reason: :invalid, .. } { none }
+  way = overlap_of("{folder.path}/new") catch io.Error { reason: :invalid, .. } { none }
 
   // Nothing can be made below a loop or a dangling link.
   io.make_folders(path_from("{folder.path}/new/night")) catch _ { return }
