@@ -1,5 +1,6 @@
 // These tests run the real main on a simulated machine.
 import codec
+import file_details
 import json { Json }
 import sha256
 import system { FakeDisk, FakeEnv, FakeStdout }

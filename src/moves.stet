@@ -1,15 +1,45 @@
 // Reads a rebuild's `--at NAME=PLACE` options, which say where replicas have moved to.
+import io
+import ./location { locate }
+import ./refusal { Refusal }
+import ./replicas { Replica, root_from, stop_unless_disk_fault }
 
-pub table Mistake | message: Str {
-  malformed       | "it has to be NAME=PLACE"
-  unknown_name    | "the recipe has no replica of that name"
-  repeated_name   | "that name is given twice"
+table Mistake   | message: Str {
+  malformed     | "it has to be NAME=PLACE"
+  unknown_name  | "the recipe has no replica of that name"
+  repeated_name | "that name is given twice"
 }
 
-pub data BadMove { option: Text, mistake: Mistake }
+data BadMove { option: Text, mistake: Mistake }
+
+// Returns the folder that `--at` gives for each replica, if any, named as it was typed.
+pub fn find_places(moves: [Text], recorded: [Replica]) -> List<Replica?> {
+  paths = read_moves(moves, recorded.map(replica => copy replica.name)) catch bad {
+    fail Refusal { message: "--at {bad.option}: {bad.mistake.message}" }
+  }
+
+  paths.map(path => if path is some(typed) { find_place(typed) } else { none })
+}
+
+fn find_place(path: Str) -> Replica {
+  root = root_from(path)
+  is_folder = (io.stat(root)?.kind == :folder) catch e {
+    stop_unless_disk_fault(e)
+
+    // That opens it, but a folder on a failing disk may still be known to its parent.
+    if not locate(root, :roughly).is_folder() {
+      fail Refusal { message: "{path} isn't a folder ({e.unquoted()})" }
+    }
+
+    true
+  }
+
+  if not is_folder { fail Refusal { message: "{path} isn't a folder" } }
+  Replica.recorded(path, path)
+}
 
 // Returns the place that's given for each of `names`, if any.
-pub fn read_moves(options: [Text], names: [Text]) -> List<Text?> {
+fn read_moves(options: [Text], names: [Text]) -> List<Text?> {
   claim if succeeds { result.size == names.size }
 
   // A replica only moves where an option sends it, and no option is passed over.
