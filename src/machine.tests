@@ -2,7 +2,11 @@
 import file_details
 import system
 import server/scenarios { CommandResult, main_host, run_command, write_file }
+import ./expected_report { in_full }
 import ./main as tool
+
+pub const survey_all = "a b c --recipe out --block-size 4"
+pub const old_recipe = `{"type":"survey","block_size":1,"replicas":[]}`
 
 pub fn with_files(files: [(Str, Str)], scene: fn()) {
   scenarios.run(tool.main, autostart: false, () => {
@@ -63,6 +67,16 @@ pub fn expect_refusal(command: Str, message: Str) {
   main_host().edit_disk(disk => { changes = disk.changes_tried })
   expect run_command(command) == refused(message)
   main_host().edit_disk(disk => { expect disk.changes_tried == changes })
+}
+
+// Surveys a replica for each of these copies of m31.fits.
+pub fn expect_report(copies: [Str], options: Str, exit_code: u8, brief: Str) {
+  replicas = "a b c d e".words().list()[..copies.size]
+  with_files([], () => {
+    write_copies("m31.fits", copies)
+    expect run_command("{replicas.join(" ")} --recipe recipe.jsonl {options}")
+      == CommandResult { exit_code, stdout: in_full(brief) }
+  })
 }
 
 // Runs a command of which one file call fails. Each is tried in turn.

@@ -9,16 +9,12 @@ import server/scenarios {
 }
 import ./aging_disk { AgingDisk }
 import ./archive_model { Archive, names }
-import ./expected_report { in_full }
 import ./findings { Finding }
 import ./machine {
-  expect_refusal, make_folder, make_link, refused, run_with_failing_call, set_mode, with_copies,
-  with_files, write_copies,
+  expect_refusal, expect_report, make_folder, make_link, old_recipe, refused, run_with_failing_call,
+  set_mode, survey_all, with_copies, with_files, write_copies,
 }
 import ./stall_model { ModelDisk, Sector }
-
-const survey_all = "a b c --recipe out --block-size 4"
-const old_recipe = `{"type":"survey","block_size":1,"replicas":[]}`
 
 fn recipe_lines() -> List<Text> {
   (read_file("out") else panic("there's no recipe")).lines().map(line => copy line)
@@ -334,225 +330,6 @@ test "a reprocessed copy is named rightly after one that's missing" with scenari
     file = json.decode<SeenFile>(recipe_lines()[1])
     expect file.copies.map(entry => copy entry.sign) == [none, none, "rewritten_throughout", none]
     expect file.ranges.map(range => copy range.source) == ["a"]
-  })
-}
-
-// Surveys a replica for each of these copies of m31.fits.
-fn expect_report(copies: [Str], options: Str, exit_code: u8, brief: Str) {
-  replicas = "a b c d e".words().list()[..copies.size]
-  with_files([], () => {
-    write_copies("m31.fits", copies)
-    expect run_command("{replicas.join(" ")} --recipe recipe.jsonl {options}")
-      == CommandResult { exit_code, stdout: in_full(brief) }
-  })
-}
-
-const cut_short = "aaaabbbbccccddddeeeeffffgggg"
-const same_ending = "aaaabbbbccccddddeeeeffffggggHHHH"
-const rewritten = "AAAABBBBCCCCDDDDEEEEFFFFGGGGHHHH"
-
-test "a block that was overwritten from a rewritten copy isn't settled by it" with scenarios {
-  report = """
-    reprocessed  m31.fits: the copy in c has other contents throughout
-    unsettled    m31.fits: 4 of 32 bytes (the majority may be reprocessed)
-
-                       a  b   c
-    reprocessed files  0  0   1
-    short files        1  0   0
-    unconfirmed files  0  1   0
-    outvoted bytes     0  0  28
-
-    1 file: 0 settled, 1 unsettled
-    """
-  expect_report([cut_short, same_ending, rewritten], "--block-size 4", 3, report)
-}
-
-test "a block that reprocessing left alone is settled by two originals" with scenarios {
-  report = """
-    reprocessed  m31.fits: the copy in c has other contents throughout
-
-                       a  b   c
-    intact files       1  1   0
-    reprocessed files  0  0   1
-    outvoted bytes     0  0  28
-
-    1 file: 1 settled, 0 unsettled
-    """
-  expect_report([same_ending, same_ending, rewritten], "--block-size 4", 1, report)
-}
-
-test "two rewritten copies are no better a witness than one" with scenarios {
-  report = """
-    reprocessed  m31.fits: the copy in c has other contents throughout
-    reprocessed  m31.fits: the copy in e has other contents throughout
-    unsettled    m31.fits: 4 of 32 bytes (the majority may be reprocessed)
-
-                       a  b   c  d   e
-    reprocessed files  0  0   1  0   1
-    short files        1  0   0  1   0
-    unconfirmed files  0  1   0  0   0
-    outvoted bytes     0  0  28  0  28
-
-    1 file: 0 settled, 1 unsettled
-    """
-  expect_report(
-    [cut_short, same_ending, rewritten, cut_short, rewritten],
-    "--block-size 4",
-    3,
-    report,
-  )
-}
-
-test "two originals settle a block that a third has lost, and a rewritten copy shares"
-    with scenarios {
-  report = """
-    reprocessed  m31.fits: the copy in c has other contents throughout
-
-                       a  b   c  d
-    intact files       0  1   0  1
-    reprocessed files  0  0   1  0
-    short files        1  0   0  0
-    outvoted bytes     0  0  28  0
-
-    1 file: 1 settled, 0 unsettled
-    """
-  expect_report([cut_short, same_ending, rewritten, same_ending], "--block-size 4", 1, report)
-}
-
-const survey_five = "a b c d e --recipe out --block-size 4"
-
-test "copies that lost the header together don't add their extension to it" with scenarios {
-  report = """
-    unsettled    m31.fits: 4 of 24 bytes (the majority may be reprocessed)
-
-                       a  b  c  d  e
-    damaged files      0  0  0  1  1
-    short files        1  1  1  0  0
-    unconfirmed files  0  0  0  1  1
-    outvoted bytes     0  0  0  4  4
-
-    1 file: 0 settled, 1 unsettled
-    """
-  (original, edited) = ("HDR1M31 in Andromeda", "EDITM31 in Andromeda+ext")
-  with_files([], () => {
-    write_copies("m31.fits", [original, original, original, edited, edited])
-    expect run_command(survey_five) == CommandResult { exit_code: 3, stdout: in_full(report) }
-    expect run_command("rebuild out new") == CommandResult {
-      exit_code: 3,
-      stdout: "incomplete   m31.fits: lacks bytes 20-23\n"
-        + "1 file: 0 rebuilt, 0 kept, 0 salvaged, 1 incomplete, 0 blocked\n",
-    }
-  })
-}
-
-test "copies that lost the header, each in its own way, don't outvote the last whole original"
-    with scenarios {
-  report = """
-    unsettled    m31.fits: 8 of 20 bytes (the majority may be reprocessed)
-
-                       a  b  c  d  e
-    damaged files      0  0  0  1  1
-    disputed files     1  0  0  1  1
-    short files        0  1  1  0  0
-    outvoted bytes     0  0  0  4  4
-    disputed bytes     8  0  0  8  8
-
-    1 file: 0 settled, 1 unsettled
-    """
-  copies: List<Str> = [
-    "HDR1M31 in Andromeda",
-    "HDR1M31 ",
-    "HDR1M31 ",
-    "EDITM31 in ANDROMEDA",
-    "EDIXM31 in ANDROMEDA",
-  ]
-  expect_report(copies, "--block-size 4", 3, report)
-}
-
-test "outvoted copies settle a tail if they lost apart, or another copy joins them" with scenarios {
-  report = """
-                       a  b  c  d  e
-    intact files       0  0  1  0  0
-    damaged files      0  0  0  2  2
-    short files        2  2  1  0  0
-    outvoted bytes     0  0  0  8  8
-
-    2 files: 2 settled, 0 unsettled
-    """
-  (short, edited) = ("HDR1M31 in A", "EDITM31 in Andromeda")
-  with_files([], () => {
-    write_copies("apart.fits", [
-      short,
-      short,
-      short,
-      "HDRXM31 in Andromeda",
-      "HDR1M3X in Andromeda",
-    ])
-    write_copies("seconded.fits", [short, short, "HDR1M31 in Andromeda", edited, edited])
-    expect run_command(survey_five) == CommandResult { exit_code: 1, stdout: in_full(report) }
-  })
-}
-
-test "zeros outvote the only good copy, and the report says so" with scenarios {
-  report = """
-    blank        m31.fits: the majority is blank where a has data
-
-                       a  b  c
-    intact files       0  1  1
-    damaged files      1  0  0
-    outvoted bytes     4  0  0
-
-    1 file: 1 settled, 0 unsettled
-    """
-  zeroed = "M31 \0\0\0\0ndromeda"
-  with_files([], () => {
-    write_copies("m31.fits", ["M31 in Andromeda", zeroed, zeroed])
-    expect run_command(survey_all) == CommandResult { exit_code: 1, stdout: in_full(report) }
-    expect run_command("rebuild out new") == CommandResult {
-      stdout: "1 file: 1 rebuilt, 0 kept, 0 salvaged, 0 incomplete, 0 blocked\n",
-    }
-
-    expect read_file("new/m31.fits") == zeroed
-  })
-}
-
-test "each copy that blanks outvote has one line, before the unsettled line" with scenarios {
-  report = """
-    blank        m31.fits: the majority is blank where a has data
-    blank        m31.fits: the majority is blank where b has data
-    unsettled    m31.fits: 1 of 17 bytes (too few copies)
-
-                       a  b  c  d  e
-    damaged files      1  1  0  0  0
-    short files        0  1  1  1  1
-    unconfirmed files  1  0  0  0  0
-    outvoted bytes     8  8  0  0  0
-
-    1 file: 0 settled, 1 unsettled
-    """
-  zeroed = "M31 in\0\0ndro\0\0\0\0"
-  copies: List<Str> = ["M31 in Andromeda!", "M31 in Andromeda", zeroed, zeroed, zeroed]
-  expect_report(copies, "--block-size 4", 3, report)
-}
-
-test "a speck, a blank minority and a reprocessed copy get no blank line" with scenarios {
-  report = """
-    reprocessed  redone.fits: the copy in c has other contents throughout
-
-                       a  b   c
-    intact files       2  2   2
-    damaged files      1  1   0
-    reprocessed files  0  0   1
-    outvoted bytes     4  4  16
-
-    3 files: 3 settled, 0 unsettled
-    """
-  (blank, whole, padded) = ("M31 \0\0\0\0", "M31 in Andromeda", "HDR1M31 in A\0\0\0\0")
-  with_files([], () => {
-    write_copies("bit.fits", ["M31 \0\0X\0", blank, blank])
-    write_copies("lost.fits", [whole, "M31 \0\0\0\0ndromeda", whole])
-    write_copies("redone.fits", [padded, padded, "editm42_IN_aDATA"])
-    expect run_command(survey_all) == CommandResult { exit_code: 1, stdout: in_full(report) }
   })
 }
 

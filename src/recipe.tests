@@ -1,3 +1,6 @@
+import server/scenarios
+import ./machine { expect_report }
+
 // Each row is the votes on one byte: a digit for a version, or ! for a read error.
 fn rulings(rows: [Str], diagnosis: Diagnosis = Diagnosis.new([none, none, none])) -> List<Ruling> {
   var ledger = Ledger.new()
@@ -66,4 +69,76 @@ test "a defeat counts whether it's earlier, later or itself withheld, but only b
 
   edited = Diagnosis.new([:header_edited, :header_edited, :header_edited, none, none])
   expect rulings(["00033", "!!!33"], edited) == [withheld, withheld]
+}
+
+const cut_short = "aaaabbbbccccddddeeeeffffgggg"
+const same_ending = "aaaabbbbccccddddeeeeffffggggHHHH"
+const rewritten = "AAAABBBBCCCCDDDDEEEEFFFFGGGGHHHH"
+
+test "a block that was overwritten from a rewritten copy isn't settled by it" with scenarios {
+  report = """
+    reprocessed  m31.fits: the copy in c has other contents throughout
+    unsettled    m31.fits: 4 of 32 bytes (the majority may be reprocessed)
+
+                       a  b   c
+    reprocessed files  0  0   1
+    short files        1  0   0
+    unconfirmed files  0  1   0
+    outvoted bytes     0  0  28
+
+    1 file: 0 settled, 1 unsettled
+    """
+  expect_report([cut_short, same_ending, rewritten], "--block-size 4", 3, report)
+}
+
+test "a block that reprocessing left alone is settled by two originals" with scenarios {
+  report = """
+    reprocessed  m31.fits: the copy in c has other contents throughout
+
+                       a  b   c
+    intact files       1  1   0
+    reprocessed files  0  0   1
+    outvoted bytes     0  0  28
+
+    1 file: 1 settled, 0 unsettled
+    """
+  expect_report([same_ending, same_ending, rewritten], "--block-size 4", 1, report)
+}
+
+test "two rewritten copies are no better a witness than one" with scenarios {
+  report = """
+    reprocessed  m31.fits: the copy in c has other contents throughout
+    reprocessed  m31.fits: the copy in e has other contents throughout
+    unsettled    m31.fits: 4 of 32 bytes (the majority may be reprocessed)
+
+                       a  b   c  d   e
+    reprocessed files  0  0   1  0   1
+    short files        1  0   0  1   0
+    unconfirmed files  0  1   0  0   0
+    outvoted bytes     0  0  28  0  28
+
+    1 file: 0 settled, 1 unsettled
+    """
+  expect_report(
+    [cut_short, same_ending, rewritten, cut_short, rewritten],
+    "--block-size 4",
+    3,
+    report,
+  )
+}
+
+test "two originals settle a block that a third has lost, and a rewritten copy shares"
+    with scenarios {
+  report = """
+    reprocessed  m31.fits: the copy in c has other contents throughout
+
+                       a  b   c  d
+    intact files       0  1   0  1
+    reprocessed files  0  0   1  0
+    short files        1  0   0  0
+    outvoted bytes     0  0  28  0
+
+    1 file: 1 settled, 0 unsettled
+    """
+  expect_report([cut_short, same_ending, rewritten, same_ending], "--block-size 4", 1, report)
 }
