@@ -7,14 +7,13 @@ import system { FakeDisk, FakeEnv, FakeStdout }
 import server/scenarios {
   CommandResult, check_all_or_nothing, main_host, read_file, run_command, write_file,
 }
-import ./aging_disk { AgingDisk }
 import ./archive_model { Archive, names }
 import ./findings { Finding }
 import ./machine {
   expect_refusal, expect_report, make_folder, make_link, old_recipe, refused, run_with_failing_call,
   set_mode, survey_all, with_copies, with_files, write_copies,
 }
-import ./stall_model { ModelDisk, Sector }
+import ./seen_output { SeenFile, SeenRange, cell }
 
 fn recipe_lines() -> List<Text> {
   (read_file("out") else panic("there's no recipe")).lines().map(line => copy line)
@@ -230,21 +229,6 @@ test "whichever call fails, the recipe doesn't replace a copy that's behind a li
   })
 }
 
-data SeenFile { size: Int, settled: Bool, copies: List<SeenCopy>, ranges: List<SeenRange> }
-data SeenCopy { replica: Text, findings: List<Text>, link_to: Text?, sign: Text? }
-
-data SeenRange {
-  offset: Int,
-  length: Int,
-  source: Text?,
-  sha256: Text?,
-  versions: List<List<Text>>,
-  unreadable: List<Text> = [],
-  unchecked: List<Text> = [],
-}
-
-SeenFile is Json
-
 fn named(replicas: [Int]) -> List<Text> { replicas.map(replica => copy names[replica]).sorted() }
 
 fn expect_range(range: SeenRange, archive: Archive) {
@@ -262,11 +246,6 @@ fn expect_range(range: SeenRange, archive: Archive) {
     held = archive.text(names.find(name) else panic("it was in the majority"))
     expect range.sha256 == codec.hex(sha256.sha256(held[range.offset..end]))
   }
-}
-
-fn cell(report: Str, title: Str, column: Int) -> Int? {
-  row = try report.lines().first_where(line => line.starts_with("{title} "))
-  (try row[title.size..].words().get(column)).to_int()
 }
 
 fn expect_column(report: Str, replica: Int, archive: Archive) {
@@ -411,119 +390,4 @@ test "three replicas that can't be listed are named, and the last recipe is kept
     expect result.exit_code == 2 and result.stdout == "" and read_file("out") == old_recipe
     for replica in ["a", "b", "c"] { expect result.stderr.contains("unlisted     {replica}: ") }
   })
-}
-
-// Surveys files named f0, f1 and so on, each given as its copies in a, b and c. A block is one
-// byte, and a read that touches a ~ stalls, which a scenario's disk can't do.
-fn survey_aging(files: [List<Text>]) -> CommandResult {
-  for number, copies in files {
-    for index, replica in ["a", "b", "c"] {
-      io.make_folders("./{replica}")
-      io.save("./{replica}/f{number}", copies[index])
-    }
-  }
-
-  var printed = FakeStdout.new()
-  env = FakeEnv {
-    arguments: ["a", "b", "c", "--recipe", "out", "--block-size", "1"],
-    trusts_arguments: true,
-  }
-
-  exit_code = with Disk = AgingDisk {}, Env = env, Stdout, Console = edit printed { main() }
-  CommandResult { exit_code, stdout: printed.out.utf8_lossy() }
-}
-
-fn notices(result: CommandResult) -> List<Text> {
-  result.stdout.lines().filter(line => line.contains("  f")).map(line => copy line)
-}
-
-test "a stalled copy is given up on after three reads, and its votes so far stand"
-    with Fs, Disk, FileInfo, FileControl = FakeDisk.new() {
-  started = Clock.now()
-  result = survey_aging([["!" + "x".repeat(99), "x" + "~".repeat(99), "x".repeat(100)]])
-
-  // The read of all the blocks at once was too late too, but the first block ended that row.
-  expect (Clock.now() - started).seconds() == 4 * 30
-  expect notices(result) == ["stalled      f0: gave up on the copy in b"]
-  expect result.exit_code == 1 and cell(result.stdout, "unreadable bytes", 1) == 99
-}
-
-test "a stalled replica is given up on after ten reads, across files"
-    with Fs, Disk, FileInfo, FileControl = FakeDisk.new() {
-  stalled: List<Text> = ["xxx", "~~~", "xxx"]
-  started = Clock.now()
-  result = survey_aging(List.filled(5, stalled) + [["xxx", "xxx", "xx!"]])
-  expect (Clock.now() - started).seconds() == 10 * 30
-  expect notices(result) == [
-    "stalled      f0: gave up on the copy in b",
-    "stalled      f1: gave up on the copy in b",
-    "stalled      f2: gave up on the copy in b",
-    "stalled      f3: gave up on the replica b",
-    "unsettled    f5: 1 of 3 bytes (too few copies)",
-  ]
-  expect result.exit_code == 3 and cell(result.stdout, "unreadable bytes", 1) == 18
-}
-
-test "stalls come first in a file's lines, and a replica's stands for its copy's"
-    with Fs, Disk, FileInfo, FileControl = FakeDisk.new() {
-  // In a, that's three timeouts, then two, two and three.
-  result = survey_aging([["~~", "xx", "xx"], ["~", "x", "x"], ["~", "x", "x"], ["~~", "xx", "~~"]])
-  expect notices(result) == [
-    "stalled      f0: gave up on the copy in a",
-    "stalled      f3: gave up on the replica a",
-    "stalled      f3: gave up on the copy in c",
-    "unsettled    f3: 2 of 2 bytes (too few copies)",
-  ]
-}
-
-test "a replica that was given up on still gives its copies' lengths"
-    with Fs, Disk, FileInfo, FileControl = FakeDisk.new() {
-  stalled: List<Text> = ["x", "~", "x"]
-  result = survey_aging(List.filled(5, stalled) + [["x", "xx", "x"], ["", "", ""]])
-  expect notices(result) == [
-    "stalled      f4: gave up on the replica b",
-    "unsettled    f5: 1 of 2 bytes (too few copies)",
-  ]
-  expect seen_file(5).range_at(0).unreadable == ["b"]
-    and seen_file(5).range_at(1).unchecked == ["b"]
-  expect seen_file(6).copies[1].findings.is_empty()
-}
-
-fn seen_file(number: Int) -> SeenFile {
-  json.decode<SeenFile>(io.read_text("out").lines()[number + 1])
-}
-
-fn SeenFile.range_at(self, at: Int) -> SeenRange {
-  @ranges.first_where(range => at < range.offset + range.length) else panic("it's past the end")
-}
-
-test "what's read, given up on and reported matches a model" (sectors: [[[Sector; 3]; 3]; 6])
-    with Fs, Disk, FileInfo, FileControl = FakeDisk.new() {
-  files = sectors.map(file => file.map(held => held.map(sector => sector.text).join("")))
-  result = survey_aging(files)
-  reads = Disk.read_at.calls.size
-
-  var disks = List.filled(3, ModelDisk {}), expected = List<Text>()
-  for number, copies in files {
-    file = seen_file(number)
-    var vote_counts = [0, 0, 0]
-    for index, replica in ["a", "b", "c"] {
-      outcome = disks[index].survey(copies[index])
-      if outcome.gave_up_on is some(what) {
-        expected.push("stalled      f{number}: gave up on {what} {replica}")
-      }
-
-      for at, has_voted in outcome.votes {
-        expect file.range_at(at).unreadable.has(replica) == not has_voted
-        vote_counts[at] += Int(has_voted)
-      }
-    }
-
-    unsettled = vote_counts.count(count => count < 2)
-    if unsettled > 0 {
-      expected.push("unsettled    f{number}: {unsettled} of 3 bytes (too few copies)")
-    }
-  }
-
-  expect notices(result) == expected and reads == disks.sum(disk => disk.reads)
 }
