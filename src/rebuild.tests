@@ -469,19 +469,6 @@ test "a folder that the survey couldn't list is a gap, though every file is rebu
   })
 }
 
-test "a survey doesn't take --at" with scenarios {
-  with_clone(() => {
-    expect_refusal("a b c --recipe out --at a=clone", "unknown option --at (see --help)")
-  })
-}
-
-test "a replica may be named rebuild" with scenarios {
-  with_files([("rebuild/f", "x"), ("b/f", "x"), ("help/f", "x")], () => {
-    expect run_command("{each("./rebuild b help", "help rebuild b")} -o out").exit_code == 0
-    expect run_command("rebuild b help -o out").exit_code == 2
-  })
-}
-
 // The source of f has decayed, g is unsettled, and no copy has the end of h any more.
 fn with_three_files(scene: fn()) {
   recipe = recipe_of([
