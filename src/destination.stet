@@ -18,30 +18,36 @@ pub type Destination { top: io.Folder, turn: io.Lock, folders: List<Text>, draft
 // No other draft ever has its path, and its file is locked to show that it's no leftover.
 pub type Draft { pub readonly file: io.File, path: Text }
 
-pub fn Draft.copy_range(self, from: Draft, range: Range) {
-  var at = range.start
-  from.file.read_with(range.start, range.end - range.start, piece => {
-    @file.write_at(at, piece)
-    at += piece.size
-  })
+// Copies the ranges that are marked in `obtained`. `target` may be on another disk.
+pub fn Draft.copy_ranges(self, file: Wanted, obtained: [Bool], target: io.File) {
+  for index, range in file.ranges {
+    if not obtained[index] { continue }
+
+    var at = range.start
+    @file.read_with(range.start, range.end - range.start, piece => {
+      target.write_at(at, piece)
+      at += piece.size
+    })
+  }
 }
 
 // Opens FOLDER and any FOLDER2, and makes them if they're missing.
 pub fn open_destinations(
   path: Path,
-  second_path: Path?,
+  salvage_path: Path?,
   plan: Plan,
 ) -> (Destination, Destination?) {
   top = io.Folder.open_or_create(path)
-  second_top = io.Folder.open_or_create(second_path else return (Destination.new(top, plan), none))
+  salvage_top =
+    io.Folder.open_or_create(salvage_path else return (Destination.new(top, plan), none))
 
   // Every run takes its turns in the same order, so that no two can wait for each other.
-  if rank_of(top) < rank_of(second_top) {
-    first = Destination.new(top, plan)
-    (first, Destination.new(second_top, plan))
+  if rank_of(top) < rank_of(salvage_top) {
+    folder = Destination.new(top, plan)
+    (folder, Destination.new(salvage_top, plan))
   } else {
-    second = Destination.new(second_top, plan)
-    (Destination.new(top, plan), second)
+    salvage_folder = Destination.new(salvage_top, plan)
+    (Destination.new(top, plan), salvage_folder)
   }
 }
 
@@ -182,6 +188,15 @@ pub fn Destination.with_draft<T: Owned>(self, path: Str, work: fn(Draft) -> T fa
     @remove_draft(home, tag)
     return outcome
   }
+}
+
+// The same, but `work` gets no draft if something is in the way of `path`.
+pub fn Destination.with_draft_if_vacant<T: Owned>(
+  self,
+  path: Str,
+  work: fn(read Draft?) -> T fails io.Error,
+) -> T {
+  if @is_vacant(path) { @with_draft(path, draft => work(draft)) } else { work(none) }
 }
 
 // Returns none if another run took it for a leftover, before it could be locked.

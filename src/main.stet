@@ -27,11 +27,13 @@ type Command =
   | rebuild(recipe: cli.File, folder: cli.File, Rescue)  // write the settled files below FOLDER
 
 data Rescue {
-  salvage: cli.File?,     // where to write incomplete files, with zeros for what they lack
+  salvage_folder: cli.File?,  // where to write incomplete files, with zeros for what they lack
   at: List<cli.AnyText>,  // read the replica NAME below PLACE, instead of its path in the recipe
 }
 
-Rescue is cli.Cli { salvage as "--salvage FOLDER2", at as "--at NAME=PLACE" }
+Rescue is cli.Cli {
+  salvage_folder as "--salvage FOLDER2", at as "--at NAME=PLACE"
+}
 
 fn run(options: Options) -> u8 {
   claim never uses files except [run_survey, run_rebuild]
@@ -43,7 +45,7 @@ fn run(options: Options) -> u8 {
       fail misuse("--recipe and --block-size are only for a survey")
     }
 
-    return run_rebuild(recipe, folder, rescue.salvage, rescue.at.map(move => move.text()))
+    return run_rebuild(recipe, folder, rescue.salvage_folder, rescue.at.map(move => move.text()))
   }
 
   recipe = options.recipe else fail misuse("--recipe is needed")

@@ -1,8 +1,8 @@
-// Follows a recipe, one file at a time.
+// Follows a recipe, one file at a time. `folder` is FOLDER, and `salvage_folder` is FOLDER2.
 import file_changes
 import file_details
 import io
-import ./destination { Destination, Draft, open_destinations }
+import ./destination { Destination, open_destinations }
 import ./plan { Plan, Wanted }
 import ./rebuild_report { Outcome, RebuildReport }
 import ./replicas { Replica }
@@ -37,7 +37,7 @@ pub fn rebuild_all(
     result.file_count() == plan.entries.count(entry => entry is :file(_))
   }
 
-  (folder, parts) = open_destinations(folder_path, salvage_path, plan)
+  (folder, salvage_folder) = open_destinations(folder_path, salvage_path, plan)
   var rebuild = Rebuild {
     supply: Supply.new(replicas, plan.block_size),
     report: RebuildReport.new(replicas.size),
@@ -46,7 +46,7 @@ pub fn rebuild_all(
   for entry in plan.entries {
     match entry {
       :file(file) => {
-        outcome = rebuild.restore(file, folder, parts)
+        outcome = rebuild.restore(file, folder, salvage_folder)
         rebuild.report.add_file(file, outcome)
       }
       :gap(path, reason) => rebuild.report.add_gap(path, reason)
@@ -54,35 +54,46 @@ pub fn rebuild_all(
   }
 
   folder.sync()
-  if parts is some(second) { second.sync() }
+  if salvage_folder is some(given) { given.sync() }
   rebuild.report
 }
 
-// `parts` is the folder for salvaged files.
 fn Rebuild.restore(
   edit self,
   file: Wanted,
   folder: Destination,
-  parts: read Destination?,
+  salvage_folder: read Destination?,
 ) -> Outcome {
   // Only a salvage may lack a range.
   claim before Destination.publish(to, _, _, _) {
-    (parts is some(second) and identical(to, second)) or is_whole(file)
+    (salvage_folder is some(given) and identical(to, given)) or is_whole(file)
   }
 
   claim if succeeds and result is :rebuilt { is_whole(file) and Destination.publish returned true }
 
-  if not file.is_settled { return @salvage_unsettled(file, parts) }
+  if not file.is_settled {
+    to = salvage_folder else return :incomplete(file.ranges.map(range => range.is_settled()))
+    return salvage(file, to, draft => @fetch(file, draft))
+  }
+
   if not folder.is_vacant(file.path) { return kept_or_blocked(file, folder) }
 
   folder.with_draft(file.path, draft => {
     haul = @fetch(file, draft.file)
-    if haul.obtained.has(false) { return salvage_draft(draft, file, haul, parts) }
-    if folder.publish(draft, file, haul.modified) {
-      :rebuilt
-    } else {
-      kept_or_blocked(file, folder)
+    if not haul.obtained.has(false) {
+      if folder.publish(draft, file, haul.modified) { return Outcome.rebuilt }
+      return kept_or_blocked(file, folder)
     }
+
+    // If there's nothing to save, no trouble in FOLDER2 should stop the rebuild.
+    if haul.is_empty() { return :incomplete(haul.obtained) }
+    to = salvage_folder else return :incomplete(haul.obtained)
+
+    // A replica may not give the same bytes twice, so they're copied from this draft.
+    salvage(file, to, salvage_draft => {
+      if salvage_draft is some(target) { draft.copy_ranges(file, haul.obtained, target) }
+      haul
+    })
   })
 }
 
@@ -95,43 +106,20 @@ spec fn is_whole(file: Wanted) -> Bool {
   file.is_settled and every range in file.ranges { was_given(range, is_drafted: true) }
 }
 
-fn Rebuild.salvage_unsettled(edit self, file: Wanted, parts: read Destination?) -> Outcome {
-  folder = parts else return :incomplete(file.ranges.map(range => range.is_settled()))
-  if not folder.is_vacant(file.path) {
-    haul = @fetch(file, none)
-    if haul.is_empty() { return :incomplete(haul.obtained) }
-    return salvaged_if(folder.has(file, haul.obtained), haul)
-  }
-
-  folder.with_draft(file.path, draft => {
-    haul = @fetch(file, draft.file)
+// Saves what can be had of a file. `obtain` puts that in the draft, if it's given one.
+fn salvage(
+  file: Wanted,
+  salvage_folder: Destination,
+  obtain: fn(read io.File?) -> Haul fails io.Error,
+) -> Outcome {
+  salvage_folder.with_draft_if_vacant(file.path, draft => {
+    haul = obtain(draft?.file)
     if haul.is_empty() { return Outcome.incomplete(haul.obtained) }
-    publish_salvage(draft, file, haul, folder)
+
+    is_published = draft is some(filled) and salvage_folder.publish(filled, file, haul.modified)
+    is_there = is_published or salvage_folder.has(file, haul.obtained)
+    if is_there { :salvaged(haul.obtained) } else { :blocked }
   })
-}
-
-// Saves what there is of a settled file. That's copied from its draft, which may be on another
-// disk, since a replica may not give the same bytes twice.
-fn salvage_draft(draft: Draft, file: Wanted, haul: Haul, parts: read Destination?) -> Outcome {
-  folder = parts else return :incomplete(haul.obtained)
-  if haul.is_empty() { return :incomplete(haul.obtained) }
-  if not folder.is_vacant(file.path) { return salvaged_if(folder.has(file, haul.obtained), haul) }
-
-  folder.with_draft(file.path, second => {
-    for index, range in file.ranges {
-      if haul.obtained[index] { second.copy_range(draft, range) }
-    }
-
-    publish_salvage(second, file, haul, folder)
-  })
-}
-
-fn publish_salvage(draft: Draft, file: Wanted, haul: Haul, folder: Destination) -> Outcome {
-  salvaged_if(folder.publish(draft, file, haul.modified) or folder.has(file, haul.obtained), haul)
-}
-
-fn salvaged_if(is_there: Bool, haul: Haul) -> Outcome {
-  if is_there { :salvaged(haul.obtained) } else { :blocked }
 }
 
 fn Rebuild.fetch(edit self, file: Wanted, draft: read io.File?) -> Haul {

@@ -8,18 +8,23 @@ import ./refusal { Refusal }
 import ./replicas { Replica, root_from }
 import ./safety { check_apart, check_folder, is_protected, was_checked }
 
-pub fn run_rebuild(recipe: cli.File, folder: cli.File, salvage: cli.File?, moves: [Text]) -> u8 {
+pub fn run_rebuild(
+  recipe: cli.File,
+  folder: cli.File,
+  salvage_folder: cli.File?,
+  moves: [Text],
+) -> u8 {
   // A refusal comes before any write.
   claim never uses files except [files.read, rebuild_all]
-  claim before rebuild_all(_, _, first, second) {
-    was_checked(first) and if second is some(path) { was_checked(path) }
+  claim before rebuild_all(_, _, folder_path, salvage_path) {
+    was_checked(folder_path) and if salvage_path is some(path) { was_checked(path) }
   }
 
   // The checks cover wherever a replica is read, and wherever the recipe says that it was.
-  claim before rebuild_all(followed, sources, first, second) {
-    (every source in sources { is_protected(source.root, first, second) })
+  claim before rebuild_all(followed, sources, folder_path, salvage_path) {
+    (every source in sources { is_protected(source.root, folder_path, salvage_path) })
       and every replica in followed.replicas {
-        is_protected(root_from(replica.path), first, second)
+        is_protected(root_from(replica.path), folder_path, salvage_path)
       }
   }
 
@@ -30,9 +35,9 @@ pub fn run_rebuild(recipe: cli.File, folder: cli.File, salvage: cli.File?, moves
   // A disk that's been cloned is still a replica, though its copies aren't read.
   protected = recorded + places.filter_map(place => place)
   check_folder(protected, folder)
-  if salvage is some(second) {
-    check_apart(protected, folder, second)
-    check_folder(protected, second)
+  if salvage_folder is some(given) {
+    check_apart(protected, folder, given)
+    check_folder(protected, given)
   }
 
   replicas = List.filled_by(recorded.size, index => {
@@ -43,7 +48,7 @@ pub fn run_rebuild(recipe: cli.File, folder: cli.File, salvage: cli.File?, moves
     identical(protected[index].root, root_from(replica.path))
   }
 
-  report = rebuild_all(plan, replicas, folder.path(), salvage?.path())
+  report = rebuild_all(plan, replicas, folder.path(), salvage_folder?.path())
   io.write_stdout(report.text(replicas))
   report.exit_code()
 }

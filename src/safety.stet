@@ -85,8 +85,8 @@ spec fn is_clear_of(path: Path, root: Path) -> Bool {
   }
 }
 
-pub spec fn is_protected(root: Path, first: Path, second: Path?) -> Bool {
-  is_clear_of(first, root) and if second is some(path) { is_clear_of(path, root) }
+pub spec fn is_protected(root: Path, folder_path: Path, salvage_path: Path?) -> Bool {
+  is_clear_of(folder_path, root) and if salvage_path is some(path) { is_clear_of(path, root) }
 }
 
 // Salvaged files mustn't get among the whole ones.
