@@ -3,10 +3,10 @@ import file_details
 import io
 import sha256 { Sha256, sha256_of }
 import system { FileTime }
+import unix { Metadata }
 import ./plan { Range, Wanted }
 import ./replicas { Replica, stop_unless_disk_fault }
 import ./stalls { GivenUp, Stalls }
-import ./voters { Voter }
 import ./window { BlockSize, Window }
 
 // What came of reading one file. `obtained` has an item for each range, and `failed` and `given_up`
@@ -32,6 +32,8 @@ pub spec fn was_given(range: Range, is_drafted: Bool) -> Bool {
   }
 }
 
+data OpenCopy { replica: Size, metadata: Metadata, file: io.File }
+
 // `window_size` is how much is read at a time.
 pub type Supply {
   pub readonly replicas: List<Replica>,
@@ -51,7 +53,7 @@ pub fn Supply.fetch(edit self, file: Wanted, draft: read io.File?) -> Haul {
 
   for edit row in @stalls { row.start_copy() }
 
-  var haul = Haul { failed: List.filled(@replicas.size, false) }, copies = Map<Size, Voter?>()
+  var haul = Haul { failed: List.filled(@replicas.size, false) }, copies = Map<Size, OpenCopy?>()
   for index, range in file.ranges {
     invariant haul.is_true_of(file.ranges[..index], draft is not none)
 
@@ -68,7 +70,7 @@ fn Supply.obtain(
   path: Str,
   range: Range,
   draft: read io.File?,
-  edit copies: Map<Size, Voter?>,
+  edit copies: Map<Size, OpenCopy?>,
   edit haul: Haul,
 ) -> Bool {
   claim haul.obtained == old haul.obtained
@@ -96,14 +98,14 @@ fn Supply.obtain(
   false
 }
 
-fn Supply.open(self, replica: Size, path: Str) -> Voter? {
+fn Supply.open(self, replica: Size, path: Str) -> OpenCopy? {
   // An open has no time limit.
   if @stalls[replica].has_given_up() { return none }
 
   {
     @replicas[replica].check_top()
     file = file_details.open_regular_file(@replicas[replica].locate(path))
-    some(Voter { replica, metadata: file_details.metadata_of(file), file })
+    some(OpenCopy { replica, metadata: file_details.metadata_of(file), file })
   } catch e {
     stop_unless_disk_fault(e)
     none
@@ -112,7 +114,7 @@ fn Supply.open(self, replica: Size, path: Str) -> Voter? {
 
 // Returns whether the copy gave the range. It's read just once, so the bytes that are hashed are
 // the ones that are written, however it changes.
-fn Supply.transfer(edit self, range: Range, from: Voter, draft: read io.File?) -> Bool {
+fn Supply.transfer(edit self, range: Range, from: OpenCopy, draft: read io.File?) -> Bool {
   claim never uses files except [Stalls.read, io.File.write_at]
   claim before io.File.write_at(_, offset, bytes) {
     range.start <= offset <= range.end - bytes.size
@@ -141,7 +143,7 @@ fn Supply.transfer(edit self, range: Range, from: Voter, draft: read io.File?) -
     }
 
     end = at + min(range.end - at, @window_size)
-    is_read = window.load_whole(from, at, end, @block_size)
+    is_read = window.load_whole(from.file, at, end, @block_size)
     @stalls[from.replica] = window.stalls
     if window.failure is some(failure) { fail failure }
     if not is_read { return false }

@@ -27,3 +27,11 @@ pub fn read_in_time(file: io.File, at: Int, size: Size) -> List<u8>? {
     }
   })
 }
+
+// Whether the system has failed no read of the file, and none has run out of time.
+pub spec fn has_read_well(ours: io.File) -> Bool {
+  (every io.File.read_at(file, _, _) failed _ { file.name != ours.name })
+    and every read_in_time(file, _, _) returned piece {
+      file.name != ours.name or piece is not none
+    }
+}

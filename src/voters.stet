@@ -1,7 +1,7 @@
 // Keeps the copies of one file that may vote. This is the only way to gather them.
 import io
 import unix { Metadata }
-import ./timed_read { read_in_time }
+import ./timed_read { has_read_well }
 import ./votes { stands }
 
 // `replica` is a position on the command line. A copy that can't be used has no `file`, but
@@ -21,14 +21,7 @@ pub spec fn all_hold(voters: [Voter], copies: [List<u8>], withdrawn: [Bool]) -> 
   }
 }
 
-// Whether the system has failed no read of the copy, and none has run out of time.
-pub spec fn Voter.reads_well(self) -> Bool {
-  @file is some(ours)
-    and (every io.File.read_at(file, _, _) failed _ { file.name != ours.name })
-    and every read_in_time(file, _, _) returned piece {
-      file.name != ours.name or piece is not none
-    }
-}
+pub spec fn Voter.reads_well(self) -> Bool { @file is some(file) and has_read_well(file) }
 
 pub type Voters { pub readonly all: List<Voter> = [] }
   // Links to one file cast one vote.

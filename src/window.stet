@@ -2,6 +2,7 @@
 import io
 import ./replicas { is_disk_fault }
 import ./stalls { Stalls }
+import ./timed_read { has_read_well }
 import ./voters { Voter }
 import ./votes { Reading }
 
@@ -48,7 +49,7 @@ pub fn Window.load(edit self, voter: Voter, start: Int, end: Int, block_size: Bl
 
   size = max(min(end, voter.metadata.size) - start, 0)
   @move_to(start, size)
-  if size == 0 or @fill(voter, 0, size) { return }
+  if size == 0 or (voter.file is some(file) and @fill(file, 0, size)) { return }
 
   // One bad sector fails the whole read, but it should only cost the copy its vote on that block.
   for block in 0..size.ceil_div(block_size) {
@@ -63,7 +64,8 @@ pub fn Window.load(edit self, voter: Voter, start: Int, end: Int, block_size: Bl
     }
 
     at = block * block_size
-    if not @fill(voter, at, min(at + block_size, size)) { @bad_blocks.add(block) }
+    is_read = voter.file is some(file) and @fill(file, at, min(at + block_size, size))
+    if not is_read { @bad_blocks.add(block) }
   }
 }
 
@@ -71,7 +73,7 @@ pub fn Window.load(edit self, voter: Voter, start: Int, end: Int, block_size: Bl
 // itself, which spares a dying disk.
 pub fn Window.load_whole(
   edit self,
-  voter: Voter,
+  file: io.File,
   start: Int,
   end: Int,
   block_size: BlockSize,
@@ -81,9 +83,9 @@ pub fn Window.load_whole(
 
   size = end - start
   @move_to(start, size)
-  if size > block_size and @fill(voter, 0, size) { return true }
+  if size > block_size and @fill(file, 0, size) { return true }
   for at in 0..size by block_size {
-    if not @fill(voter, at, min(at + block_size, size)) { return false }
+    if not @fill(file, at, min(at + block_size, size)) { return false }
   }
 
   true
@@ -98,21 +100,21 @@ fn Window.move_to(edit self, start: Int, size: Size) {
 }
 
 // Returns false unless all of `@bytes[from..to]` was read.
-fn Window.fill(edit self, voter: Voter, from: Int, to: Int) -> Bool {
+fn Window.fill(edit self, file: io.File, from: Int, to: Int) -> Bool {
   require @start >= 0, 0 <= from < to <= @bytes.size
   claim @start == old @start
     and @bytes.size == (old @bytes).size
     and identical(@bad_blocks, old @bad_blocks)
   claim every at in 0..from { @bytes[at] == (old @bytes)[at] }
   claim every contents: List<u8> {
-    if result and voter.holds(contents) {
+    if result and io.holds(file.name, contents) {
       every at in from..to { contents.get(@start + at) == @bytes[at] }
     }
   }
 
   claim every contents: List<u8> {
-    if voter.holds(contents)
-        and voter.reads_well()
+    if io.holds(file.name, contents)
+        and has_read_well(file)
         and @start + to <= contents.size
         and @failure is none
         and not (old @stalls).has_given_up() {
@@ -122,7 +124,6 @@ fn Window.fill(edit self, voter: Voter, from: Int, to: Int) -> Bool {
 
   if @failure is not none { return false }
 
-  file = voter.file else return false
   var done = from
   while done < to {
     size = min(to - done, max_read_size)
