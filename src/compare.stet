@@ -43,7 +43,7 @@ pub fn compare(voters: [Voter], sizes: Sizes, edit stalls: [Stalls]) -> Comparis
       if all_hold(voters, copies, withdrawn) {
         is_fair(poll, voters, stalls, copies, withdrawn) and every index, voter in voters {
           not stands(index, withdrawn)
-            or is_excused(voter, stalls)
+            or may_be_unreadable(voter, stalls)
             or not windows[index].stalls.has_given_up()
         }
       }
@@ -76,12 +76,14 @@ spec fn is_fair(
   withdrawn: [Bool],
 ) -> Bool {
   poll.is_true_to(copies, withdrawn) and every index, voter in voters {
-    not stands(index, withdrawn) or is_excused(voter, stalls) or not poll.has_unreadable(index)
+    not stands(index, withdrawn)
+      or may_be_unreadable(voter, stalls)
+      or not poll.has_unreadable(index)
   }
 }
 
 // `stalls` is as it was before the copy was read.
-spec fn is_excused(voter: Voter, stalls: [Stalls]) -> Bool {
+spec fn may_be_unreadable(voter: Voter, stalls: [Stalls]) -> Bool {
   not voter.reads_well() or (stalls.get(voter.replica) is some(row) and row.has_given_up())
 }
 

@@ -81,13 +81,13 @@ fn decode(line: [u8]) -> Line {
 fn read_header(line: [u8]) -> (BlockSize, List<Recorded>) {
   :survey(header) = decode(line) else fail Flaw.malformed
   var replicas = List<Recorded>()
-  for place in header.replicas {
-    path = exact_path(place.path, place.path_hex) else fail Flaw.malformed
-    if path.is_empty() or path.has('\0') or replicas.any(other => other.name == place.name) {
+  for entry in header.replicas {
+    path = exact_path(entry.path, entry.path_hex) else fail Flaw.malformed
+    if path.is_empty() or path.has('\0') or replicas.any(other => other.name == entry.name) {
       fail Flaw.malformed
     }
 
-    replicas.push(Recorded { name: place.name, path })
+    replicas.push(Recorded { name: entry.name, path })
   }
 
   (BlockSize.of(header.block_size) else fail Flaw.malformed, replicas)

@@ -39,7 +39,7 @@ pub spec fn are_votes_on(
     and (every voter, vote in cast {
       match vote {
         :version(_) => end <= copies[voter].size
-        :absent(why) => is_excused(why, voter, start, end, copies)
+        :absent(why) => is_true_reason(why, voter, start, end, copies)
       }
     })
     and every a in 0..cast.size, b in 0..cast.size {
@@ -52,7 +52,7 @@ pub spec fn are_votes_on(
     }
 }
 
-spec fn is_excused(why: Absence, voter: Int, start: Int, end: Int, copies: [List<u8>]) -> Bool {
+spec fn is_true_reason(why: Absence, voter: Int, start: Int, end: Int, copies: [List<u8>]) -> Bool {
   require 0 <= voter < copies.size
 
   match why {
@@ -90,7 +90,7 @@ pub spec fn are_read_from(
     match reading {
       :bytes(held) => end <= copies[voter].size
         and if stands(voter, withdrawn) { held == copies[voter][start..end] }
-      :absent(why) => is_excused(why, voter, start, end, copies)
+      :absent(why) => is_true_reason(why, voter, start, end, copies)
     }
   }
 }

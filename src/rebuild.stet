@@ -97,7 +97,7 @@ fn Rebuild.restore(
   })
 }
 
-// What's in the file's place may be the same, even if another rebuild has only just put it there.
+// What's at the file's path may be the same, even if another rebuild has only just put it there.
 fn kept_or_blocked(file: Wanted, folder: Destination) -> Outcome {
   if folder.has(file, file.ranges.map(_ => true)) { :kept } else { :blocked }
 }

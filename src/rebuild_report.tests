@@ -8,7 +8,7 @@ fn wanted(path: Str, lengths: [Int]) -> Wanted {
 }
 
 fn two_replicas() -> List<Replica> {
-  ["a", "b"].map(name => Replica { name, root: "./{name}", real_path: name, device: none })
+  ["a", "b"].map(name => Replica { name, root: "./{name}", real_path: name, top: :not_opened })
 }
 
 test "the report has a line for each trouble, and then the failures and the totals" {

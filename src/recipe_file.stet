@@ -16,8 +16,8 @@ pub const first_bytes = `{"type":"survey",`
 pub type Line = survey(Header) | file(File) | gap(GapEntry)
 pub Line is Json { tag = :member("type") }
 
-pub data Header { block_size: Int, replicas: List<Place> }
-pub data Place { name: Text, path: Text, path_hex: Text? }
+pub data Header { block_size: Int, replicas: List<ReplicaEntry> }
+pub data ReplicaEntry { name: Text, path: Text, path_hex: Text? }
 
 pub data File {
   path: Text,
@@ -59,13 +59,13 @@ pub data GapEntry {
 }
 
 pub fn header_line(replicas: [Replica], block_size: Int) -> Text {
-  places = replicas.map(replica => Place {
+  entries = replicas.map(replica => ReplicaEntry {
     name: replica.name,
     path: replica.real_path,
     path_hex: hex_if_needed(replica.real_path),
   })
 
-  encode(:survey(Header { block_size, replicas: places }))
+  encode(:survey(Header { block_size, replicas: entries }))
 }
 
 pub fn file_line(replicas: [Replica], survey: Survey) -> Text {

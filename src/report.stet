@@ -117,7 +117,7 @@ fn row(title: Str, disks: [DiskTally], count: fn(DiskTally) -> i128) -> List<Tex
 fn shared_disk_warnings(replicas: [Replica]) -> Text {
   var warnings = ""
   for index, replica in replicas {
-    first = replicas[..index].first_where(other => other.device == replica.device) else continue
+    first = replicas[..index].first_where(other => other.shares_a_disk_with(replica)) else continue
     warning = "warning: {replica.name} is on the same file system as {first.name}"
     warnings.add("{system.unquoted_line(warning)}\n")
   }

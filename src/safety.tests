@@ -134,7 +134,7 @@ test "a folder overlaps a replica that it is, holds or lies in" {
   for folder in ["x", "ab", "new/a", "a/../new", "/tmp/a"] { expect overlap_of(folder) is none }
 }
 
-test "a replica that's gone still has its place" {
+test "a replica that's gone still has its path" {
   make_links([("link", "x/gone/a")])
   replica = each("x/gone/a", "link")
   for folder in ["x", "x/gone", "x/gone/a", "x/gone/a/new"] {

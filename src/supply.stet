@@ -46,8 +46,8 @@ pub fn Supply.new(replicas: [Replica], block_size: BlockSize) -> Supply {
   Supply { replicas, stalls: replicas.map(_ => Stalls.new()), block_size }
 }
 
-// Writes each range that's obtained to its place in `draft`, if there is one, and leaves nothing in
-// the others. A copy isn't opened until it's needed.
+// Writes each range that's obtained at its offset in `draft`, if there is one, and leaves nothing
+// in the others. A copy isn't opened until it's needed.
 pub fn Supply.fetch(edit self, file: Wanted, draft: read io.File?) -> Haul {
   claim if succeeds { result.is_true_of(file.ranges, draft is not none) }
 

@@ -6,7 +6,7 @@ import tasks
 const read_time_limit = 30s
 
 // Returns none if the read runs out of time. `read_at` has a limit of its own, but it repeats a
-// failed read on the main thread, where a stall would stop the whole survey.
+// failed read on the main thread, where a stall would stop the whole command.
 pub fn read_in_time(file: io.File, at: Int, size: Size) -> List<u8>? {
   // Only the disk or the runtime can end a read. A claim can't name `limit_waits` or
   // `cancel_reason`, so these name the operations behind them.

@@ -12,7 +12,7 @@ pub type BlockSize = Int where 1 <= it <= 1 << 30, "has to be from 1 to 10737418
 const max_read_size = 1 << 20  // A huge block mustn't run out of time on a disk that's just slow.
 
 // `bad_blocks` has the positions of those that didn't read, counting from `start`. `failure` is one
-// that has to stop the survey. It's kept here since a proof can't follow tasks that may fail.
+// that has to stop the command. It's kept here since a proof can't follow tasks that may fail.
 pub type Window {
   pub readonly stalls: Stalls,
   pub readonly start: Int = 0,
@@ -23,7 +23,7 @@ pub type Window {
 
 pub fn Window.new(stalls: Stalls) -> Window { Window { stalls } }
 
-// Whether each byte outside the bad blocks is the one that `contents` has in that place.
+// Whether each byte outside the bad blocks is the one that `contents` has at that offset.
 pub spec fn Window.shows(self, contents: [u8], block_size: BlockSize) -> Bool {
   every at, byte in @bytes {
     @bad_blocks.has(at / block_size) or contents.get(@start + at) == byte
