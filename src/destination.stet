@@ -14,6 +14,7 @@ const tag_size = 16            // This many random bytes end a draft's name.
 // `folders` has all that the recipe's files may go in, with "" for the top. `turn` only keeps out
 // rebuilds that have the same top, so others may have drafts in those folders too.
 pub type Destination { top: io.Folder, turn: io.Lock, folders: List<Text>, draft_prefix: Text }
+  claim @draft_prefix.bytes.strip_prefix(".three-copies-") is some(hash) and is_hex(hash, 64)
 
 // No other draft ever has its path, and its file is locked to show that it's no leftover.
 pub type Draft { pub readonly file: io.File, path: Text }
@@ -92,10 +93,19 @@ fn Destination.draft_in(self, folder: Str, tag: Str) -> Text {
   if folder.is_empty() { "{@draft_prefix}{tag}" } else { "{folder}/{@draft_prefix}{tag}" }
 }
 
+// A draft's name ends in 32 hex digits. Earlier versions gave it none.
+spec fn is_draft_tag(tag: [u8]) -> Bool { tag.size == 0 or is_hex(tag, 32) }
+
+spec fn is_hex(text: [u8], size: Int) -> Bool {
+  text.size == size and every byte in text { byte is '0'..='9' | 'a'..='f' | 'A'..='F' }
+}
+
 fn Destination.remove_draft(self, folder: Str, tag: Str) {
+  proved require is_draft_tag(tag)
   claim never uses files except [io.Folder.remove]
   claim before io.Folder.remove(_, removed, _) {
-    removed == "{@draft_prefix}{tag}" or removed == "{folder}/{@draft_prefix}{tag}"
+    is_draft_tag(tag)
+      and (removed == "{@draft_prefix}{tag}" or removed == "{folder}/{@draft_prefix}{tag}")
   }
 
   @top.remove(@draft_in(folder, tag), durable: false)
@@ -115,6 +125,8 @@ fn Destination.remove_leftovers(self, folder: Str) {
 }
 
 fn Destination.remove_if_unused(self, folder: Str, tag: Str) {
+  proved require is_draft_tag(tag)
+
   {
     found = @top.open(@draft_in(folder, tag))
     found.lock(0s, shared: true) catch io.Error { reason: :unsupported, .. } {}

@@ -112,6 +112,8 @@ fn salvage(
   salvage_folder: Destination,
   obtain: fn(read io.File?) -> Haul fails io.Error,
 ) -> Outcome {
+  claim if succeeds { result is not :rebuilt | :kept }
+
   salvage_folder.with_draft_if_vacant(file.path, draft => {
     haul = obtain(draft?.file)
     if haul.is_empty() { return Outcome.incomplete(haul.obtained) }
