@@ -4,8 +4,8 @@ import ./blanks { Blanks }
 import ./diagnosis { Evidence }
 import ./poll { Poll }
 import ./stalls { Stalls }
-import ./voters { Voter, all_hold }
-import ./votes { Reading, stands }
+import ./voters { Contents, Voter }
+import ./votes { Reading }
 import ./window { BlockSize, Window }
 
 // `window_size` is roughly how much of each copy is read at a time.
@@ -25,9 +25,12 @@ pub fn compare(voters: [Voter], sizes: Sizes, edit stalls: [Stalls]) -> Comparis
   claim if succeeds { result.fits(voters) }
   claim never uses files except [files.read]
   claim never uses files except [Stalls.read]
-  claim every copies: List<List<u8>>, withdrawn: List<Bool> {
-    if succeeds and all_hold(voters, copies, withdrawn) {
-      is_fair(result.poll, voters, old stalls, copies, withdrawn)
+  claim if succeeds { is_fair(result.poll, voters) }
+
+  // No copy is called unreadable without cause.
+  claim every held: Contents {
+    if succeeds and held.is_held_in(voters) and result.poll.has_unreadable(held.voter) {
+      may_be_unreadable(voters[held.voter], old stalls)
     }
   }
 
@@ -39,13 +42,10 @@ pub fn compare(voters: [Voter], sizes: Sizes, edit stalls: [Stalls]) -> Comparis
   var windows = voters.map(voter => Window.new(stalls[voter.replica]))
   while poll.ledger.size < shared_length {
     invariant windows.size == voters.size and 0 <= poll.ledger.size <= shared_length
-    invariant every copies: List<List<u8>>, withdrawn: List<Bool> {
-      if all_hold(voters, copies, withdrawn) {
-        is_fair(poll, voters, stalls, copies, withdrawn) and every index, voter in voters {
-          not stands(index, withdrawn)
-            or may_be_unreadable(voter, stalls)
-            or not windows[index].stalls.has_given_up()
-        }
+    invariant is_fair(poll, voters)
+    invariant every held: Contents {
+      if held.is_held_in(voters) and not may_be_unreadable(voters[held.voter], stalls) {
+        not poll.has_unreadable(held.voter) and not windows[held.voter].stalls.has_given_up()
       }
     }
 
@@ -67,18 +67,10 @@ pub fn compare(voters: [Voter], sizes: Sizes, edit stalls: [Stalls]) -> Comparis
   Comparison { poll, evidence, blanks }
 }
 
-// The votes and checksums are true to the copies, and none is called unreadable without cause.
-spec fn is_fair(
-  poll: Poll,
-  voters: [Voter],
-  stalls: [Stalls],
-  copies: [List<u8>],
-  withdrawn: [Bool],
-) -> Bool {
-  poll.is_true_to(copies, withdrawn) and every index, voter in voters {
-    not stands(index, withdrawn)
-      or may_be_unreadable(voter, stalls)
-      or not poll.has_unreadable(index)
+// The votes and checksums are true to the copies.
+pub spec fn is_fair(poll: Poll, voters: [Voter]) -> Bool {
+  poll.fits(voters.map(voter => voter.metadata.size)) and every ours: Contents, theirs: Contents {
+    if ours.is_held_in(voters) and theirs.is_held_in(voters) { poll.is_true_to(ours, theirs) }
   }
 }
 
@@ -89,15 +81,21 @@ spec fn may_be_unreadable(voter: Voter, stalls: [Stalls]) -> Bool {
 
 fn load_all(edit windows: [Window], voters: [Voter], start: Int, end: Int, block_size: BlockSize) {
   require windows.size == voters.size, start >= 0
-  claim every copies: List<List<u8>>, withdrawn: List<Bool> {
-    if succeeds and all_hold(voters, copies, withdrawn) {
-      all_show(windows, start, end, block_size, copies, withdrawn)
-        and every index, voter in voters {
-          not stands(index, withdrawn)
-            or not voter.reads_well()
-            or (old windows)[index].stalls.has_given_up()
-            or (windows[index].bad_blocks.is_empty() and not windows[index].stalls.has_given_up())
-        }
+
+  // These are one claim because, past the tasks, a caller can only use one that's about reads.
+  claim if succeeds {
+    are_loaded(windows, start, end, voters.map(voter => voter.metadata.size))
+      and every held: Contents {
+        if held.is_held_in(voters) { is_shown(held, windows, block_size) }
+      }
+  }
+
+  claim every held: Contents {
+    if succeeds
+        and held.is_held_in(voters)
+        and voters[held.voter].reads_well()
+        and not (old windows)[held.voter].stalls.has_given_up() {
+      windows[held.voter].bad_blocks.is_empty() and not windows[held.voter].stalls.has_given_up()
     }
   }
 
@@ -130,19 +128,15 @@ fn load_all(edit windows: [Window], voters: [Voter], start: Int, end: Int, block
   }
 }
 
-spec fn all_show(
-  windows: [Window],
-  start: Int,
-  end: Int,
-  block_size: BlockSize,
-  copies: [List<u8>],
-  withdrawn: [Bool],
-) -> Bool {
-  windows.size == copies.size and every voter, window in windows {
-    window.start == start
-      and window.bytes.size == max(min(end, copies[voter].size) - start, 0)
-      and if stands(voter, withdrawn) { window.shows(copies[voter], block_size) }
+// Each window has as much of the range as its copy does.
+spec fn are_loaded(windows: [Window], start: Int, end: Int, lengths: [Int]) -> Bool {
+  windows.size == lengths.size and every voter, window in windows {
+    window.start == start and window.bytes.size == max(min(end, lengths[voter]) - start, 0)
   }
+}
+
+spec fn is_shown(held: Contents, windows: [Window], block_size: BlockSize) -> Bool {
+  held.voter < windows.size and windows[held.voter].shows(held.bytes, block_size)
 }
 
 // The windows start where the poll has got to, and go up to `end`.
@@ -157,11 +151,16 @@ fn vote_on_blocks(
 ) {
   require 0 <= poll.ledger.size < end, poll.ledger.size % block_size == 0
   claim poll.ledger.size == end and evidence.copy_count() == (old evidence).copy_count()
-  claim every copies: List<List<u8>>, withdrawn: List<Bool> {
-    if (old poll).is_true_to(copies, withdrawn)
-        and all_show(windows, old poll.ledger.size, end, block_size, copies, withdrawn)
-        and every held in copies { lengths.has(held.size) } {
-      poll.is_true_to(copies, withdrawn)
+  claim if (old poll).fits(lengths) and are_loaded(windows, old poll.ledger.size, end, lengths) {
+    poll.fits(lengths)
+  }
+
+  claim every ours: Contents, theirs: Contents {
+    if (old poll).is_true_to(ours, theirs)
+        and are_loaded(windows, old poll.ledger.size, end, lengths)
+        and is_shown(ours, windows, block_size)
+        and is_shown(theirs, windows, block_size) {
+      poll.is_true_to(ours, theirs)
     }
   }
 

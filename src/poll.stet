@@ -1,10 +1,10 @@
 // Takes the votes on one file, from its first byte on, and hashes what the copies agree on.
 //
-// In the claims, `copies` has the whole contents of each copy. They only know the length of one
-// that's marked in `withdrawn`, which may have changed while it was read.
+// The claims about bytes take the copies two at a time, so they hold whatever the others did.
 import sha256 { Sha256 }
 import ./ledger { Ledger, Span }
-import ./votes { Absence, Reading, Vote, is_shared, stands }
+import ./voters { Contents }
+import ./votes { Absence, Reading, Vote, is_shared }
 
 // Has the hash of each version that two or more copies hold, by its span's start and their vote.
 // Any of them may become the majority, if other copies are withdrawn.
@@ -15,10 +15,43 @@ pub type Poll { pub readonly ledger: Ledger, pub readonly checksums: Checksums =
 
 pub fn Poll.new() -> Poll { Poll { ledger: Ledger.new() } }
 
-pub spec fn Poll.is_true_to(self, copies: [List<u8>], withdrawn: [Bool]) -> Bool {
-  every span in @ledger.spans {
-    are_votes_on(span.votes, span.start, span.end, copies, withdrawn)
-      and has_checksums(@checksums, span, copies, withdrawn)
+pub spec fn Poll.is_true_to(self, ours: Contents, theirs: Contents) -> Bool {
+  every span in @ledger.spans { is_true_to_pair(span, @checksums, ours, theirs) }
+}
+
+// Two copies that vote do so together exactly when they hold the same bytes in the range, and a
+// version that's shared has the hash of those bytes.
+pub spec fn is_true_to_pair(
+  span: Span,
+  checksums: Checksums,
+  ours: Contents,
+  theirs: Contents,
+) -> Bool {
+  (start, end) = (span.start, span.end)
+  if span.votes.get(ours.voter) is some(:version(_))
+      and span.votes.get(theirs.voter) is some(:version(_)) {
+    vote = span.votes[ours.voter]
+    0 <= start < end <= min(ours.bytes.size, theirs.bytes.size)
+      and (vote == span.votes[theirs.voter]) == (ours.bytes[start..end] == theirs.bytes[start..end])
+      and if is_shared(span.votes, vote) {
+        checksums.get((start, vote)) is some(hash) and hash.has_input(ours.bytes[start..end])
+      }
+  }
+}
+
+pub spec fn Poll.fits(self, lengths: [Int]) -> Bool {
+  every span in @ledger.spans { fit_lengths(span.votes, span.start, span.end, lengths) }
+}
+
+// Each copy's vote, or its reason for having none, is one that its length allows.
+pub spec fn fit_lengths(cast: [Vote], start: Int, end: Int, lengths: [Int]) -> Bool {
+  0 <= start < end and cast.size == lengths.size and every voter, vote in cast {
+    match vote {
+      :version(_) | :absent(:unreadable) => end <= lengths[voter]
+      :absent(:past_end) => lengths[voter] <= start
+      :absent(:unchecked) => end <= lengths[voter]
+        and every other, length in lengths { other == voter or length <= start }
+    }
   }
 }
 
@@ -26,72 +59,10 @@ pub spec fn Poll.has_unreadable(self, voter: Int) -> Bool {
   any span in @ledger.spans { span.votes.get(voter) is some(:absent(:unreadable)) }
 }
 
-// Two copies that vote do so together exactly when they hold the same bytes in the range.
-pub spec fn are_votes_on(
-  cast: [Vote],
-  start: Int,
-  end: Int,
-  copies: [List<u8>],
-  withdrawn: [Bool],
-) -> Bool {
-  0 <= start < end
-    and cast.size == copies.size
-    and (every voter, vote in cast {
-      match vote {
-        :version(_) => end <= copies[voter].size
-        :absent(why) => is_true_reason(why, voter, start, end, copies)
-      }
-    })
-    and every a in 0..cast.size, b in 0..cast.size {
-      if cast[a] is :version(_)
-          and cast[b] is :version(_)
-          and stands(a, withdrawn)
-          and stands(b, withdrawn) {
-        (cast[a] == cast[b]) == (copies[a][start..end] == copies[b][start..end])
-      }
-    }
-}
-
-spec fn is_true_reason(why: Absence, voter: Int, start: Int, end: Int, copies: [List<u8>]) -> Bool {
-  require 0 <= voter < copies.size
-
-  match why {
-    :unreadable => end <= copies[voter].size
-    :past_end => copies[voter].size <= start
-    :unchecked => end <= copies[voter].size
-      and every other, held in copies { other == voter or held.size <= start }
-  }
-}
-
-pub spec fn has_checksums(
-  checksums: Checksums,
-  span: Span,
-  copies: [List<u8>],
-  withdrawn: [Bool],
-) -> Bool {
-  every voter, vote in span.votes {
-    if is_shared(span.votes, vote) and stands(voter, withdrawn) {
-      voter < copies.size
-        and 0 <= span.start <= span.end <= copies[voter].size
-        and checksums.get((span.start, vote)) is some(hash)
-        and hash.has_input(copies[voter][span.start..span.end])
-    }
-  }
-}
-
-pub spec fn are_read_from(
-  readings: [Reading],
-  start: Int,
-  end: Int,
-  copies: [List<u8>],
-  withdrawn: [Bool],
-) -> Bool {
-  0 <= start < end and readings.size == copies.size and every voter, reading in readings {
-    match reading {
-      :bytes(held) => end <= copies[voter].size
-        and if stands(voter, withdrawn) { held == copies[voter][start..end] }
-      :absent(why) => is_true_reason(why, voter, start, end, copies)
-    }
+// Whether the copy's reading, if it has one, is its own bytes in the range.
+spec fn is_read_from(readings: [Reading], start: Int, end: Int, held: Contents) -> Bool {
+  if readings.get(held.voter) is some(:bytes(read_bytes)) {
+    0 <= start < end <= held.bytes.size and read_bytes == held.bytes[start..end]
   }
 }
 
@@ -100,10 +71,17 @@ pub fn Poll.add(edit self, end: Int, readings: [Reading], take cast: List<Vote>)
   require end > @ledger.size
   proved require cast == votes.cast(readings)
   claim @ledger.size == end
-  claim every copies: List<List<u8>>, withdrawn: List<Bool> {
-    if (old self).is_true_to(copies, withdrawn)
-        and are_read_from(readings, old @ledger.size, end, copies, withdrawn) {
-      @is_true_to(copies, withdrawn)
+  claim every ours: Contents, theirs: Contents {
+    if (old self).is_true_to(ours, theirs)
+        and is_read_from(readings, old @ledger.size, end, ours)
+        and is_read_from(readings, old @ledger.size, end, theirs) {
+      @is_true_to(ours, theirs)
+    }
+  }
+
+  claim every lengths: List<Int> {
+    if (old self).fits(lengths) and fit_lengths(old cast, old @ledger.size, end, lengths) {
+      @fits(lengths)
     }
   }
 
@@ -123,10 +101,11 @@ pub fn Poll.add(edit self, end: Int, readings: [Reading], take cast: List<Vote>)
     @ledger.spans[i] == (old @ledger).spans[i] and @ledger.spans[i].start < span.start
   }
 
-  prove every copies: List<List<u8>>, withdrawn: List<Bool> {
-    if (old self).is_true_to(copies, withdrawn)
-        and are_read_from(readings, start, end, copies, withdrawn) {
-      has_checksums(@checksums, span, copies, withdrawn)
+  prove every ours: Contents, theirs: Contents {
+    if (old self).is_true_to(ours, theirs)
+        and is_read_from(readings, start, end, ours)
+        and is_read_from(readings, start, end, theirs) {
+      is_true_to_pair(span, @checksums, ours, theirs)
     }
   }
 }
@@ -175,15 +154,26 @@ spec fn has_added(now: Sha256?, before: Sha256?, bytes: [u8]) -> Bool {
   }
 }
 
-// Makes the marked copies' votes absent, without reading the others again.
+// For the rare case where some copies have changed, and the others can't be read again. The marked
+// ones' votes become absent, so it no longer matters what they held.
 pub fn Poll.withdraw(edit self, withdrawn: [Bool]) {
   claim @ledger.size == old @ledger.size
-  claim every copies: List<List<u8>> {
-    if (old self).is_true_to(copies, withdrawn) { @is_true_to(copies, []) }
+  claim every ours: Contents, theirs: Contents {
+    if (old self).is_true_to(ours, theirs)
+        or withdrawn.get(ours.voter) == true
+        or withdrawn.get(theirs.voter) == true {
+      @is_true_to(ours, theirs)
+    }
+  }
+
+  claim every lengths: List<Int> {
+    if (old self).fits(lengths) { @fits(lengths) }
   }
 
   claim every voter: Size {
-    if stands(voter, withdrawn) and @has_unreadable(voter) { (old self).has_unreadable(voter) }
+    if @has_unreadable(voter) {
+      (old self).has_unreadable(voter) or withdrawn.get(voter) == true
+    }
   }
 
   @ledger.withdraw(withdrawn)

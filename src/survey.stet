@@ -3,14 +3,15 @@ import io
 import sha256 { sha256_of }
 import unix { Metadata }
 import ./blanks { Blanks }
-import ./compare { Comparison, Sizes, compare }
+import ./compare { Comparison, Sizes, compare, is_fair }
 import ./diagnosis { Sign }
-import ./poll { Checksums, are_votes_on, has_checksums }
+import ./ledger { Span }
+import ./poll { Checksums, Poll, fit_lengths, is_true_to_pair }
 import ./recipe { Recipe, Step }
 import ./replicas { Replica }
 import ./roll { Holding, Roll, are_voters_of, replicas_of }
 import ./stalls { GivenUp, Stalls }
-import ./voters { all_hold }
+import ./voters { Contents, all_hold }
 import ./votes
 
 // `holdings` and `given_up` have an item for each replica. `voters` gives the replica behind each
@@ -78,9 +79,24 @@ spec fn Survey.was_read_from(self, names: [Text], copies: [List<u8>]) -> Bool {
 
 pub spec fn Survey.is_true_to(self, copies: [List<u8>]) -> Bool {
   copies.size == @holdings.size and every step in @recipe.steps {
-    are_votes_on(step.span.votes, step.span.start, step.span.end, by_voter(@voters, copies), [])
-      and has_checksums(@checksums, step.span, by_voter(@voters, copies), [])
+    is_true_to_all(step.span, @checksums, by_voter(@voters, copies))
   }
+}
+
+// Here `copies` has an item for each voter.
+spec fn is_true_to_all(span: Span, checksums: Checksums, copies: [List<u8>]) -> Bool {
+  fit_lengths(span.votes, span.start, span.end, copies.map(held => held.size))
+    and every a in 0..copies.size, b in 0..copies.size {
+      is_true_to_pair(span, checksums, contents_of(a, copies), contents_of(b, copies))
+    }
+}
+
+spec fn contents_of(voter: Size, copies: [List<u8>]) -> Contents {
+  Contents { voter, bytes: copies.get(voter) else [] }
+}
+
+spec fn is_poll_of(taken: Poll, copies: [List<u8>]) -> Bool {
+  every span in taken.ledger.spans { is_true_to_all(span, taken.checksums, copies) }
 }
 
 // The harm that a vote guards against: being sent to bytes that no other voter's replica holds.
@@ -131,10 +147,21 @@ pub fn survey_file(replicas: [Replica], path: Str, sizes: Sizes, edit stalls: [S
   var roll = Roll.call(replicas, path)
   for edit row in stalls { row.start_copy() }
   comparison = take_votes(edit roll, sizes, edit stalls)
+
+  // What's true of every two copies is true of them all.
+  prove every copies: List<List<u8>> {
+    if all_hold(roll.voters.all, copies) { is_poll_of(comparison.poll, copies) }
+  } by {
+    prove copies.map(held => held.size) == roll.voters.all.map(voter => voter.metadata.size)
+    prove every a in 0..copies.size, b in 0..copies.size {
+      comparison.poll.is_true_to(contents_of(a, copies), contents_of(b, copies))
+    }
+  }
+
   survey = Survey.new(path, roll, comparison, stalls)
   prove every copies: List<List<u8>> {
     if survey.was_read_from(roll.names, copies) {
-      all_hold(roll.voters.all, by_voter(survey.voters, copies), [])
+      all_hold(roll.voters.all, by_voter(survey.voters, copies))
     }
   }
 
@@ -144,9 +171,7 @@ pub fn survey_file(replicas: [Replica], path: Str, sizes: Sizes, edit stalls: [S
 fn take_votes(edit roll: Roll, sizes: Sizes, edit stalls: [Stalls]) -> Comparison {
   claim roll.names == old roll.names
   claim if succeeds { result.fits(roll.voters.all) }
-  claim every copies: List<List<u8>> {
-    if succeeds and all_hold(roll.voters.all, copies, []) { result.poll.is_true_to(copies, []) }
-  }
+  claim if succeeds { is_fair(result.poll, roll.voters.all) }
 
   loop {
     var comparison = compare(roll.voters.all, sizes, edit stalls)
@@ -170,7 +195,7 @@ fn Survey.new(path: Str, roll: Roll, take comparison: Comparison, stalls: [Stall
   claim result.metadata == roll.voters.all.map(voter => voter.metadata)
   claim every copies: List<List<u8>> {
     if copies.size == roll.holdings.size
-        and (old comparison).poll.is_true_to(by_voter(result.voters, copies), []) {
+        and is_poll_of((old comparison).poll, by_voter(result.voters, copies)) {
       result.is_true_to(copies)
     }
   }

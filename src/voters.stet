@@ -2,7 +2,6 @@
 import io
 import unix { Metadata }
 import ./timed_read { has_read_well }
-import ./votes { stands }
 
 // `replica` is a position on the command line. A copy that can't be used has no `file`, but
 // its length still counts, or two truncated copies could pass for the whole.
@@ -14,11 +13,15 @@ pub spec fn Voter.holds(self, contents: [u8]) -> Bool {
   contents.size == @metadata.size and if @file is some(file) { io.holds(file.name, contents) }
 }
 
-pub spec fn all_hold(voters: [Voter], copies: [List<u8>], withdrawn: [Bool]) -> Bool {
-  copies.size == voters.size and every index, voter in voters {
-    copies[index].size == voter.metadata.size
-      and if stands(index, withdrawn) { voter.holds(copies[index]) }
-  }
+// For claims: all the bytes of one copy, and its position among the voters.
+pub data Contents { voter: Size, bytes: List<u8> }
+
+pub spec fn Contents.is_held_in(self, voters: [Voter]) -> Bool {
+  @voter < voters.size and voters[@voter].holds(@bytes)
+}
+
+pub spec fn all_hold(voters: [Voter], copies: [List<u8>]) -> Bool {
+  copies.size == voters.size and every index, voter in voters { voter.holds(copies[index]) }
 }
 
 pub spec fn Voter.reads_well(self) -> Bool { @file is some(file) and has_read_well(file) }

@@ -38,9 +38,6 @@ fn vote_of(readings: [Reading], voter: Size) -> Vote {
   }
 }
 
-// Whether the copy's votes count, given a mark for each one that's withdrawn.
-pub spec fn stands(voter: Int, withdrawn: [Bool]) -> Bool { withdrawn.get(voter) != true }
-
 // The other copies' versions keep their numbers.
 pub fn without(votes: [Vote], withdrawn: [Bool]) -> List<Vote> {
   List.filled_by(votes.size, voter => {
