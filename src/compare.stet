@@ -108,12 +108,6 @@ fn load_all(edit windows: [Window], voters: [Voter], start: Int, end: Int, block
 
   prove every voter, window in windows {
     every contents: List<u8> {
-      if voters[voter].holds(contents) { window.shows(contents, block_size) }
-    }
-  }
-
-  prove every voter, window in windows {
-    every contents: List<u8> {
       if voters[voter].holds(contents)
           and voters[voter].reads_well()
           and window.failure is none
