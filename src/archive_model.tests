@@ -1,5 +1,5 @@
-// Works out from README.md what the operator should read about a file f, with blocks of one byte.
-// It only knows replicas, and has no voters' positions.
+// Works out from README.md and NOTES.md what the operator should read about a file f, with blocks
+// of one byte. It only knows replicas, and has no voters' positions.
 import file_details
 import system { FakeDisk }
 

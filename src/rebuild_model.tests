@@ -1,4 +1,5 @@
-// Works out from README.md what a rebuild does with one file, whose ranges are each one byte.
+// Works out from README.md and NOTES.md what a rebuild does with one file, whose ranges are each
+// one byte.
 import ./sample_recipes { disputed, file, recipe_of, settled }
 
 // `order` has the replicas to try, of which the first is the source.

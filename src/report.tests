@@ -30,7 +30,7 @@ fn overruling_bytes(trusted: [u8], held: [u8]) -> List<u8> {
   found
 }
 
-// Works from README.md's words, the files' own bytes and the recipe's sources.
+// Works from NOTES.md's words, the files' own bytes and the recipe's sources.
 fn lost_to_blanks(held: [u8], copies: [List<u8>], surveyed: Survey, block_size: Int) -> Bool {
   for step in surveyed.recipe.steps {
     :source(source) = step.ruling else continue

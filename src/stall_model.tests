@@ -1,4 +1,5 @@
-// Works out from README.md what's read from one replica on an AgingDisk, with blocks of one byte.
+// Works out from README.md and NOTES.md what's read from one replica on an AgingDisk, with blocks
+// of one byte.
 
 // Repeating a case makes long rows of stalls common.
 pub table Sector | text: Str {
