@@ -106,6 +106,25 @@ pub proof fn Survey.source_has_a_witness(self, step: Step, voter: Size, copies: 
 
   cast = step.span.votes
   votes.a_trusted_vote_has_a_second(cast, voter)
+
+  // Without these, the proof takes a long search.
+  (start, end) = (step.span.start, step.span.end)
+  prove every other, replica in @voters {
+    is_true_to_pair(
+      step.span,
+      @checksums,
+      Contents { voter, bytes: copies[@voters[voter]] },
+      Contents { voter: other, bytes: copies[replica] },
+    )
+  }
+
+  // Each copy that voted with the source holds its bytes.
+  prove every other, replica in @voters {
+    if cast[other] == cast[voter] {
+      0 <= start < end <= copies[replica].size
+        and copies[replica][start..end] == copies[@voters[voter]][start..end]
+    }
+  }
 }
 
 pub spec fn has_witness(
